@@ -1,0 +1,20 @@
+# Notes
+
+## Open questions
+- **Must a trip be unbroken?** SPEC.md doesn't say. A timetable is refused if one of a trip's
+  connections doesn't leave from where the last one ended, or leaves before that one arrived, since
+  nobody could stay aboard. A train that leaves the region and comes back needs two trip names.
+- **Does the transfer time apply at the origin or the destination?** No: a rider doesn't change
+  trips there.
+- **Which journey is wanted when several arrive equally early?** Any of them. It need not have the
+  fewest changes or the latest start.
+
+## Rules that must always hold
+1. Both methods give me the same earliest arrival, or both say that I can't get there.
+2. No journey gets me there sooner than the one that I'm shown, and I'm only told "unreachable" if
+   there's no journey at all.
+3. Wherever I change trips, I have at least that station's minimum transfer time.
+4. Staying on the same trip needs no transfer time.
+5. My journey starts at my origin, no earlier than I asked, and ends at my destination. Each leg
+   starts where the last one ended, and never departs before that one arrived.
+6. No leg arrives before it departs.
