@@ -1,0 +1,49 @@
+// Times of day and transfer times, as planners write them. Both are kept in whole seconds.
+
+// The hours have at most five digits, so that a time plus a transfer time fits in 32 bits.
+const max_seconds = 100_000 * 3600 - 1
+
+// A length of time, or a time counted from the midnight that starts the timetable's day.
+pub type Seconds = u32 where it <= max_seconds
+
+type Minutes = Decimal(3)
+
+pub const time_hint = "must be a time such as 08:05, 08:05:30 or 25:10"
+pub const minutes_hint = "must be a number of minutes such as 0, 4 or 1.5"
+
+// Reads H:MM or H:MM:SS. The hours go on past 23 for trains that run after midnight.
+pub fn parse_time(text: Str) -> Seconds? {
+  (hours_text, rest) = text.cut(':')
+  (minutes_text, seconds_text) = (try rest).cut(':')
+  hours = try Seconds.of(try hours_text.parse_digits(10))
+  minutes = try parse_sixtieths(minutes_text)
+  seconds = try parse_sixtieths(seconds_text else "00")
+  Seconds.of(Int(hours) * 3600 + minutes * 60 + seconds)
+}
+
+fn parse_sixtieths(text: Str) -> Int? {
+  number = try text.parse_digits(10)
+  if text.size == 2 and number < 60 { number } else { none }
+}
+
+// Reads a transfer time. Part of a second is rounded up, so that no change is ever too short.
+pub fn parse_minutes(text: Str) -> Seconds? {
+  minutes = try Minutes.read(text)
+  if minutes.units < 0 { return none }
+  Seconds.of((try minutes.units.checked_mul(60)).ceil_div(1000))
+}
+
+// Writes HH:MM, or HH:MM:SS if there are odd seconds.
+pub fn time_text(time: Seconds) -> Text {
+  whole_minutes = "{Int(time / 3600).zero_pad(2)}:{Int(time / 60 % 60).zero_pad(2)}"
+  if time % 60 == 0 { whole_minutes } else { "{whole_minutes}:{Int(time % 60).zero_pad(2)}" }
+}
+
+// Writes a length of time, such as "1 h 5 min" or "30 s".
+pub fn duration_text(length: Seconds) -> Text {
+  var parts = List<Text>()
+  if length >= 3600 { parts.push("{length / 3600} h") }
+  if length / 60 % 60 > 0 or length == 0 { parts.push("{length / 60 % 60} min") }
+  if length % 60 > 0 { parts.push("{length % 60} s") }
+  parts.join(" ")
+}
