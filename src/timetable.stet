@@ -1,0 +1,52 @@
+// A day's timetable: its stations, its trips, and its connections in order of departure.
+import ./times { Seconds }
+
+// Positions in a timetable's lists. They have 32 bits, so that a scan reads less memory.
+pub type StationId = u32
+pub type TripId = u32
+pub type ConnectionId = u32
+
+pub data Station { name: Text, transfer: Seconds }
+
+// A train's run from one stop to its next.
+pub data Connection {
+  from: StationId,
+  departs: Seconds,
+  to: StationId,
+  arrives: Seconds,
+  trip: TripId,
+} where departs <= arrives
+
+// A trip's connections come in the order in which its train runs them.
+pub type Timetable {
+  pub readonly stations: List<Station>,
+  pub readonly trip_names: List<Text>,
+  pub readonly connections: List<Connection>,
+}
+
+// A trip on which nobody could stay aboard from `previous` to `next`.
+pub data BrokenTrip { previous: Connection, next: Connection }
+
+// The connections may be in any order. Those with the same two times keep the order that they have.
+pub fn Timetable.new(
+  take stations: List<Station>,
+  take trip_names: List<Text>,
+  take connections: List<Connection>,
+) -> Timetable {
+  connections.sort_by_int(connection => Int(connection.departs) * (1 << 30) + connection.arrives)
+  check_trips(connections, trip_names.size)
+  Timetable { stations, trip_names, connections }
+}
+
+fn check_trips(connections: [Connection], trip_count: Size) {
+  var latest = List<Connection?>.filled(trip_count, none)
+  for next in connections {
+    if latest[next.trip] is some(previous) {
+      if next.from != previous.to or next.departs < previous.arrives {
+        fail BrokenTrip { previous, next }
+      }
+    }
+
+    latest[next.trip] = next
+  }
+}

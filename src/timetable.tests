@@ -1,0 +1,26 @@
+fn hop(from: StationId, departs: Seconds, to: StationId, arrives: Seconds) -> Connection {
+  Connection { from, departs, to, arrives, trip: 0 }
+}
+
+fn one_trip(connections: [Connection]) -> Timetable {
+  stations = ["A", "B", "C", "D"].map(name => Station { name, transfer: 0 })
+  Timetable(stations, ["T"], copy connections)
+}
+
+test "connections are put in order of departure, and then of arrival" {
+  ordered = [hop(0, 10, 1, 20), hop(1, 20, 2, 20), hop(2, 20, 3, 30)]
+  expect one_trip(ordered.reversed()).connections == ordered
+}
+
+test "connections at the same instant keep their order" {
+  ordered = [hop(3, 10, 2, 10), hop(2, 10, 1, 10), hop(1, 10, 0, 10)]
+  expect one_trip(ordered).connections == ordered
+}
+
+test "a trip can't jump to another station, or leave before it has arrived" {
+  previous = hop(0, 10, 1, 20)
+  next = each(hop(2, 20, 3, 30), hop(1, 19, 2, 30), previous)
+  expect one_trip([next, previous]) fails BrokenTrip { previous, next }
+}
+
+test "a timetable may be empty" { expect one_trip([]).connections.is_empty() }
