@@ -1,0 +1,74 @@
+// What a rider asks for, and the rules that every journey has to follow.
+import ./times { Seconds }
+import ./timetable { ConnectionId, StationId, Timetable }
+
+pub data Query { origin: StationId, start: Seconds, destination: StationId }
+
+// A ride on one trip, from the start of the connection `first` to the end of `last`.
+pub data Leg { first: ConnectionId, last: ConnectionId }
+
+// A journey has no legs if its origin is its destination.
+pub data Journey { legs: List<Leg>, arrives: Seconds }
+
+// A leg stays on one trip and goes forward along it. It needs no transfer time on the way.
+pub spec fn is_ride(timetable: Timetable, leg: Leg) -> Bool {
+  leg.first <= leg.last < timetable.connections.size
+    and timetable.connections[leg.first].trip == timetable.connections[leg.last].trip
+    and timetable.connections[leg.first].departs <= timetable.connections[leg.last].arrives
+}
+
+pub spec fn is_start(timetable: Timetable, query: Query, leg: Leg) -> Bool {
+  boarding = timetable.connections.get(leg.first) else return false
+  boarding.from == query.origin and boarding.departs >= query.start
+}
+
+// The next leg starts where this one ended, after at least that station's transfer time.
+pub spec fn is_change(timetable: Timetable, leg: Leg, next: Leg) -> Bool {
+  alighting = timetable.connections.get(leg.last) else return false
+  boarding = timetable.connections.get(next.first) else return false
+  station = timetable.stations.get(alighting.to) else return false
+  boarding.from == alighting.to and boarding.departs >= alighting.arrives + station.transfer
+}
+
+// A rider can take these legs one after another, starting as the query says.
+pub spec fn can_ride(timetable: Timetable, query: Query, legs: [Leg]) -> Bool {
+  (every leg in legs { is_ride(timetable, leg) })
+    and (legs.size == 0 or is_start(timetable, query, legs[0]))
+    and (every i in 1..legs.size { is_change(timetable, legs[i - 1], legs[i]) })
+}
+
+pub spec fn is_journey(timetable: Timetable, query: Query, journey: Journey) -> Bool {
+  leg = journey.legs.last()
+    else return query.origin == query.destination and journey.arrives == query.start
+  alighting = timetable.connections.get(leg.last) else return false
+  can_ride(timetable, query, journey.legs)
+    and alighting.to == query.destination
+    and alighting.arrives == journey.arrives
+}
+
+// Checks a journey against the rules above, however it was found.
+pub fn follows_rules(timetable: Timetable, query: Query, journey: Journey) -> Bool {
+  claim result == is_journey(timetable, query, journey)
+
+  var station = query.origin, arrived = query.start
+  for i, leg in journey.legs {
+    invariant can_ride(timetable, query, journey.legs[..i])
+    invariant if i == 0 {
+      station == query.origin and arrived == query.start
+    } else {
+      previous = timetable.connections[journey.legs[i - 1].last]
+      station == previous.to and arrived == previous.arrives
+    }
+
+    if not leg.first <= leg.last < timetable.connections.size { return false }
+    boarding = timetable.connections[leg.first]
+    alighting = timetable.connections[leg.last]
+    if boarding.trip != alighting.trip or alighting.arrives < boarding.departs { return false }
+
+    transfer = if i == 0 { 0 } else { timetable.stations[station].transfer }
+    if boarding.from != station or boarding.departs < arrived + transfer { return false }
+    (station, arrived) = (alighting.to, alighting.arrives)
+  }
+
+  station == query.destination and arrived == journey.arrives
+}
