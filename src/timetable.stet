@@ -50,3 +50,8 @@ fn check_trips(connections: [Connection], trip_count: Size) {
     latest[next.trip] = next
   }
 }
+
+// How many connections depart before this time, which is also where the others start.
+pub fn Timetable.count_before(self, time: Int) -> Size {
+  @connections.partition_point(connection => connection.departs < time)
+}

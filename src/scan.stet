@@ -1,0 +1,73 @@
+// The connection scan: one pass over the connections, in order of departure.
+import ./journey { Journey, Leg, Query }
+import ./labels { Labels }
+import ./times { Seconds }
+import ./timetable { ConnectionId, Timetable }
+
+const not_boarded: ConnectionId = 0xffff_ffff
+
+// The scan's working memory, which is made once for a timetable and used for every query.
+pub type Scan {
+  labels: Labels,
+  // For each trip, the first of its connections that a rider can be on. A flag wouldn't do, since
+  // `settle_instant` goes back over connections, and a rider can't ride a trip backward.
+  boarded: List<ConnectionId>,
+}
+
+pub fn Scan.new(timetable: Timetable) -> Scan {
+  Scan { labels: Labels(timetable), boarded: List.filled(timetable.trip_names.size, not_boarded) }
+}
+
+pub fn Scan.journey(edit self, timetable: Timetable, query: Query) -> Journey? {
+  arrives = try scan_everything(timetable, query, edit self)
+  @labels.journey(timetable, query, arrives)
+}
+
+// Returns the earliest arrival, after looking at every connection of the day.
+fn scan_everything(timetable: Timetable, query: Query, edit scan: Scan) -> Seconds? {
+  scan.start(query)
+  for at in 0..timetable.connections.size { scan.visit(timetable, at) }
+  scan.labels.arrival(timetable, query)
+}
+
+fn Scan.start(edit self, query: Query) {
+  @labels.start(query)
+  @boarded.fill(not_boarded)
+}
+
+inline fn Scan.visit(edit self, timetable: Timetable, at: Size) {
+  if @relax(timetable, at) {
+    @settle_instant(timetable, timetable.connections[at].departs)
+  }
+}
+
+// Takes a connection, if a rider can be on it. Returns true if that lets them board at its far end
+// at the very time that it left, which takes a run and a transfer that both last no time.
+inline fn Scan.relax(edit self, timetable: Timetable, at: Size) -> Bool {
+  connection = timetable.connections[at]
+  if @boarded[connection.trip] > at {
+    if @labels.ready[connection.from] > connection.departs { return false }
+    @boarded[connection.trip] = ConnectionId(at)
+  }
+
+  ready = connection.arrives + timetable.stations[connection.to].transfer
+  if ready >= @labels.ready[connection.to] { return false }
+  @labels.ready[connection.to] = ready
+  @labels.via[connection.to] = Leg { first: @boarded[connection.trip], last: ConnectionId(at) }
+  ready == connection.departs
+}
+
+// Connections that leave at one time can feed each other in any order, and even in a circle, so no
+// sort suits them all. This goes over them until that stops happening.
+fn Scan.settle_instant(edit self, timetable: Timetable, time: Seconds) {
+  first = timetable.count_before(time)
+  end = timetable.count_before(time + 1)
+  loop {
+    var is_settled = true
+    for at in first..end {
+      if @relax(timetable, at) { is_settled = false }
+    }
+
+    if is_settled { return }
+  }
+}
