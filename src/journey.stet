@@ -4,6 +4,10 @@ import ./timetable { ConnectionId, StationId, Timetable }
 
 pub data Query { origin: StationId, start: Seconds, destination: StationId }
 
+pub fn Query.fits(self, timetable: Timetable) -> Bool {
+  @origin < timetable.stations.size and @destination < timetable.stations.size
+}
+
 // A ride on one trip, from the start of the connection `first` to the end of `last`.
 pub data Leg { first: ConnectionId, last: ConnectionId }
 

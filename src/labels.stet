@@ -21,6 +21,10 @@ pub fn Labels.new(timetable: Timetable) -> Labels {
   }
 }
 
+pub fn Labels.fits(self, timetable: Timetable) -> Bool {
+  @ready.size == timetable.stations.size and @via.size == timetable.stations.size
+}
+
 pub fn Labels.start(edit self, query: Query) {
   @ready.fill(unreached)
   @ready[query.origin] = query.start

@@ -18,13 +18,40 @@ pub fn Scan.new(timetable: Timetable) -> Scan {
   Scan { labels: Labels(timetable), boarded: List.filled(timetable.trip_names.size, not_boarded) }
 }
 
+fn Scan.fits(self, timetable: Timetable) -> Bool {
+  @labels.fits(timetable) and @boarded.size == timetable.trip_names.size
+}
+
 pub fn Scan.journey(edit self, timetable: Timetable, query: Query) -> Journey? {
-  arrives = try scan_everything(timetable, query, edit self)
+  arrives = try scan_window(timetable, query, edit self)
   @labels.journey(timetable, query, arrives)
 }
 
-// Returns the earliest arrival, after looking at every connection of the day.
+// Returns the earliest arrival. It skips the connections that left before the query's start, and
+// stops at the first that leaves too late to help.
+fn scan_window(timetable: Timetable, query: Query, edit scan: Scan) -> Seconds? {
+  require scan.fits(timetable), query.fits(timetable)
+  tested claim same as scan_everything except [scan]
+  claim never allocates
+  claim never frees
+
+  scan.start(query)
+  transfer = timetable.stations[query.destination].transfer
+  for at in timetable.count_before(query.start)..timetable.connections.size {
+    if timetable.connections[at].departs + transfer >= scan.labels.ready[query.destination] {
+      break
+    }
+
+    scan.visit(timetable, at)
+  }
+
+  scan.labels.arrival(timetable, query)
+}
+
+// The plain version, which looks at every connection of the day. The program doesn't run it.
 fn scan_everything(timetable: Timetable, query: Query, edit scan: Scan) -> Seconds? {
+  require scan.fits(timetable), query.fits(timetable)
+
   scan.start(query)
   for at in 0..timetable.connections.size { scan.visit(timetable, at) }
   scan.labels.arrival(timetable, query)

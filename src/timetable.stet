@@ -23,6 +23,9 @@ pub type Timetable {
   pub readonly trip_names: List<Text>,
   pub readonly connections: List<Connection>,
 }
+  claim every j in 0..@connections.size {
+    every i in 0..j { @connections[i].departs <= @connections[j].departs }
+  }
 
 // A trip on which nobody could stay aboard from `previous` to `next`.
 pub data BrokenTrip { previous: Connection, next: Connection }
