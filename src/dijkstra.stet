@@ -1,0 +1,78 @@
+// The time-dependent Dijkstra search, which settles stations in the order that a rider can leave
+// them.
+//
+// A station's earliest arrival isn't all that matters there: a train that comes in later may go on
+// before anyone could change to it. So a search doesn't step to the next station and stop. It rides
+// the trip on, and offers every later stop its arrival.
+import ./journey { Journey, Leg, Query }
+import ./labels { Labels }
+import ./station_graph { Edge, StationGraph }
+import ./timetable { StationId, Timetable }
+
+const not_ridden: u32 = 0xffff_ffff
+
+// The graph and the working memory, which are made once for a timetable and used for every query.
+pub type Dijkstra {
+  graph: StationGraph,
+  labels: Labels,
+  // For each edge, the earliest of its line's trips that the search has ridden along it.
+  ridden: List<u32>,
+  // Each entry has a ready time in its high half and a station in its low half.
+  queue: Heap<u64> = Heap(),
+}
+
+pub fn Dijkstra.new(timetable: Timetable) -> Dijkstra {
+  graph = StationGraph(timetable)
+  ridden = List.filled(graph.edge_count, not_ridden)
+  Dijkstra { graph, labels: Labels(timetable), ridden }
+}
+
+pub fn Dijkstra.journey(edit self, timetable: Timetable, query: Query) -> Journey? {
+  @labels.start(query)
+  @ridden.fill(not_ridden)
+  @queue.clear()
+  @queue.push(queue_entry(query.start, query.origin), (a, b) => a < b)
+
+  transfer = timetable.stations[query.destination].transfer
+  while @queue.pop((a, b) => a < b) is some(entry) {
+    (ready, station) = (u32(entry >> 32), StationId.wrap(entry))
+    if ready > @labels.ready[station] { continue }  // It was queued again with a better time.
+
+    // Nothing that happens from this time on can improve the arrival.
+    deadline = Int(@labels.ready[query.destination]) - transfer
+    if ready >= deadline { break }
+    for i in 0..@graph.edges_from[station].size {
+      @ride_next_trip(timetable, @graph.edges_from[station][i], ready, deadline)
+    }
+  }
+
+  @labels.journey(timetable, query, try @labels.arrival(timetable, query))
+}
+
+inline fn Dijkstra.ride_next_trip(
+  edit self,
+  timetable: Timetable,
+  edge: Edge,
+  ready: u32,
+  deadline: Int,
+) {
+  // Only a trip that's ahead of all those ridden here can do any better.
+  departures = @graph.departure_times(edge).first_items(@ridden[edge.id])
+  if not (departures.last() is some(latest) and latest >= ready) { return }
+  trip = departures.partition_point(departs => departs < ready)
+
+  arrivals = @graph.onward_arrivals(edge, trip)
+  for hop, arrival in arrivals {
+    if arrival.time >= deadline or @ridden[edge.id + hop] <= trip { return }
+    @ridden[edge.id + hop] = u32(trip)
+
+    next_ready = arrival.time + timetable.stations[arrival.station].transfer
+    if next_ready < @labels.ready[arrival.station] {
+      @labels.ready[arrival.station] = next_ready
+      @labels.via[arrival.station] = Leg { first: arrivals[0].connection, last: arrival.connection }
+      @queue.push(queue_entry(next_ready, arrival.station), (a, b) => a < b)
+    }
+  }
+}
+
+fn queue_entry(ready: u32, station: StationId) -> u64 { (u64(ready) << 32) | station }

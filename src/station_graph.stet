@@ -1,0 +1,68 @@
+// The station graph. It has an edge for each hop of each line, and what an edge costs depends on
+// when a rider is ready for it.
+import ./lines
+import ./times { Seconds }
+import ./timetable { ConnectionId, StationId, Timetable }
+
+// A line's hop from one station to the next. A line's edges have consecutive ids.
+pub type Edge {
+  pub readonly id: u32,
+  hops_left: u32,  // to the end of the line, including this one
+  hop_count: u32,  // in the whole line
+  trip_count: u32,
+  first_departure: u32,
+  first_arrival: u32,
+}
+
+pub data Arrival { station: StationId, time: Seconds, connection: ConnectionId }
+
+pub type StationGraph {
+  pub readonly edges_from: List<List<Edge>>,
+  pub readonly edge_count: Size = 0,
+  // The two lists are in different orders, so that each is read from adjacent memory: a search
+  // looks through one edge's departures, and then follows one trip's arrivals.
+  departures: List<Seconds> = [],
+  arrivals: List<Arrival> = [],
+}
+
+pub fn StationGraph.new(timetable: Timetable) -> StationGraph {
+  var graph = StationGraph { edges_from: List.filled(timetable.stations.size, []) }
+  for line in lines.group_trips(timetable) { graph.add_line(timetable, line.trips) }
+  graph
+}
+
+fn StationGraph.add_line(edit self, timetable: Timetable, trips: [lines.Trip]) {
+  hop_count = trips[0].size
+  for hop, id in trips[0] {
+    @edges_from[timetable.connections[id].from].push(Edge {
+      id: u32(@edge_count + hop),
+      hops_left: u32(hop_count - hop),
+      hop_count: u32(hop_count),
+      trip_count: u32(trips.size),
+      first_departure: u32(@departures.size),
+      first_arrival: u32(@arrivals.size + hop),
+    })
+
+    for trip in trips { @departures.push(timetable.connections[trip[hop]].departs) }
+  }
+
+  @edge_count += hop_count
+  for trip in trips {
+    for id in trip {
+      connection = timetable.connections[id]
+      @arrivals.push(Arrival { station: connection.to, time: connection.arrives, connection: id })
+    }
+  }
+}
+
+// When each of the line's trips leaves along this edge, earliest first.
+pub inline fn StationGraph.departure_times(self, edge: Edge) -> [Seconds] {
+  first = Int(edge.first_departure)
+  @departures[first..first + edge.trip_count]
+}
+
+// Where one of the line's trips calls, from the end of this edge to the end of the line.
+pub inline fn StationGraph.onward_arrivals(self, edge: Edge, trip: Size) -> [Arrival] {
+  first = edge.first_arrival + trip * edge.hop_count
+  @arrivals[first..first + edge.hops_left]
+}
