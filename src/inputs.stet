@@ -1,0 +1,95 @@
+// Reads a planner's CSV files. Columns are found by name, and other columns are ignored.
+import csv
+import ./times { Seconds, time_text }
+import ./timetable { BrokenTrip, Connection, Station, StationId, Timetable, TripId }
+
+// A mistake in what a planner wrote.
+pub data InputError { message: Text }
+
+pub type StationIndex { ids: Map<Text, StationId> }
+
+pub fn StationIndex.new(stations: [Station]) -> StationIndex {
+  var ids = Map<Text, StationId>()
+  for id, station in stations { ids[station.name] = StationId(id) }
+  StationIndex { ids }
+}
+
+pub fn StationIndex.find(self, name: Str) -> StationId {
+  @ids.get(name) else fail InputError { message: "unknown station \"{name}\"" }
+}
+
+pub fn read_stations(text: Str) -> List<Station> {
+  var stations = List<Station>(), names = Set<Text>()
+  for_each_row(text, ["station", "transfer_minutes"], cells => {
+    name = cells[0]
+    if names.has(name) {
+      fail InputError { message: "station \"{name}\" is listed twice" }
+    }
+
+    names.add(name)
+    transfer = times.parse_minutes(cells[1])
+      else fail InputError { message: "transfer_minutes {times.minutes_hint}" }
+    stations.push(Station { name, transfer })
+  })
+
+  stations
+}
+
+pub fn read_timetable(stations: [Station], text: Str) -> Timetable {
+  index = StationIndex(stations)
+  var connections = List<Connection>(), trip_ids = Map<Text, TripId>()
+  for_each_row(text, ["from", "departs", "to", "arrives", "trip"], cells => {
+    (from, departs) = (index.find(cells[0]), read_time("departs", cells[1]))
+    (to, arrives) = (index.find(cells[2]), read_time("arrives", cells[3]))
+    if arrives < departs {
+      fail InputError { message: "it arrives before it departs (after midnight, write 24:10)" }
+    }
+
+    unused_id = TripId(trip_ids.size)
+    trip = trip_ids.get_or_insert(cells[4], unused_id)
+    connections.push(Connection { from, departs, to, arrives, trip })
+  })
+
+  Timetable(copy stations, trip_ids.keys(), connections) catch broken {
+    fail InputError { message: describe_break(stations, trip_ids.keys(), broken) }
+  }
+}
+
+pub fn read_time(what: Str, text: Str) -> Seconds {
+  times.parse_time(text) else fail InputError { message: "{what} {times.time_hint}" }
+}
+
+fn describe_break(stations: [Station], trip_names: [Text], broken: BrokenTrip) -> Text {
+  BrokenTrip { previous, next } = broken
+  "trip \"{trip_names[next.trip]}\" leaves {stations[next.from].name} at {time_text(next.departs)}, "
+    + "but its previous connection reaches {stations[previous.to].name} "
+    + "at {time_text(previous.arrives)}"
+}
+
+// Passes on each row's cells for these columns, without the spaces around them. None is empty.
+fn for_each_row<n>(text: Str, columns: [Str; n], handle: fn([Str; n]) fails InputError) {
+  {
+    var reader = csv.named_reader(text, ',')
+    reader.rename_columns(name => name.trim().lower_ascii())
+    positions = columns.map(column => {
+      reader.names.find_where(name => name == column)
+        else fail InputError { message: "the header has no column \"{column}\"" }
+    })
+
+    while reader.next() {
+      var cells = columns
+      {
+        for i, position in positions {
+          cells[i] = reader.row[position].trim()
+          if cells[i].is_empty() { fail InputError { message: "{columns[i]} is empty" } }
+        }
+
+        handle(cells)
+      } catch e {
+        fail InputError { message: "line {reader.line}: {e.message}" }
+      }
+    }
+  } catch csv.ParseError(e) {
+    fail InputError { message: "line {e.line}: {e.kind.message()}" }
+  }
+}

@@ -1,0 +1,57 @@
+const stations_text = "station,transfer_minutes\nAsh,2\n\"Elm, North\",1.5\n"
+const header = "from,departs,to,arrives,trip\n"
+
+fn read(text: Str) -> Timetable { read_timetable(read_stations(stations_text), text) }
+
+fn stations_error(text: Str) -> Text {
+  _ = read_stations(text) catch e { return e.message }
+  "accepted"
+}
+
+fn row_error(rows: Str) -> Text {
+  _ = read(header + rows) catch e { return e.message }
+  "accepted"
+}
+
+test "stations are read with their transfer times" {
+  expect read_stations(stations_text)
+    == [Station { name: "Ash", transfer: 120 }, Station { name: "Elm, North", transfer: 90 }]
+}
+
+test "columns may be in any order and case, among others, with spaces around their cells" {
+  timetable = read("Trip, To,Arrives,note,From,Departs\r\nT1 ,\"Elm, North\", 0:02,, Ash,0:01\r\n")
+  expect timetable.trip_names == ["T1"]
+  expect timetable.connections
+    == [Connection { from: 0, departs: 60, to: 1, arrives: 120, trip: 0 }]
+}
+
+test "a mistake in the stations is reported with its line" {
+  expect stations_error("") == "the header has no column \"station\""
+  expect stations_error("station\n") == "the header has no column \"transfer_minutes\""
+  expect stations_error(stations_text + "Ash,3") == "line 4: station \"Ash\" is listed twice"
+  expect stations_error(stations_text + " ,3") == "line 4: station is empty"
+  expect stations_error(stations_text + "\"Oak,3") == "line 4: a quote isn't closed"
+  expect stations_error(stations_text + "Oak,-1")
+    == "line 4: transfer_minutes must be a number of minutes such as 0, 4 or 1.5"
+}
+
+test "a mistake in a connection is reported with its line" {
+  expect row_error("Ash,8:00,Oak,8:10,T") == "line 2: unknown station \"Oak\""
+  expect row_error("Ash,8:00,Ash,8:10,") == "line 2: trip is empty"
+  expect row_error("\nAsh,8,Ash,8:10,T")
+    == "line 3: departs must be a time such as 08:05, 08:05:30 or 25:10"
+  expect row_error("Ash,23:50,Ash,0:10,T")
+    == "line 2: it arrives before it departs (after midnight, write 24:10)"
+}
+
+test "a broken trip is reported by its name" {
+  expect row_error("Ash,9:00,Ash,9:10,T\nAsh,8:00,\"Elm, North\",8:10,T")
+    == "trip \"T\" leaves Ash at 09:00, but its previous connection reaches Elm, North at 08:10"
+}
+
+test "damaged connections are read or refused, and never panic" (position: u8, new_byte: u8?) {
+  var bytes = copy "{header}Ash,8:00,\"Elm, North\",8:10,T\n\"Elm, North\",8:10,Ash,8:20:30,T".bytes
+  at = Int(position) % bytes.size
+  if new_byte is some(byte) { bytes[at] = byte } else { bytes.truncate(at) }
+  _ = read(bytes.utf8_lossy()) catch _ { return }
+}
