@@ -1,5 +1,6 @@
 // Reads a planner's CSV files. Columns are found by name, and other columns are ignored.
 import csv
+import ./journey { Query }
 import ./times { Seconds, time_text }
 import ./timetable { BrokenTrip, Connection, Station, StationId, Timetable, TripId }
 
@@ -14,7 +15,7 @@ pub fn StationIndex.new(stations: [Station]) -> StationIndex {
   StationIndex { ids }
 }
 
-pub fn StationIndex.find(self, name: Str) -> StationId {
+fn StationIndex.find(self, name: Str) -> StationId {
   @ids.get(name) else fail InputError { message: "unknown station \"{name}\"" }
 }
 
@@ -55,7 +56,11 @@ pub fn read_timetable(stations: [Station], text: Str) -> Timetable {
   }
 }
 
-pub fn read_time(what: Str, text: Str) -> Seconds {
+pub fn read_query(index: StationIndex, from: Str, time: Str, to: Str) -> Query {
+  Query { origin: index.find(from), start: read_time("time", time), destination: index.find(to) }
+}
+
+fn read_time(what: Str, text: Str) -> Seconds {
   times.parse_time(text) else fail InputError { message: "{what} {times.time_hint}" }
 }
 
