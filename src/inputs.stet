@@ -56,6 +56,15 @@ pub fn read_timetable(stations: [Station], text: Str) -> Timetable {
   }
 }
 
+pub fn read_queries(index: StationIndex, text: Str) -> List<Query> {
+  var queries = List<Query>()
+  for_each_row(text, ["from", "time", "to"], cells => {
+    queries.push(read_query(index, cells[0], cells[1], cells[2]))
+  })
+
+  queries
+}
+
 pub fn read_query(index: StationIndex, from: Str, time: Str, to: Str) -> Query {
   Query { origin: index.find(from), start: read_time("time", time), destination: index.find(to) }
 }

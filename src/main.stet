@@ -13,6 +13,7 @@ import ./timetable { Timetable }
 // connections.csv (from, departs, to, arrives, trip). Times are HH:MM or HH:MM:SS.
 type Command =
   | route(timetable: cli.File, from: Text, time: Text, to: Text)  // answer one query
+  | batch(timetable: cli.File, queries: cli.File)  // answer each row of a CSV file (from, time, to)
 
 Command is cli.Cli
 
@@ -43,6 +44,12 @@ fn run(command: Command) {
       timetable = load(folder.path())
       query = inputs.read_query(StationIndex(timetable.stations), from, time, to)
       print_answers(timetable, [query])
+    }
+    :batch(folder, file) => {
+      timetable = load(folder.path())
+      index = StationIndex(timetable.stations)
+      queries = parse_file(file.path(), text => inputs.read_queries(index, text))
+      print_answers(timetable, queries)
     }
   }
 }

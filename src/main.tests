@@ -3,6 +3,7 @@ import server/scenarios { CommandResult, run_command, start_command, write_file 
 
 const demo_stations: [u8] = embed "../demo/stations.csv"
 const demo_connections: [u8] = embed "../demo/connections.csv"
+const demo_queries: [u8] = embed "../demo/queries.csv"
 
 fn with_demo(scene: fn()) {
   files = [("demo/stations.csv", demo_stations), ("demo/connections.csv", demo_connections)]
@@ -50,6 +51,29 @@ test "a mistake in a query or a file is refused" with scenarios {
     write_file("demo/stations.csv", "station,transfer_minutes\nAshby,2\n")
     expect run_command("route demo Ashby 8:00 Ashby")
       == refused("demo/connections.csv: line 2: unknown station \"Brook Junction\"")
+  })
+}
+
+test "a batch answers its queries in order" with scenarios {
+  with_demo(() => {
+    write_file("q.csv", demo_queries)
+    expect run_command("batch demo q.csv") == printed([
+      "Ashby at 07:50 to Dunmore: arrives 08:55 by both methods",
+      "  08:15 Ashby -> 08:55 Dunmore on Express 3",
+      "Brook Junction at 08:00 to Dunmore: arrives 09:10 by both methods",
+      "  08:21 Brook Junction -> 09:10 Dunmore on Local 1",
+      "Fenwick at 08:00 to Ashby: unreachable by both methods",
+    ])
+
+    write_file("q.csv", "from,time,to\n")
+    expect run_command("batch demo q.csv") == CommandResult {}
+  })
+}
+
+test "a batch with a mistake prints no answers" with scenarios {
+  with_demo(() => {
+    write_file("q.csv", "from,time,to\nAshby,8:00,Carlow\nAshby,8:00,Oz\n")
+    expect run_command("batch demo q.csv") == refused("q.csv: line 3: unknown station \"Oz\"")
   })
 }
 
