@@ -2,10 +2,12 @@
 import cli
 import io
 import system
+import ./bench
 import ./inputs { InputError, StationIndex }
 import ./journey { Query }
 import ./planner { Planner }
 import ./report
+import ./synthetic
 import ./timetable { Timetable }
 
 // Finds the earliest arrival between two stations, by a connection scan and by a time-dependent
@@ -14,8 +16,21 @@ import ./timetable { Timetable }
 type Command =
   | route(timetable: cli.File, from: Text, time: Text, to: Text)  // answer one query
   | batch(timetable: cli.File, queries: cli.File)  // answer each row of a CSV file (from, time, to)
+  | bench(timetables: List<cli.File>, BenchOptions)  // time both methods as the network grows
+
+data BenchOptions {
+  stations: List<synthetic.StationCount>,  // time a generated network of N stations
+  queries: QueryCount = 1000,              // how many random queries are in a batch
+  seed: Int = 1,                           // chooses the generated networks and the queries
+}
+
+type QueryCount = Int where 1 <= it
 
 Command is cli.Cli
+BenchOptions is cli.Cli
+
+// What `bench` times if it's given no timetables and no sizes.
+const usual_sizes: List<synthetic.StationCount> = [25, 100, 400, 1600, 6400]
 
 // Reads a file, and puts its name on any mistake that's found in it.
 fn parse_file<T: Owned>(path: Path, parse: fn(Str) -> T fails InputError) -> T {
@@ -38,6 +53,30 @@ fn print_answers(take timetable: Timetable, queries: [Query]) {
   )
 }
 
+fn measure(name: Str, take timetable: Timetable, options: BenchOptions) -> bench.Measurement {
+  if timetable.stations.size < 2 or timetable.connections.is_empty() {
+    fail InputError { message: "{name}: it takes two stations and a connection to time anything" }
+  }
+
+  queries = synthetic.queries(timetable, options.queries, options.seed)
+  bench.measure(name, timetable, queries)
+}
+
+fn print_timings(folders: [cli.File], options: BenchOptions) {
+  var rows = folders.map(folder => measure(folder.text(), load(folder.path()), options))
+  sizes = if folders.is_empty() and options.stations.is_empty() {
+    usual_sizes
+  } else {
+    options.stations
+  }
+
+  for size in sizes {
+    rows.push(measure("generated", synthetic.network(size, options.seed), options))
+  }
+
+  io.with_stdout(add => add(bench.table_text(rows)))
+}
+
 fn run(command: Command) {
   match command {
     :route(folder, from, time, to) => {
@@ -51,6 +90,7 @@ fn run(command: Command) {
       queries = parse_file(file.path(), text => inputs.read_queries(index, text))
       print_answers(timetable, queries)
     }
+    :bench(folders, options) => print_timings(folders, options)
   }
 }
 

@@ -77,6 +77,25 @@ test "a batch with a mistake prints no answers" with scenarios {
   })
 }
 
+test "bench has a row for each timetable and each size" with scenarios {
+  with_demo(() => {
+    result = run_command("bench demo --stations 4 --stations 9 --queries 5")
+    rows = result.stdout.lines()[1..4].map(line => line.words().list()[..2].join(" "))
+    expect result.exit_code == 0 and rows == ["demo 6", "generated 4", "generated 9"]
+  })
+}
+
+test "bench refuses to time nothing" with scenarios {
+  with_demo(() => {
+    expect run_command("bench --queries 0").exit_code == 2
+    expect run_command("bench --stations 1").exit_code == 2
+
+    write_file("demo/connections.csv", "from,departs,to,arrives,trip\n")
+    expect run_command("bench demo")
+      == refused("demo: it takes two stations and a connection to time anything")
+  })
+}
+
 test "a name can't send control characters to the terminal" with scenarios {
   with_demo(() => {
     write_file("demo/connections.csv", "from,departs,to,arrives,trip\nAshby,1:00,Carlow,2:00,a\tb")
