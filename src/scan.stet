@@ -23,6 +23,8 @@ fn Scan.fits(self, timetable: Timetable) -> Bool {
 }
 
 pub fn Scan.journey(edit self, timetable: Timetable, query: Query) -> Journey? {
+  require @fits(timetable), query.fits(timetable)
+
   arrives = try scan_window(timetable, query, edit self)
   @labels.journey(timetable, query, arrives)
 }
@@ -31,14 +33,28 @@ pub fn Scan.journey(edit self, timetable: Timetable, query: Query) -> Journey? {
 // stops at the first that leaves too late to help.
 fn scan_window(timetable: Timetable, query: Query, edit scan: Scan) -> Seconds? {
   require scan.fits(timetable), query.fits(timetable)
-  tested claim same as scan_everything except [scan]
+  claim same as scan_everything except [scan]
   claim never allocates
   claim never frees
 
   scan.start(query)
+  first = timetable.count_before(query.start)
+
+  // The plain version can't board anything before the query's start.
+  prove every at in 0..first + 1 { identical(scan_everything.after(at).scan, scan) }
+
   transfer = timetable.stations[query.destination].transfer
-  for at in timetable.count_before(query.start)..timetable.connections.size {
+  for at in first..timetable.connections.size {
+    invariant identical(scan, scan_everything.after(at).scan)
+
     if timetable.connections[at].departs + transfer >= scan.labels.ready[query.destination] {
+      // Nor can the rest of its run improve the arrival.
+      prove every later in at..timetable.connections.size + 1 {
+        scan_everything.after(later).scan.fits(timetable)
+          and scan_everything.after(later).scan.labels.ready[query.destination]
+            == scan.labels.ready[query.destination]
+      }
+
       break
     }
 
@@ -62,7 +78,23 @@ fn Scan.start(edit self, query: Query) {
   @boarded.fill(not_boarded)
 }
 
+// No label has got worse, and any that has improved has an arrival at `time` or later.
+spec fn improves_from(timetable: Timetable, before: [u32], after: [u32], time: Int) -> Bool {
+  after.size == before.size and every station in 0..min(after.size, timetable.stations.size) {
+    after[station] == before[station]
+      or time + timetable.stations[station].transfer <= after[station] < before[station]
+  }
+}
+
 inline fn Scan.visit(edit self, timetable: Timetable, at: Size) {
+  claim if (old self).fits(timetable) { @fits(timetable) }
+  claim improves_from(
+    timetable,
+    old @labels.ready,
+    @labels.ready,
+    timetable.connections[at].departs,
+  )
+
   if @relax(timetable, at) {
     @settle_instant(timetable, timetable.connections[at].departs)
   }
@@ -87,11 +119,17 @@ inline fn Scan.relax(edit self, timetable: Timetable, at: Size) -> Bool {
 // Connections that leave at one time can feed each other in any order, and even in a circle, so no
 // sort suits them all. This goes over them until that stops happening.
 fn Scan.settle_instant(edit self, timetable: Timetable, time: Seconds) {
+  claim improves_from(timetable, old @labels.ready, @labels.ready, time)
+
   first = timetable.count_before(time)
   end = timetable.count_before(time + 1)
   loop {
+    invariant improves_from(timetable, old @labels.ready, @labels.ready, time)
+
     var is_settled = true
     for at in first..end {
+      invariant improves_from(timetable, old @labels.ready, @labels.ready, time)
+
       if @relax(timetable, at) { is_settled = false }
     }
 

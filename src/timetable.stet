@@ -17,12 +17,18 @@ pub data Connection {
   trip: TripId,
 } where departs <= arrives
 
+fn Connection.fits(self, station_count: Size, trip_count: Size) -> Bool {
+  @from < station_count and @to < station_count and @trip < trip_count
+}
+
 // A trip's connections come in the order in which its train runs them.
 pub type Timetable {
   pub readonly stations: List<Station>,
   pub readonly trip_names: List<Text>,
   pub readonly connections: List<Connection>,
 }
+  claim @connections.size <= ConnectionId.max_value()
+  claim every connection in @connections { connection.fits(@stations.size, @trip_names.size) }
   claim every j in 0..@connections.size {
     every i in 0..j { @connections[i].departs <= @connections[j].departs }
   }
@@ -36,6 +42,9 @@ pub fn Timetable.new(
   take trip_names: List<Text>,
   take connections: List<Connection>,
 ) -> Timetable {
+  require connections.size <= ConnectionId.max_value()
+  require connections.all(connection => connection.fits(stations.size, trip_names.size))
+
   connections.sort_by_int(connection => Int(connection.departs) * (1 << 30) + connection.arrives)
   check_trips(connections, trip_names.size)
   Timetable { stations, trip_names, connections }
@@ -56,5 +65,8 @@ fn check_trips(connections: [Connection], trip_count: Size) {
 
 // How many connections depart before this time, which is also where the others start.
 pub fn Timetable.count_before(self, time: Int) -> Size {
+  claim result <= @connections.size
+  claim every at, connection in @connections { (connection.departs < time) == (at < result) }
+
   @connections.partition_point(connection => connection.departs < time)
 }
