@@ -50,6 +50,13 @@ pub spec fn is_journey(timetable: Timetable, query: Query, journey: Journey) -> 
     and alighting.arrives == journey.arrives
 }
 
+// No journey arrives before this time. If there's no time, there's no journey.
+pub spec fn is_unbeaten(timetable: Timetable, query: Query, arrival: Seconds?) -> Bool {
+  every journey: Journey {
+    if is_journey(timetable, query, journey) { arrival is some(time) and time <= journey.arrives }
+  }
+}
+
 // Checks a journey against the rules above, however it was found.
 pub fn follows_rules(timetable: Timetable, query: Query, journey: Journey) -> Bool {
   claim result == is_journey(timetable, query, journey)

@@ -1,6 +1,6 @@
 // Answers a query by both methods, and lets no answer out unless they agree and follow the rules.
 import ./dijkstra { Dijkstra }
-import ./journey { Journey, Query, follows_rules, is_journey }
+import ./journey { Journey, Query, follows_rules, is_journey, is_unbeaten }
 import ./scan { Scan }
 import ./timetable { Timetable }
 
@@ -14,6 +14,7 @@ pub fn Planner.new(take timetable: Timetable) -> Planner {
 // stop that it can, even if that means setting off the wrong way to meet it.
 pub fn Planner.answer(edit self, query: Query) -> Journey? {
   claim if result is some(journey) { is_journey(@timetable, query, journey) }
+  claim is_unbeaten(@timetable, query, result?.arrives)
 
   scanned = @by_scan(query)
   searched = @by_dijkstra(query)

@@ -1,6 +1,8 @@
 // The connection scan: one pass over the connections, in order of departure.
-import ./journey { Journey, Leg, Query }
-import ./labels { Labels }
+part scan_proof
+
+import ./journey { Journey, Leg, Query, can_ride, is_journey, is_unbeaten }
+import ./labels { Labels, unreached }
 import ./times { Seconds }
 import ./timetable { ConnectionId, Timetable }
 
@@ -24,6 +26,7 @@ fn Scan.fits(self, timetable: Timetable) -> Bool {
 
 pub fn Scan.journey(edit self, timetable: Timetable, query: Query) -> Journey? {
   require @fits(timetable), query.fits(timetable)
+  claim is_unbeaten(timetable, query, result?.arrives)
 
   arrives = try scan_window(timetable, query, edit self)
   @labels.journey(timetable, query, arrives)
@@ -67,9 +70,27 @@ fn scan_window(timetable: Timetable, query: Query, edit scan: Scan) -> Seconds? 
 // The plain version, which looks at every connection of the day. The program doesn't run it.
 fn scan_everything(timetable: Timetable, query: Query, edit scan: Scan) -> Seconds? {
   require scan.fits(timetable), query.fits(timetable)
+  claim is_unbeaten(timetable, query, result)
+  claim never panics
+  claim terminates
 
   scan.start(query)
-  for at in 0..timetable.connections.size { scan.visit(timetable, at) }
+  spec at_start = scan.labels.ready
+  for at in 0..timetable.connections.size {
+    invariant scan.fits(timetable) and improves_from(timetable, at_start, scan.labels.ready, 0)
+    invariant every i in 0..at { is_settled(timetable, scan, i) }
+
+    scan.visit(timetable, at)
+  }
+
+  prove every journey: Journey {
+    if is_journey(timetable, query, journey) { covers(timetable, query, scan, journey.legs) }
+  } by {
+    if is_journey(timetable, query, journey) {
+      covers_every_ride(timetable, query, scan, journey.legs)
+    }
+  }
+
   scan.labels.arrival(timetable, query)
 }
 
@@ -78,22 +99,18 @@ fn Scan.start(edit self, query: Query) {
   @boarded.fill(not_boarded)
 }
 
-// No label has got worse, and any that has improved has an arrival at `time` or later.
-spec fn improves_from(timetable: Timetable, before: [u32], after: [u32], time: Int) -> Bool {
-  after.size == before.size and every station in 0..min(after.size, timetable.stations.size) {
-    after[station] == before[station]
-      or time + timetable.stations[station].transfer <= after[station] < before[station]
-  }
-}
-
 inline fn Scan.visit(edit self, timetable: Timetable, at: Size) {
-  claim if (old self).fits(timetable) { @fits(timetable) }
+  proved require @fits(timetable), at < timetable.connections.size
+  claim @fits(timetable)
   claim improves_from(
     timetable,
     old @labels.ready,
     @labels.ready,
     timetable.connections[at].departs,
   )
+  claim if (every i in 0..at { is_settled(timetable, old self, i) }) {
+    every i in 0..at + 1 { is_settled(timetable, self, i) }
+  }
 
   if @relax(timetable, at) {
     @settle_instant(timetable, timetable.connections[at].departs)
@@ -103,6 +120,19 @@ inline fn Scan.visit(edit self, timetable: Timetable, at: Size) {
 // Takes a connection, if a rider can be on it. Returns true if that lets them board at its far end
 // at the very time that it left, which takes a run and a transfer that both last no time.
 inline fn Scan.relax(edit self, timetable: Timetable, at: Size) -> Bool {
+  proved require @fits(timetable), at < timetable.connections.size
+  spec time = timetable.connections[at].departs
+  claim @fits(timetable) and improves_from(timetable, old @labels.ready, @labels.ready, time)
+  claim result or is_settled(timetable, self, at)
+  claim every i in 0..at {
+    if is_settled(timetable, old self, i)
+        and (not result or timetable.connections[i].departs < time) {
+      is_settled(timetable, self, i)
+    }
+  }
+
+  claim @labels.ready.sum() + Int(result) <= (old @labels.ready).sum()
+
   connection = timetable.connections[at]
   if @boarded[connection.trip] > at {
     if @labels.ready[connection.from] > connection.departs { return false }
@@ -119,20 +149,31 @@ inline fn Scan.relax(edit self, timetable: Timetable, at: Size) -> Bool {
 // Connections that leave at one time can feed each other in any order, and even in a circle, so no
 // sort suits them all. This goes over them until that stops happening.
 fn Scan.settle_instant(edit self, timetable: Timetable, time: Seconds) {
-  claim improves_from(timetable, old @labels.ready, @labels.ready, time)
+  proved require @fits(timetable)
+  claim is_progress(timetable, old self, self, time)
+  claim every i, connection in timetable.connections {
+    if connection.departs == time { is_settled(timetable, self, i) }
+  }
+
+  claim never panics
+  claim terminates
 
   first = timetable.count_before(time)
   end = timetable.count_before(time + 1)
   loop {
-    invariant improves_from(timetable, old @labels.ready, @labels.ready, time)
+    invariant is_progress(timetable, old self, self, time)
+    decreases @labels.ready.sum()
 
-    var is_settled = true
+    spec total = @labels.ready.sum()
+    var needs_another_pass = false
     for at in first..end {
-      invariant improves_from(timetable, old @labels.ready, @labels.ready, time)
+      invariant is_progress(timetable, old self, self, time)
+      invariant needs_another_pass or every i in first..at { is_settled(timetable, self, i) }
+      invariant @labels.ready.sum() + Int(needs_another_pass) <= total
 
-      if @relax(timetable, at) { is_settled = false }
+      if @relax(timetable, at) { needs_another_pass = true }
     }
 
-    if is_settled { return }
+    if not needs_another_pass { return }
   }
 }

@@ -1,7 +1,7 @@
 // Times of day and transfer times, as planners write them. Both are kept in whole seconds.
 
 // The hours have at most five digits, so that a time plus a transfer time fits in 32 bits.
-const max_seconds = 100_000 * 3600 - 1
+pub const max_seconds = 100_000 * 3600 - 1
 
 // A length of time, or a time counted from the midnight that starts the timetable's day.
 pub type Seconds = u32 where it <= max_seconds
