@@ -161,13 +161,11 @@ fn Scan.settle_instant(edit self, timetable: Timetable, time: Seconds) {
   first = timetable.count_before(time)
   end = timetable.count_before(time + 1)
   loop {
-    invariant is_progress(timetable, old self, self, time)
     decreases @labels.ready.sum()
 
     spec total = @labels.ready.sum()
     var needs_another_pass = false
     for at in first..end {
-      invariant is_progress(timetable, old self, self, time)
       invariant needs_another_pass or every i in first..at { is_settled(timetable, self, i) }
       invariant @labels.ready.sum() + Int(needs_another_pass) <= total
 

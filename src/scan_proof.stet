@@ -51,6 +51,8 @@ proof fn covers_every_ride(timetable: Timetable, query: Query, scan: Scan, legs:
 
   if legs.last() is some(leg) {
     covers_every_ride(timetable, query, scan, legs[..legs.size - 1])
+
+    // The rider is in time for the leg's first connection, so its trip is boarded by its last.
     prove is_settled(timetable, scan, leg.first) and is_settled(timetable, scan, leg.last)
   }
 }

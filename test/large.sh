@@ -1,0 +1,38 @@
+#!/bin/sh
+# Runs each command of the built program, $PROGRAM, on two million connections.
+set -eu
+
+# A chain of 2,000 lines, each with 10 hops of 2 minutes and a train every 10 minutes. Each line
+# starts 30 minutes after the one before it. A change takes 5 minutes, so a rider just misses one
+# train at every junction, and takes 30 minutes for each line.
+mkdir chain
+awk 'BEGIN { print "station,transfer_minutes"; for (s = 0; s <= 20000; s++) print "S" s ",5" }' \
+  > chain/stations.csv
+awk 'function time(m) { return sprintf("%d:%02d", m / 60, m % 60) }
+BEGIN {
+  print "from,departs,to,arrives,trip"
+  for (line = 0; line < 2000; line++) for (train = 0; train < 100; train++) {
+    for (hop = 9; hop >= 0; hop--) {
+      s = line * 10 + hop
+      m = line * 30 + train * 10 + hop * 2
+      print "S" s "," time(m) ",S" s + 1 "," time(m + 2) ",L" line "-" train
+    }
+  }
+}' > chain/connections.csv
+
+# The second train, 1,999 lines of 30 minutes and one of 20 make exactly 1,000 hours.
+"$PROGRAM" route chain S0 0:01 S20000 > out
+[ "$(head -n 1 out)" = 'S0 at 00:01 to S20000: arrives 1000:00 by both methods' ]
+[ "$(grep -c '10 min to change (minimum 5 min)' out)" = 1999 ]
+
+awk 'BEGIN {
+  print "from,time,to"
+  for (i = 1; i <= 100; i++) print "S0,0:00,S" i * 200 "\nS" i * 200 ",0:00,S0"
+}' > queries.csv
+"$PROGRAM" batch chain queries.csv > out
+[ "$(grep -c arrives out)" = 100 ]
+[ "$(grep -c unreachable out)" = 100 ]
+
+"$PROGRAM" bench chain --stations 25000 --queries 20 > out
+grep -Eq '^chain +20,001 +2,000,000 +[0-9]+/20 +[0-9.]+ us +[0-9.]+ us' out
+grep -Eq '^generated +25,000 +[0-9,]+ +[0-9]+/20 +[0-9.]+ us +[0-9.]+ us' out
