@@ -18,3 +18,20 @@
 5. My journey starts at my origin, no earlier than I asked, and ends at my destination. Each leg
    starts where the last one ended, and never departs before that one arrived.
 6. No leg arrives before it departs.
+
+## Other rules
+- A change that takes exactly the transfer time is allowed. A connection or a transfer may take no
+  time at all.
+- The legs that are printed are Dijkstra's. The scan's arrive at the same time, but may differ.
+- A rider who is already at the destination arrives at the query's time, with no legs.
+- The timetable doesn't repeat: nobody waits for the next day's trains.
+- Times go up to 99999:59:59. A transfer time has at most three decimals, and is rounded up to a
+  whole second.
+- Rows may be in any order, except that if a trip has several connections that depart and arrive at
+  one and the same instant, they have to be listed in the order that the train runs them.
+- Every station has to be in stations.csv, once. There's no default transfer time.
+- Names are matched exactly, apart from spaces around a cell. Columns may be in any order and
+  case, and extra ones are ignored.
+- A batch with a mistake in any row prints no answers.
+- `bench` asks for journeys between random stations, starting with the first half of the day's
+  departures. The same `--seed` gives the same networks and queries.
