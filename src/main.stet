@@ -24,7 +24,7 @@ data BenchOptions {
   seed: Int = 1,                           // chooses the generated networks and the queries
 }
 
-type QueryCount = Int where 1 <= it
+type QueryCount = u32 where 1 <= it
 
 Command is cli.Cli
 BenchOptions is cli.Cli
@@ -63,7 +63,11 @@ fn measure(name: Str, take timetable: Timetable, options: BenchOptions) -> bench
 }
 
 fn print_timings(folders: [cli.File], options: BenchOptions) {
-  var rows = folders.map(folder => measure(folder.text(), load(folder.path()), options))
+  // Timing is slow, so every timetable is read before the first is timed.
+  timetables = folders.map(folder => (copy folder.text(), load(folder.path())))
+  var rows = List<bench.Measurement>()
+  for (name, timetable) in take timetables { rows.push(measure(name, timetable, options)) }
+
   sizes = if folders.is_empty() and options.stations.is_empty() {
     usual_sizes
   } else {

@@ -85,14 +85,16 @@ test "bench has a row for each timetable and each size" with scenarios {
   })
 }
 
-test "bench refuses to time nothing" with scenarios {
+test "bench refuses what it can't time" with scenarios {
   with_demo(() => {
     expect run_command("bench --queries 0").exit_code == 2
+    expect run_command("bench --queries 9223372036854775807").exit_code == 2
     expect run_command("bench --stations 1").exit_code == 2
 
     write_file("demo/connections.csv", "from,departs,to,arrives,trip\n")
     expect run_command("bench demo")
       == refused("demo: it takes two stations and a connection to time anything")
+    expect run_command("bench demo x") == refused("x/stations.csv: no such file or folder")
   })
 }
 
