@@ -1,5 +1,8 @@
 // These tests run the real main on a simulated machine.
+import sim
 import server/scenarios { CommandResult, run_command, start_command, write_file }
+import ./model { World, random_world }
+import ./times { Seconds, time_text }
 
 const demo_stations: [u8] = embed "../demo/stations.csv"
 const demo_connections: [u8] = embed "../demo/connections.csv"
@@ -67,6 +70,45 @@ test "a batch answers its queries in order" with scenarios {
 
     write_file("q.csv", "from,time,to\n")
     expect run_command("batch demo q.csv") == CommandResult {}
+  })
+}
+
+// The trips' rows are interleaved: every trip's first connection, then every second, and so on.
+fn write_world(world: World) {
+  var stations = "station,transfer_minutes\n", connections = "from,departs,to,arrives,trip\n"
+  for id, seconds in world.transfers {
+    stations.add("S{id},0.{Int(seconds * 1000 / 60).zero_pad(3)}\n")
+  }
+
+  most_calls = world.trips.map(calls => calls.size).max() else 0
+  for hop in 0..most_calls {
+    for trip, calls in world.trips {
+      (to, arrives, _) = calls.get(hop + 1) else continue
+      (from, _, departs) = calls[hop]
+      connections.add("S{from},{time_text(departs)},S{to},{time_text(arrives)},T{trip}\n")
+    }
+  }
+
+  write_file("demo/stations.csv", stations)
+  write_file("demo/connections.csv", connections)
+}
+
+test "a batch prints the model's arrivals" (size: u8) with scenarios {
+  world = random_world(1 + Int(size) % 12)
+  start = Seconds(Sim.below(10))
+  var queries = "from,time,to\n", expected = List<Text>()
+  for id, arrival in world.earliest_arrivals(0, start) {
+    queries.add("S0,{time_text(start)},S{id}\n")
+    outcome = if arrival is some(time) { "arrives {time_text(time)}" } else { "unreachable" }
+    expected.push("S0 at {time_text(start)} to S{id}: {outcome} by both methods")
+  }
+
+  with_demo(() => {
+    write_world(world)
+    write_file("q.csv", queries)
+    result = run_command("batch demo q.csv")
+    headings = result.stdout.lines().filter(line => not line.starts_with(" "))
+    expect result.exit_code == 0 and headings.join("\n") == expected.join("\n")
   })
 }
 
