@@ -13,7 +13,7 @@ const not_ridden: u32 = 0xffff_ffff
 
 // The graph and the working memory, which are made once for a timetable and used for every query.
 pub type Dijkstra {
-  graph: StationGraph,
+  graph: Frozen<StationGraph>,
   labels: Labels,
   // For each edge, the earliest of its line's trips that the search has ridden along it.
   ridden: List<u32>,
@@ -22,7 +22,7 @@ pub type Dijkstra {
 }
 
 pub fn Dijkstra.new(timetable: Timetable) -> Dijkstra {
-  graph = StationGraph(timetable)
+  graph = Frozen.of(StationGraph(timetable))
   ridden = List.filled(graph.edge_count, not_ridden)
   Dijkstra { graph, labels: Labels(timetable), ridden }
 }

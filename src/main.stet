@@ -1,12 +1,11 @@
 // The command line. This is the only module that reads files or prints.
 import cli
+import cores
 import io
 import system
+import ./batch { Batch }
 import ./bench
 import ./inputs { InputError, StationIndex }
-import ./journey { Query }
-import ./planner { Planner }
-import ./report
 import ./synthetic
 import ./timetable { Timetable }
 
@@ -43,13 +42,13 @@ fn load(folder: Path) -> Timetable {
   parse_file("{folder}/connections.csv", text => inputs.read_timetable(stations, text))
 }
 
-fn print_answers(take timetable: Timetable, queries: [Query]) {
-  var planner = Planner(timetable)
-  io.with_stdout(
-    add => for query in queries {
-      answer = planner.answer(query)
-      add(report.answer_text(planner.timetable, query, answer))
-    }
+fn print_answers(batch: Batch) {
+  _ = cores.fold(
+    batch.pieces(),
+    :in_order,
+    0,
+    piece => batch.answers_text(piece),
+    (edit _, take text) => io.with_stdout(add => add(text)),
   )
 }
 
@@ -86,13 +85,13 @@ fn run(command: Command) {
     :route(folder, from, time, to) => {
       timetable = load(folder.path())
       query = inputs.read_query(StationIndex(timetable.stations), from, time, to)
-      print_answers(timetable, [query])
+      print_answers(Batch(timetable, [query]))
     }
     :batch(folder, file) => {
       timetable = load(folder.path())
       index = StationIndex(timetable.stations)
       queries = parse_file(file.path(), text => inputs.read_queries(index, text))
-      print_answers(timetable, queries)
+      print_answers(Batch(timetable, queries))
     }
     :bench(folders, options) => print_timings(folders, options)
   }

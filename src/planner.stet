@@ -4,10 +4,11 @@ import ./journey { Journey, Query, follows_rules, is_journey, is_unbeaten }
 import ./scan { Scan }
 import ./timetable { Timetable }
 
-pub type Planner { pub readonly timetable: Timetable, scan: Scan, dijkstra: Dijkstra }
+// A copy has its own working memory, and shares the timetable and the graph.
+pub type Planner { pub readonly timetable: Frozen<Timetable>, scan: Scan, dijkstra: Dijkstra }
 
 pub fn Planner.new(take timetable: Timetable) -> Planner {
-  Planner { scan: Scan(timetable), dijkstra: Dijkstra(timetable), timetable }
+  Planner { scan: Scan(timetable), dijkstra: Dijkstra(timetable), timetable: Frozen.of(timetable) }
 }
 
 // Returns Dijkstra's legs. The scan's arrive at the same time, but it boards each trip at the first
