@@ -70,3 +70,24 @@ pub fn World.expect_earliest(self, start: Seconds, search: fn(Query) -> Journey?
     }
   }
 }
+
+// Gives a transfer time to each station that's reached by a connection that takes no time.
+pub fn World.without_instant_changes(self) -> World {
+  var transfers = copy @transfers
+  for connection in @timetable().connections {
+    if connection.arrives == connection.departs {
+      transfers[connection.to] = max(transfers[connection.to], 1)
+    }
+  }
+
+  World { transfers, trips: @trips }
+}
+
+// Queries between any stations, even the same one, that start before `end`.
+pub fn random_queries(timetable: Timetable, count: Size, end: Int) -> List<Query> {
+  List.filled_by(count, _ => Query {
+    origin: StationId(Sim.below(timetable.stations.size)),
+    start: Seconds(Sim.below(end)),
+    destination: StationId(Sim.below(timetable.stations.size)),
+  })
+}

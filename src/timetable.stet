@@ -70,3 +70,13 @@ pub fn Timetable.count_before(self, time: Int) -> Size {
 
   @connections.partition_point(connection => connection.departs < time)
 }
+
+// When a rider who gets off this connection can board another trip.
+pub inline fn Timetable.ready_after(self, connection: Connection) -> u32 {
+  connection.arrives + @stations[connection.to].transfer
+}
+
+// Whether a rider can take some connection, change, and leave again, all at one instant.
+pub fn Timetable.has_instant_change(self) -> Bool {
+  @connections.any(connection => @ready_after(connection) == connection.departs)
+}
