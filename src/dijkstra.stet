@@ -23,7 +23,7 @@ pub type Dijkstra {
 
 pub fn Dijkstra.new(timetable: Timetable) -> Dijkstra {
   graph = Frozen.of(StationGraph(timetable))
-  ridden = List.filled(graph.edge_count, not_ridden)
+  ridden = List.filled(graph.edges.size, not_ridden)
   Dijkstra { graph, labels: Labels(timetable), ridden }
 }
 

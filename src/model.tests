@@ -43,14 +43,7 @@ pub fn random_world(spread: Int) -> World {
   transfers = List.filled_by(station_count, _ => Seconds(Sim.below(2) * Sim.below(2 * spread - 1)))
   var trips = List<List<Call>>()
   for _ in 0..Sim.below(14) {
-    var calls = List<Call>(), time = Seconds(Sim.below(4 * spread))
-    for station in sim.one_of(paths) {
-      departs = Seconds(time + Sim.below(2) * Sim.below(spread))
-      calls.push((station, time, departs))
-      time = Seconds(departs + Sim.below(spread))
-    }
-
-    trips.push(calls)
+    trips.push(random_trip(sim.one_of(paths), Seconds(Sim.below(4 * spread)), spread))
   }
 
   World { transfers, trips }
@@ -90,4 +83,44 @@ pub fn random_queries(timetable: Timetable, count: Size, end: Int) -> List<Query
     start: Seconds(Sim.below(end)),
     destination: StationId(Sim.below(timetable.stations.size)),
   })
+}
+
+// Lines run both ways along a few tracks, so most stations aren't junctions. Some lines cover only
+// part of their track, and some skip stops.
+pub fn random_railway(spread: Int) -> World {
+  station_count = 4 + Sim.below(14)
+  var trips = List<List<Call>>()
+  for _ in 0..1 + Sim.below(3) {
+    first = Sim.below(station_count)
+    track = List.filled_by(3 + Sim.below(7), i => {
+      StationId(
+        if Sim.below(8) == 0 { Sim.below(station_count) } else { (first + i) % station_count }
+      )
+    })
+
+    for _ in 0..1 + Sim.below(2) {
+      stops = track[Sim.below(2)..track.size - Sim.below(2)].filter(_ => Sim.below(10) > 0)
+      for path in [copy stops, stops.reversed()] {
+        var start = Sim.below(4 * spread)
+        for _ in 0..Sim.below(5) {
+          trips.push(random_trip(path, Seconds(start), spread))
+          start += Sim.below(8 * spread)
+        }
+      }
+    }
+  }
+
+  transfers = List.filled_by(station_count, _ => Seconds(Sim.below(3 * spread)))
+  World { transfers, trips }.without_instant_changes()
+}
+
+fn random_trip(path: [StationId], start: Seconds, spread: Int) -> List<Call> {
+  var calls = List<Call>(), time = start
+  for station in path {
+    departs = Seconds(time + Sim.below(2) * Sim.below(spread))
+    calls.push((station, time, departs))
+    time = Seconds(departs + Sim.below(spread))
+  }
+
+  calls
 }

@@ -7,18 +7,22 @@ import ./timetable { ConnectionId, StationId, Timetable }
 // A line's hop from one station to the next. A line's edges have consecutive ids.
 pub type Edge {
   pub readonly id: u32,
-  hops_left: u32,  // to the end of the line, including this one
-  hop_count: u32,  // in the whole line
-  trip_count: u32,
+  pub readonly from: StationId,
+  pub readonly to: StationId,
+  pub readonly hops_left: u32,  // to the end of the line, including this one
+  hop_count: u32,               // in the whole line
+  pub readonly trip_count: u32,
   first_departure: u32,
   first_arrival: u32,
 }
+
+pub fn Edge.is_first(self) -> Bool { @hops_left == @hop_count }
 
 pub data Arrival { station: StationId, time: Seconds, connection: ConnectionId }
 
 pub type StationGraph {
   pub readonly edges_from: List<List<Edge>>,
-  pub readonly edge_count: Size = 0,
+  pub readonly edges: List<Edge> = [],
   // The two lists are in different orders, so that each is read from adjacent memory: a search
   // looks through one edge's departures, and then follows one trip's arrivals.
   departures: List<Seconds> = [],
@@ -34,19 +38,22 @@ pub fn StationGraph.new(timetable: Timetable) -> StationGraph {
 fn StationGraph.add_line(edit self, timetable: Timetable, trips: [lines.Trip]) {
   hop_count = trips[0].size
   for hop, id in trips[0] {
-    @edges_from[timetable.connections[id].from].push(Edge {
-      id: u32(@edge_count + hop),
+    edge = Edge {
+      id: u32(@edges.size),
+      from: timetable.connections[id].from,
+      to: timetable.connections[id].to,
       hops_left: u32(hop_count - hop),
       hop_count: u32(hop_count),
       trip_count: u32(trips.size),
       first_departure: u32(@departures.size),
       first_arrival: u32(@arrivals.size + hop),
-    })
+    }
 
+    @edges.push(edge)
+    @edges_from[edge.from].push(edge)
     for trip in trips { @departures.push(timetable.connections[trip[hop]].departs) }
   }
 
-  @edge_count += hop_count
   for trip in trips {
     for id in trip {
       connection = timetable.connections[id]
@@ -65,4 +72,10 @@ pub inline fn StationGraph.departure_times(self, edge: Edge) -> [Seconds] {
 pub inline fn StationGraph.onward_arrivals(self, edge: Edge, trip: Size) -> [Arrival] {
   first = edge.first_arrival + trip * edge.hop_count
   @arrivals[first..first + edge.hops_left]
+}
+
+// The first of the line's trips that leaves along this edge at `ready` or later.
+pub inline fn StationGraph.next_trip(self, edge: Edge, ready: u32) -> Size? {
+  trip = @departure_times(edge).partition_point(departs => departs < ready)
+  if trip < edge.trip_count { trip } else { none }
 }

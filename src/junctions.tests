@@ -1,0 +1,44 @@
+import sim
+import ./dijkstra { Dijkstra }
+import ./model { random_queries, random_railway }
+import ./samples { Call, timetable_of }
+import ./times { Seconds }
+
+fn junctions_of(transfers: [Seconds], trips: [List<Call>]) -> List<StationId> {
+  timetable = timetable_of(transfers, trips)
+  find(timetable, StationGraph(timetable))
+}
+
+test "Dijkstra only changes trips at junctions" (size: u8) {
+  spread = 1 + Int(size) % 6
+  timetable = random_railway(spread).timetable()
+  junctions = find(timetable, StationGraph(timetable))
+  var dijkstra = Dijkstra(timetable)
+  for asked in random_queries(timetable, 60, 12 * spread) {
+    journey = dijkstra.journey(timetable, asked) else continue
+    for i, leg in journey.legs {
+      expect i == 0 or junctions.has(timetable.connections[leg.first].from)
+    }
+  }
+}
+
+test "a line that runs both ways has no junctions, until another meets it" {
+  up: List<Call> = [(0, 10, 10), (1, 20, 21), (2, 30, 31), (3, 40, 40)]
+  down: List<Call> = [(3, 50, 50), (2, 60, 61), (1, 70, 71), (0, 80, 80)]
+  branch: List<Call> = [(2, 40, 40), (4, 50, 50)]
+  expect junctions_of([1, 1, 1, 1, 1], [up, down]) == []
+  expect junctions_of([1, 1, 1, 1, 1], [up, down, branch]) == [2]
+}
+
+test "a station is a junction if a rider can catch up with the train ahead there" {
+  ahead: List<Call> = [(0, 10, 10), (1, 20, 30), (2, 40, 40)]
+  behind: List<Call> = [(0, 15, 15), (1, 25, 35), (2, 45, 45)]
+  expect junctions_of([0, 5, 0], [ahead, behind]) == [1]
+  expect junctions_of([0, 6, 0], [ahead, behind]) == []
+}
+
+test "it's a junction if the way back leads somewhere new" {
+  out: List<Call> = [(0, 10, 10), (1, 20, 20), (2, 30, 30)]
+  back: List<Call> = [(2, 31, 31), (1, 32, 32), (3, 40, 40)]
+  expect junctions_of([0, 20, 0, 0], [out, back]) == [1, 2]
+}
