@@ -1,32 +1,104 @@
-// Answers a list of queries on all cores, a piece at a time.
-import ./journey { Journey, Query, follows_rules }
+// Answers a list of queries on all cores, by the quickest methods that suit it. Whichever they are,
+// each query is answered by a scan and by Dijkstra, and gets the same legs.
+import parallel
+import ./journey { Journey, Leg, Query, follows_rules }
+import ./junction_graph { JunctionGraph }
+import ./junction_search
 import ./labels { unreached }
+import ./order
 import ./planner { Planner }
 import ./report
+import ./station_graph { StationGraph }
 import ./timetable { Timetable }
 import ./wide_scan
-
-// A piece is answered on one core. Only a few pieces' answers are in memory at once.
-const most_per_piece = 256
 
 // With fewer queries than this, it's quicker not to prepare for answering them together.
 const least_together = 256
 
+// The plain search takes about as long for each edge as this many steps of building a junction
+// graph.
+const steps_per_edge = 4
+
+// This many queries that start at about the same time are searched on one core.
+const queries_per_run = 1024
+
+// A piece is written out on one core. Only a few pieces' answers are in memory at once.
+const most_per_piece = 256
+
 // What every core reads.
-pub type Batch {
-  planner: Planner,
-  queries: List<Query>,
-  scanned: List<u32>?,  // each query's arrival, if they were all scanned together
-}
+pub type Batch { timetable: Frozen<Timetable>, queries: List<Query>, progress: Progress }
+
+// What's been done for all the queries together. The rest is done a piece at a time.
+type Progress =
+  | nothing_yet(Planner)
+  | scanned(Planner, arrivals: List<u32>)
+  | searched(arrivals: List<u32>, FoundLegs)
+
+// The legs of each run of queries, and where each query's are among them.
+type FoundLegs { runs: List<List<Leg>>, places: List<Place> }
+data Place { run: u32, first: u32, end: u32 }
 
 pub fn Batch.new(take timetable: Timetable, take queries: List<Query>) -> Batch {
-  scanned = if queries.size >= least_together {
-    wide_scan.arrivals(timetable, queries)
-  } else {
-    none
+  frozen = Frozen.of(timetable)
+  Batch { progress: prepare(frozen, queries), timetable: frozen, queries }
+}
+
+fn prepare(timetable: Frozen<Timetable>, queries: [Query]) -> Progress {
+  if queries.size < least_together or timetable.has_instant_change() {
+    return :nothing_yet(Planner.sharing(timetable, StationGraph(timetable)))
   }
 
-  Batch { planner: Planner(timetable), queries, scanned }
+  ((by_start, scanned), (graph, reduced)) = parallel.both_complete(
+    () => {
+      by_start = order.by_time(queries.size, at => queries[at].start)
+      scanned = wide_scan.arrivals(timetable, queries, by_start)
+      (by_start, scanned)
+    },
+    () => {
+      graph = StationGraph(timetable)
+      reduced = JunctionGraph.of(timetable, graph, steps_per_edge * graph.edges.size * queries.size)
+      (graph, reduced)
+    },
+  )
+
+  arrivals = take scanned else return :nothing_yet(Planner.sharing(timetable, graph))
+  junctions = reduced else return :scanned(Planner.sharing(timetable, graph), arrivals)
+
+  // Queries that start together read the same rows, so those stay in the cache.
+  runs = by_start.chunks(queries_per_run).list()
+  found = parallel.map(
+    runs,
+    run => junction_search.journeys(
+      timetable,
+      graph,
+      junctions,
+      run.map(at => queries[at]),
+      run.map(at => arrivals[at]),
+    ),
+  )
+
+  :searched(arrivals, FoundLegs(by_start, found))
+}
+
+fn FoundLegs.new(by_start: [u32], take found: List<junction_search.Journeys>) -> FoundLegs {
+  var runs = List<List<Leg>>()
+  var places = List.filled(by_start.size, Place { run: 0, first: 0, end: 0 })
+  for journeys in take found {
+    var first: u32 = 0
+    for i, end in journeys.ends {
+      places[by_start[runs.size * queries_per_run + i]] = Place { run: u32(runs.size), first, end }
+      first = end
+    }
+
+    runs.push(take journeys.legs)
+  }
+
+  FoundLegs { runs, places }
+}
+
+inline fn FoundLegs.of_query(self, at: Size) -> [Leg] {
+  place = @places[at]
+  @runs[place.run][place.first..place.end]
 }
 
 // Positions in the list of queries.
@@ -42,32 +114,79 @@ pub fn Batch.pieces(self) -> List<Piece> {
 }
 
 pub fn Batch.answers_text(self, piece: Piece) -> List<u8> {
-  var planner = copy @planner, text = List<u8>()
-  for at in piece.first..piece.end {
-    query = @queries[at]
-    answer = match @scanned {
-      some(arrivals) => {
-        journey = planner.by_dijkstra(query)
-        confirm(planner.timetable, query, arrivals[at], journey)
-        journey
-      }
-      none => planner.answer(query)
-    }
+  var text = List<u8>()
+  @for_each_answer(
+    piece,
+    (query, answer) => text.extend(report.answer_text(@timetable, query, answer)),
+  )
+  text
+}
 
-    text.extend(report.answer_text(planner.timetable, query, answer))
+fn Batch.for_each_answer(self, piece: Piece, handle: fn(Query, Journey?)) {
+  match @progress {
+    :nothing_yet(shared) => {
+      var planner = copy shared
+      for query in @queries[piece.first..piece.end] { handle(query, planner.answer(query)) }
+    }
+    :scanned(shared, arrivals) => {
+      var planner = copy shared
+      for at in piece.first..piece.end {
+        answer = planner.by_dijkstra(@queries[at])
+        confirm(@timetable, @queries[at], arrivals[at], answer)
+        handle(@queries[at], answer)
+      }
+    }
+    :searched(arrivals, found) => {
+      for at in piece.first..piece.end { found.of_query(at).prefetch(0) }
+      for at in piece.first..piece.end {
+        for leg in found.of_query(at) {
+          @timetable.connections.prefetch(leg.first)
+          @timetable.connections.prefetch(leg.last)
+        }
+      }
+
+      var answer: Journey? = none
+      for at in piece.first..piece.end {
+        set_answer(edit answer, @timetable, @queries[at], found.of_query(at))
+        confirm(@timetable, @queries[at], arrivals[at], answer)
+        handle(@queries[at], answer)
+      }
+    }
+  }
+}
+
+// Reuses the last answer's list.
+inline fn set_answer(edit answer: Journey?, timetable: Timetable, query: Query, legs: [Leg]) {
+  if legs.is_empty() and query.origin != query.destination {
+    answer = none
+    return
   }
 
-  text
+  arrives = if legs.last() is some(leg) {
+    timetable.connections[leg.last].arrives
+  } else {
+    query.start
+  }
+
+  if edit answer is some(journey) {
+    journey.legs.clear()
+    journey.legs.extend(legs)
+    journey.arrives = arrives
+  } else {
+    answer = Journey { legs, arrives }
+  }
 }
 
 // Lets no answer out unless it follows the rules, and arrives when the scan said.
 fn confirm(timetable: Timetable, query: Query, scanned: u32, answer: Journey?) {
-  is_right = match answer {
+  if not is_confirmed(timetable, query, scanned, answer) {
+    panic("the two methods disagree, or one of them broke a rule")
+  }
+}
+
+fn is_confirmed(timetable: Timetable, query: Query, scanned: u32, answer: Journey?) -> Bool {
+  match answer {
     some(journey) => journey.arrives == scanned and follows_rules(timetable, query, journey)
     none => scanned == unreached
-  }
-
-  if not is_right {
-    panic("the two methods disagree, or one of them broke a rule")
   }
 }

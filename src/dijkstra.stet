@@ -21,10 +21,9 @@ pub type Dijkstra {
   queue: Heap<u64> = Heap(),
 }
 
-pub fn Dijkstra.new(timetable: Timetable) -> Dijkstra {
-  graph = Frozen.of(StationGraph(timetable))
+pub fn Dijkstra.new(timetable: Timetable, take graph: StationGraph) -> Dijkstra {
   ridden = List.filled(graph.edges.size, not_ridden)
-  Dijkstra { graph, labels: Labels(timetable), ridden }
+  Dijkstra { graph: Frozen.of(graph), labels: Labels(timetable), ridden }
 }
 
 pub fn Dijkstra.journey(edit self, timetable: Timetable, query: Query) -> Journey? {

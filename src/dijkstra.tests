@@ -5,7 +5,7 @@ import ./times { Seconds }
 
 fn search(transfers: [Seconds], trips: [List<Call>], asked: Query) -> Journey? {
   timetable = timetable_of(transfers, trips)
-  var dijkstra = Dijkstra(timetable)
+  var dijkstra = Dijkstra(timetable, StationGraph(timetable))
   dijkstra.journey(timetable, asked)
 }
 
@@ -13,7 +13,7 @@ test "the search finds the model's arrivals" (size: u8) {
   spread = 1 + Int(size) % 6
   world = random_world(spread)
   timetable = world.timetable()
-  var dijkstra = Dijkstra(timetable)
+  var dijkstra = Dijkstra(timetable, StationGraph(timetable))
   world.expect_earliest(Seconds(Sim.below(4 * spread)), asked => dijkstra.journey(timetable, asked))
 }
 

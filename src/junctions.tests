@@ -13,7 +13,7 @@ test "Dijkstra only changes trips at junctions" (size: u8) {
   spread = 1 + Int(size) % 6
   timetable = random_railway(spread).timetable()
   junctions = find(timetable, StationGraph(timetable))
-  var dijkstra = Dijkstra(timetable)
+  var dijkstra = Dijkstra(timetable, StationGraph(timetable))
   for asked in random_queries(timetable, 60, 12 * spread) {
     journey = dijkstra.journey(timetable, asked) else continue
     for i, leg in journey.legs {

@@ -2,13 +2,19 @@
 import ./dijkstra { Dijkstra }
 import ./journey { Journey, Query, follows_rules, is_journey, is_unbeaten }
 import ./scan { Scan }
+import ./station_graph { StationGraph }
 import ./timetable { Timetable }
 
 // A copy has its own working memory, and shares the timetable and the graph.
 pub type Planner { pub readonly timetable: Frozen<Timetable>, scan: Scan, dijkstra: Dijkstra }
 
 pub fn Planner.new(take timetable: Timetable) -> Planner {
-  Planner { scan: Scan(timetable), dijkstra: Dijkstra(timetable), timetable: Frozen.of(timetable) }
+  graph = StationGraph(timetable)
+  Planner.sharing(Frozen.of(timetable), graph)
+}
+
+pub fn Planner.sharing(timetable: Frozen<Timetable>, take graph: StationGraph) -> Planner {
+  Planner { scan: Scan(timetable), dijkstra: Dijkstra(timetable, graph), timetable }
 }
 
 // Returns Dijkstra's legs. The scan's arrive at the same time, but it boards each trip at the first

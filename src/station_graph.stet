@@ -10,7 +10,7 @@ pub type Edge {
   pub readonly from: StationId,
   pub readonly to: StationId,
   pub readonly hops_left: u32,  // to the end of the line, including this one
-  hop_count: u32,               // in the whole line
+  pub readonly hop_count: u32,  // in the whole line
   pub readonly trip_count: u32,
   first_departure: u32,
   first_arrival: u32,
@@ -22,15 +22,20 @@ pub data Arrival { station: StationId, time: Seconds, connection: ConnectionId }
 
 pub type StationGraph {
   pub readonly edges_from: List<List<Edge>>,
+  pub readonly edges_into: List<List<u32>>,  // their ids
   pub readonly edges: List<Edge> = [],
   // The two lists are in different orders, so that each is read from adjacent memory: a search
   // looks through one edge's departures, and then follows one trip's arrivals.
   departures: List<Seconds> = [],
-  arrivals: List<Arrival> = [],
+  pub readonly arrivals: List<Arrival> = [],
 }
 
 pub fn StationGraph.new(timetable: Timetable) -> StationGraph {
-  var graph = StationGraph { edges_from: List.filled(timetable.stations.size, []) }
+  var graph = StationGraph {
+    edges_from: List.filled(timetable.stations.size, []),
+    edges_into: List.filled(timetable.stations.size, []),
+  }
+
   for line in lines.group_trips(timetable) { graph.add_line(timetable, line.trips) }
   graph
 }
@@ -51,6 +56,7 @@ fn StationGraph.add_line(edit self, timetable: Timetable, trips: [lines.Trip]) {
 
     @edges.push(edge)
     @edges_from[edge.from].push(edge)
+    @edges_into[edge.to].push(edge.id)
     for trip in trips { @departures.push(timetable.connections[trip[hop]].departs) }
   }
 
@@ -70,8 +76,18 @@ pub inline fn StationGraph.departure_times(self, edge: Edge) -> [Seconds] {
 
 // Where one of the line's trips calls, from the end of this edge to the end of the line.
 pub inline fn StationGraph.onward_arrivals(self, edge: Edge, trip: Size) -> [Arrival] {
-  first = edge.first_arrival + trip * edge.hop_count
+  first = @arrival_index(edge, trip)
   @arrivals[first..first + edge.hops_left]
+}
+
+// Where those start in `arrivals`.
+pub inline fn StationGraph.arrival_index(self, edge: Edge, trip: Size) -> Size {
+  edge.first_arrival + trip * edge.hop_count
+}
+
+// The line's edges, from this one to its end.
+pub fn StationGraph.line_from(self, edge: Edge) -> [Edge] {
+  @edges[edge.id..edge.id + edge.hops_left]
 }
 
 // The first of the line's trips that leaves along this edge at `ready` or later.

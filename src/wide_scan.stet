@@ -8,6 +8,7 @@
 import parallel
 import ./journey { Query }
 import ./labels { unreached }
+import ./order
 import ./timetable { ConnectionId, StationId, Timetable }
 
 const row_words = 8
@@ -39,11 +40,11 @@ type Schedule {
   next_query: List<u32>,        // links the queries of each search
 }
 
-// Returns each query's earliest arrival, or `unreached`. Returns none if the timetable doesn't suit
-// this scan: if it has instant changes, or needs more rows than a RowId can number.
-pub fn arrivals(timetable: Timetable, queries: [Query]) -> List<u32>? {
+// Returns each query's earliest arrival, or `unreached`. `by_start` has their positions in order of
+// time. Returns none if the timetable has instant changes, or needs more rows than there are ids.
+pub fn arrivals(timetable: Timetable, queries: [Query], by_start: [u32]) -> List<u32>? {
   if timetable.has_instant_change() { return none }
-  schedule = try Schedule.of(timetable, queries)
+  schedule = try Schedule.of(timetable, queries, by_start)
   passes = parallel.filled_by(schedule.searches.size.ceil_div(searches_per_pass), pass => {
     schedule.run(schedule.searches.chunk_up_to(pass, searches_per_pass), queries)
   })
@@ -82,21 +83,11 @@ fn RowLender.use_once(edit self, row: RowId) {
   if @uses_left[row] == 0 { @free.push(row) }
 }
 
-// Returns the positions from 0 to `count`, in order of their times.
-fn in_time_order(count: Size, time_of: fn(Int) -> u32) -> List<u32> {
-  var entries = List.filled_by(count, i => (u64(time_of(i)) << 32) | u32(i))
-  entries.sort_by_int(entry => Int(entry >> 32))
-  entries.map(entry => u32.wrap(entry))
-}
-
-fn Schedule.of(timetable: Timetable, queries: [Query]) -> Schedule? {
+fn Schedule.of(timetable: Timetable, queries: [Query], by_start: [u32]) -> Schedule? {
   connections = timetable.connections[..]
   station_count = timetable.stations.size
   empty_row = try RowId.of(station_count)
-  (by_ready, by_start) = parallel.both_complete(
-    () => in_time_order(connections.size, at => timetable.ready_after(connections[at])),
-    () => in_time_order(queries.size, at => queries[at].start),
-  )
+  by_ready = order.by_time(connections.size, at => timetable.ready_after(connections[at]))
 
   var last_of_trip = List<ConnectionId>.filled(timetable.trip_names.size, 0)
   for at, connection in connections { last_of_trip[connection.trip] = ConnectionId(at) }

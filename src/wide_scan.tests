@@ -5,6 +5,12 @@ import ./scan { Scan }
 import ./synthetic
 import ./times { Seconds }
 
+fn by_start(queries: [Query]) -> List<u32> { order.by_time(queries.size, at => queries[at].start) }
+
+fn scan_all(timetable: Timetable, queries: [Query]) -> List<u32>? {
+  arrivals(timetable, queries, by_start(queries))
+}
+
 test "the wide scan finds the model's arrivals" (size: u8) {
   spread = 1 + Int(size) % 12
   world = random_world(spread).without_instant_changes()
@@ -14,39 +20,40 @@ test "the wide scan finds the model's arrivals" (size: u8) {
     u32(world.earliest_arrivals(asked.origin, asked.start)[asked.destination] else unreached)
   })
 
-  expect arrivals(timetable, queries) == expected
+  expect scan_all(timetable, queries) == expected
 }
 
 test "it finds the plain scan's arrivals when the searches take several passes" {
   timetable = synthetic.network(25, 1)
   queries = random_queries(timetable, 2500, 25 * 3600)
-  expect Schedule.of(timetable, queries)?.searches.size is some(count) and count > searches_per_pass
+  schedule = try Schedule.of(timetable, queries, by_start(queries))
+  expect schedule.searches.size > searches_per_pass
 
   var scan = Scan(timetable)
   expected = queries.map(asked => u32(scan.journey(timetable, asked)?.arrives else unreached))
-  expect arrivals(timetable, queries) == expected
+  expect scan_all(timetable, queries) == expected
 }
 
 test "a later stop doesn't put a rider on a train's earlier connection" {
   // The train has left station 1 before its arrival there counts, because of the transfer time.
   timetable = timetable_of([0, 9, 0], [[(0, 1, 1), (1, 2, 3), (2, 4, 4)]])
   queries = [query(1, 0, 2), query(0, 0, 1), query(0, 2, 1), query(1, 0, 0), query(1, 7, 1)]
-  expect arrivals(timetable, queries) == [4, 2, unreached, unreached, 7]
+  expect scan_all(timetable, queries) == [4, 2, unreached, unreached, 7]
 }
 
 test "the latest time and the longest transfer don't overflow" {
   last: Seconds = 359_999_999
   trips: List<List<Call>> = [[(0, 0, 0), (1, 0, 0)], [(1, last, last), (2, last, last)]]
-  expect arrivals(timetable_of([last, last, last], trips), [query(0, 0, 2)]) == [last]
+  expect scan_all(timetable_of([last, last, last], trips), [query(0, 0, 2)]) == [last]
 }
 
 test "it leaves instant changes to the plain scan" {
-  expect arrivals(timetable_of([0, 0], [[(0, 5, 5), (1, 5, 5)]]), [query(0, 0, 1)]) is none
+  expect scan_all(timetable_of([0, 0], [[(0, 5, 5), (1, 5, 5)]]), [query(0, 0, 1)]) is none
 }
 
 test "it leaves a timetable that needs too many rows to the plain scan" {
   (station_count, fits) = each((65_534, true), (65_535, false), (65_536, false))
   timetable = timetable_of(List.filled(station_count, 0), [[(0, 5, 5), (1, 6, 6)]])
-  found = arrivals(timetable, [query(0, 0, 1)])
+  found = scan_all(timetable, [query(0, 0, 1)])
   expect if fits { found == [6] } else { found is none }
 }

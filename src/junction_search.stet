@@ -1,0 +1,262 @@
+// The time-dependent Dijkstra search over the junction graph. It settles junctions in the same
+// order as the plain one in dijkstra.stet, and finds the same legs.
+//
+// It passes over a junction from which nobody could reach the destination by a deadline. If that's
+// the scan's arrival, the search still checks the scan: it finds the earliest arrival if the
+// deadline is too late, and nothing by the deadline if that's too early.
+import cpu/simd
+import ./journey { Leg, Query }
+import ./junction_graph {
+  EventId, JunctionGraph, JunctionId, Stretch, lanes, no_event, query_start, span_count,
+}
+import ./labels { unreached }
+import ./station_graph { StationGraph }
+import ./timetable { Timetable }
+
+// This many searches take turns, so that one works while the others' rows are fetched.
+const group_size = 16
+
+// What a search knows about `lanes` junctions. If one has been reached, `earliest` is the event
+// there, and `via` is the event where that ride was boarded. Otherwise `via` is `no_event`, and
+// `earliest` is the first event that would be too late.
+data Labels { earliest: [EventId; lanes], via: [EventId; lanes] }
+
+const no_labels = Labels { earliest: [no_event; lanes], via: [no_event; lanes] }
+
+// The legs of one journey after another. A query that's unreachable has none.
+pub data Journeys { legs: List<Leg>, ends: List<u32> }
+
+// The graphs, and the working memory for a group of searches. Each search has a slot in it.
+type Searches {
+  graph: read StationGraph,
+  junctions: read JunctionGraph,
+  width: Size,  // how many Labels a slot has
+  labels: List<Labels>,
+  first_rides: List<Stretch>,  // for each slot, the best ride from its origin to each junction
+}
+
+// Each query has a deadline, which may be `unreached`. It's quickest if the queries start at about
+// the same time.
+pub fn journeys(
+  timetable: Timetable,
+  graph: StationGraph,
+  junctions: JunctionGraph,
+  queries: [Query],
+  deadlines: [u32],
+) -> Journeys {
+  width = junctions.stations.size.ceil_div(lanes)
+  var searches = Searches {
+    graph,
+    junctions,
+    width,
+    labels: List.filled(group_size * width, no_labels),
+    first_rides: List.filled(group_size * width * lanes, Stretch { first: 0, last: 0 }),
+  }
+
+  var stretches = List<Stretch>(), ends = List<u32>()
+  for first in 0..queries.size by group_size {
+    group = queries[first..].first_items(group_size)
+    searches.labels.fill(no_labels)
+    for slot, query in group { searches.leave_origin(slot, query) }
+    for slot, query in group {
+      transfer = timetable.stations[query.destination].transfer
+      ready_by = deadlines[first + slot].saturating_add(transfer)
+      bounds = junctions.bounds_to(query.destination)
+      set_deadlines(junctions, bounds, ready_by, edit searches.labels.chunk(slot, width))
+    }
+
+    settle_all(junctions, edit searches.labels, width, group.size)
+    for slot, query in group {
+      searches.add_journey(slot, query, edit stretches)
+      ends.push(u32(stretches.size))
+    }
+  }
+
+  legs = stretches.map(stretch => Leg {
+    first: graph.arrivals[stretch.first].connection,
+    last: graph.arrivals[stretch.last].connection,
+  })
+
+  Journeys { legs, ends }
+}
+
+// Rides the next trip of each line from the origin.
+fn Searches.leave_origin(edit self, slot: Size, query: Query) {
+  edit labels = @labels.chunk(slot, @width)
+  edit first_rides = @first_rides.chunk(slot, @width * lanes)
+  if @junctions.junction_at[query.origin] is some(junction) {
+    labels[junction / lanes].earliest[junction % lanes] = query_start
+  }
+
+  for edge in @graph.edges_from[query.origin] {
+    trip = @graph.next_trip(edge, query.start) else continue
+    first = u32(@graph.arrival_index(edge, trip))
+    for call in @junctions.calls_after(edge, trip) {
+      edit earliest = labels[call.junction / lanes].earliest[call.junction % lanes]
+      if call.event < earliest {
+        earliest = call.event
+        first_rides[call.junction] = Stretch { first, last: call.arrival }
+      }
+    }
+  }
+}
+
+// Rules out the events that are too late, and marks the junctions that the origin's rides reach.
+simd fn set_deadlines(
+  junctions: JunctionGraph,
+  bounds: [u16],
+  ready_by: u32,
+  edit labels: [Labels],
+) {
+  simd.enable_gathers()
+  events_by_span = junctions.events_by_span[..span_count]
+  for at, edit part in labels {
+    least_times = bounds[at * lanes..at * lanes + lanes]
+    var spans = [u32(0); lanes], limits = [u32(0); lanes]
+    for k in 0..lanes {
+      latest = ready_by.saturating_sub(least_times[k])
+      spans[k] = min(latest >> junctions.span_bits, span_count - 1)
+    }
+
+    for k in 0..lanes { limits[k] = events_by_span[spans[k] % span_count] }
+
+    // No event is early enough for a lane that has no junction.
+    used = u16(junctions.stations.size - at * lanes)
+    var too_late = [query_start; lanes], earliest = part.earliest, via = part.via
+    for k in 0..lanes {
+      too_late[k] = if u16(k) < used { EventId.wrap(limits[k]) } else { 0 }
+    }
+
+    for k in 0..lanes {
+      via[k] = if (earliest[k] < too_late[k]) & (earliest[k] != query_start) {
+        query_start
+      } else {
+        no_event
+      }
+    }
+
+    for k in 0..lanes { earliest[k] = min(earliest[k], too_late[k]) }
+    part = Labels { earliest, via }
+  }
+}
+
+// A search that has yet to finish, and the event that it settles next.
+data Running { first_labels: u32, event: EventId = query_start, row: u32 = 0 }
+
+// Runs the first `count` searches until they have no junction left to settle.
+simd fn settle_all(junctions: JunctionGraph, edit labels: [Labels], width: Size, count: Size) {
+  (rows, event_rows) = (junctions.rows[..], junctions.event_rows[..])
+  var running = [Running { first_labels: 0 }; group_size], left = count
+  for slot in 0..count { running[slot].first_labels = u32(slot * width) }
+  while left > 0 {
+    var kept = 0
+    for i in 0..left {
+      Running { first_labels, event, row } = running[i]
+      offers = rows[row..row + width * lanes]
+      next = settle(event, offers, edit labels[first_labels..first_labels + width])
+
+      // A search that has finished is written too, and then overwritten, to save a branch.
+      is_running = next < event_rows.size
+      next_row = event_rows[if is_running { next } else { 0 }]
+      running[kept] = Running { first_labels, event: EventId.wrap(next), row: next_row }
+      kept += Int(is_running)
+    }
+
+    left = kept
+  }
+}
+
+// Takes each of an event's offers that's better than a junction's label. Returns the next event to
+// settle, or a number above every event's. Reading all the labels is quicker than keeping a heap.
+inline fn settle(event: EventId, row: [EventId], edit labels: [Labels]) -> Size {
+  // Subtracting this makes the events that are settled wrap round, and become the largest.
+  floor = event + 1
+  var gaps = [no_event; lanes]
+  for at, edit part in labels {
+    offers = row[at * lanes..at * lanes + lanes]
+    var earliest = part.earliest, via = part.via
+    for k in 0..lanes {
+      via[k] = if offers[k] < earliest[k] { event } else { via[k] }
+    }
+
+    for k in 0..lanes { earliest[k] = min(earliest[k], offers[k]) }
+    part = Labels { earliest, via }
+    for k in 0..lanes {
+      gaps[k] = min(gaps[k], if via[k] == no_event { no_event } else { earliest[k] -% floor })
+    }
+  }
+
+  var gap = no_event
+  for k in 0..lanes { gap = min(gap, gaps[k]) }
+  Int(floor) + gap
+}
+
+// The best ride so far to some station, and the event where it was boarded.
+data Best {
+  arrives: u32 = unreached,
+  event: EventId = query_start,
+  stretch: Stretch = Stretch { first: 0, last: 0 },
+}
+
+// Of two rides that arrive together, the plain search keeps the one that it tried first.
+inline fn Best.consider(edit self, graph: StationGraph, event: EventId, stretch: Stretch) {
+  arrives = graph.arrivals[stretch.last].time
+  if arrives < @arrives or (arrives == @arrives and event < @event) {
+    self = Best { arrives, event, stretch }
+  }
+}
+
+// Finds the last ride, and follows the others back from it.
+fn Searches.add_journey(self, slot: Size, query: Query, edit stretches: List<Stretch>) {
+  if query.origin == query.destination { return }
+  labels = @labels.chunk(slot, @width)
+  var last = @best_direct(query)
+  for ride in @junctions.rides_to[query.destination] {
+    if labels[ride.from / lanes].via[ride.from % lanes] == no_event { continue }
+    event = labels[ride.from / lanes].earliest[ride.from % lanes]
+    last.consider(@graph, event, @junctions.next_stretch(ride, event) else continue)
+  }
+
+  if last.arrives == unreached { return }
+  first = stretches.size
+  stretches.push(last.stretch)
+  var event = last.event
+  while event != query_start {
+    to = @junctions.event_junctions[event]
+    event = labels[to / lanes].via[to % lanes]
+    stretches.push(
+      if event == query_start {
+        @first_rides[slot * @width * lanes + to]
+      } else {
+        @best_after(event, to)
+      }
+    )
+  }
+
+  stretches[first..].reverse()
+}
+
+// The ride that an event's row offered for a junction.
+inline fn Searches.best_after(self, event: EventId, to: JunctionId) -> Stretch {
+  var best = Best {}
+  for ride in @junctions.rides_between(@junctions.event_junctions[event], to) {
+    best.consider(@graph, event, @junctions.next_stretch(ride, event) else continue)
+  }
+
+  best.stretch
+}
+
+// Tries each line that goes from the origin to the destination. Both lists of edges are in order.
+inline fn Searches.best_direct(self, query: Query) -> Best {
+  inward = @graph.edges_into[query.destination][..]
+  var at = 0, best = Best {}
+  for edge in @graph.edges_from[query.origin] {
+    while inward.get(at) is some(id) and id < edge.id { at += 1 }
+    hops = (inward.get(at) else break) - edge.id
+    if hops >= edge.hops_left { continue }
+    first = u32(@graph.arrival_index(edge, @graph.next_trip(edge, query.start) else continue))
+    best.consider(@graph, query_start, Stretch { first, last: first + hops })
+  }
+
+  best
+}
