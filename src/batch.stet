@@ -7,7 +7,7 @@ import ./junction_search
 import ./labels { unreached }
 import ./order
 import ./planner { Planner }
-import ./report
+import ./report { Page, Report }
 import ./station_graph { StationGraph }
 import ./timetable { Timetable }
 import ./wide_scan
@@ -26,7 +26,12 @@ const queries_per_run = 1024
 const most_per_piece = 256
 
 // What every core reads.
-pub type Batch { timetable: Frozen<Timetable>, queries: List<Query>, progress: Progress }
+pub type Batch {
+  timetable: Frozen<Timetable>,
+  queries: List<Query>,
+  progress: Progress,
+  report: Report,
+}
 
 // What's been done for all the queries together. The rest is done a piece at a time.
 type Progress =
@@ -40,7 +45,7 @@ data Place { run: u32, first: u32, end: u32 }
 
 pub fn Batch.new(take timetable: Timetable, take queries: List<Query>) -> Batch {
   frozen = Frozen.of(timetable)
-  Batch { progress: prepare(frozen, queries), timetable: frozen, queries }
+  Batch { progress: prepare(frozen, queries), report: Report(frozen), timetable: frozen, queries }
 }
 
 fn prepare(timetable: Frozen<Timetable>, queries: [Query]) -> Progress {
@@ -114,12 +119,9 @@ pub fn Batch.pieces(self) -> List<Piece> {
 }
 
 pub fn Batch.answers_text(self, piece: Piece) -> List<u8> {
-  var text = List<u8>()
-  @for_each_answer(
-    piece,
-    (query, answer) => text.extend(report.answer_text(@timetable, query, answer)),
-  )
-  text
+  var page = Page(piece.end - piece.first)
+  @for_each_answer(piece, (query, answer) => @report.write(edit page, @timetable, query, answer))
+  page.into_bytes()
 }
 
 fn Batch.for_each_answer(self, piece: Piece, handle: fn(Query, Journey?)) {
