@@ -15,6 +15,8 @@ pub fn StationIndex.new(stations: [Station]) -> StationIndex {
   StationIndex { ids }
 }
 
+pub fn StationIndex.get(self, name: Str) -> StationId? { @ids.get(name) }
+
 fn StationIndex.find(self, name: Str) -> StationId {
   @ids.get(name) else fail InputError { message: "unknown station \"{name}\"" }
 }
@@ -36,29 +38,54 @@ pub fn read_stations(text: Str) -> List<Station> {
   stations
 }
 
-pub fn read_timetable(stations: [Station], text: Str) -> Timetable {
-  index = StationIndex(stations)
-  var connections = List<Connection>(), trip_ids = Map<Text, TripId>()
-  for_each_row(text, ["from", "departs", "to", "arrives", "trip"], cells => {
+pub const connection_columns: [Str; 5] = ["from", "departs", "to", "arrives", "trip"]
+pub const query_columns: [Str; 3] = ["from", "time", "to"]
+
+// Connections as they're listed. Trips are numbered in the order in which they first come up.
+pub data ConnectionRows { connections: List<Connection> = [], trip_ids: Map<Text, TripId> = Map() }
+
+pub fn ConnectionRows.trip_id(edit self, name: Str) -> TripId {
+  unused_id = TripId(@trip_ids.size)
+  @trip_ids.get_or_insert(name, unused_id)
+}
+
+// Adds the rows of a file's next block.
+pub fn ConnectionRows.append(edit self, more: ConnectionRows, block_count: Size) {
+  if @connections.is_empty() {
+    @connections.reserve(more.connections.size * (block_count + 2))
+  }
+
+  ids = more.trip_ids.map((name, _) => @trip_id(name))
+  for connection in more.connections {
+    @connections.push(Connection { ..connection, trip: ids[connection.trip] })
+  }
+}
+
+pub fn read_connections(index: StationIndex, text: Str) -> ConnectionRows {
+  var rows = ConnectionRows {}
+  for_each_row(text, connection_columns, cells => {
     (from, departs) = (index.find(cells[0]), read_time("departs", cells[1]))
     (to, arrives) = (index.find(cells[2]), read_time("arrives", cells[3]))
     if arrives < departs {
       fail InputError { message: "it arrives before it departs (after midnight, write 24:10)" }
     }
 
-    unused_id = TripId(trip_ids.size)
-    trip = trip_ids.get_or_insert(cells[4], unused_id)
-    connections.push(Connection { from, departs, to, arrives, trip })
+    trip = rows.trip_id(cells[4])
+    rows.connections.push(Connection { from, departs, to, arrives, trip })
   })
 
-  Timetable(copy stations, trip_ids.keys(), connections) catch broken {
-    fail InputError { message: describe_break(stations, trip_ids.keys(), broken) }
+  rows
+}
+
+pub fn timetable_of(stations: [Station], take rows: ConnectionRows) -> Timetable {
+  Timetable(copy stations, rows.trip_ids.keys(), take rows.connections) catch broken {
+    fail InputError { message: describe_break(stations, rows.trip_ids.keys(), broken) }
   }
 }
 
 pub fn read_queries(index: StationIndex, text: Str) -> List<Query> {
   var queries = List<Query>()
-  for_each_row(text, ["from", "time", "to"], cells => {
+  for_each_row(text, query_columns, cells => {
     queries.push(read_query(index, cells[0], cells[1], cells[2]))
   })
 
@@ -80,16 +107,25 @@ fn describe_break(stations: [Station], trip_names: [Text], broken: BrokenTrip) -
     + "at {time_text(previous.arrives)}"
 }
 
+// How many cells a row has, and the positions of those that are wanted.
+pub data Layout { width: Size, columns: List<Size> }
+
+pub fn layout_of(header: Str, columns: [Str]) -> Layout {
+  var reader = csv.named_reader(header, ',')
+  Layout { columns: find_columns(edit reader, columns), width: reader.names.size }
+}
+
+fn find_columns(edit reader: csv.Reader, columns: [Str]) -> List<Size> {
+  reader.rename_columns(name => name.trim().lower_ascii())
+  columns.map(column => Size(reader.names.find_where(name => name == column)
+    else fail InputError { message: "the header has no column \"{column}\"" }))
+}
+
 // Passes on each row's cells for these columns, without the spaces around them. None is empty.
 fn for_each_row<n>(text: Str, columns: [Str; n], handle: fn([Str; n]) fails InputError) {
   {
     var reader = csv.named_reader(text, ',')
-    reader.rename_columns(name => name.trim().lower_ascii())
-    positions = columns.map(column => {
-      reader.names.find_where(name => name == column)
-        else fail InputError { message: "the header has no column \"{column}\"" }
-    })
-
+    positions = find_columns(edit reader, columns)
     while reader.next() {
       var cells = columns
       {

@@ -1,7 +1,10 @@
 const stations_text = "station,transfer_minutes\nAsh,2\n\"Elm, North\",1.5\n"
 const header = "from,departs,to,arrives,trip\n"
 
-fn read(text: Str) -> Timetable { read_timetable(read_stations(stations_text), text) }
+fn read(text: Str) -> Timetable {
+  stations = read_stations(stations_text)
+  timetable_of(stations, read_connections(StationIndex(stations), text))
+}
 
 fn stations_error(text: Str) -> Text {
   _ = read_stations(text) catch e { return e.message }

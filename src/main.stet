@@ -1,11 +1,13 @@
-// The command line. This is the only module that reads files or prints.
+// The command line. This is the only module that prints, and only loading.stet reads files.
 import cli
 import cores
 import io
 import system
 import ./batch { Batch }
 import ./bench
-import ./inputs { InputError, StationIndex }
+import ./inputs { InputError }
+import ./loading
+import ./quick_rows { QuickIndex }
 import ./synthetic
 import ./timetable { Timetable }
 
@@ -31,15 +33,10 @@ BenchOptions is cli.Cli
 // What `bench` times if it's given no timetables and no sizes.
 const usual_sizes: List<synthetic.StationCount> = [25, 100, 400, 1600, 6400]
 
-// Reads a file, and puts its name on any mistake that's found in it.
-fn parse_file<T: Owned>(path: Path, parse: fn(Str) -> T fails InputError) -> T {
-  text = io.read_text(path) catch e { fail InputError { message: "{e.unquoted()}" } }
-  parse(text) catch e { fail InputError { message: "{path.text()}: {e.message}" } }
-}
-
-fn load(folder: Path) -> Timetable {
-  stations = parse_file("{folder}/stations.csv", text => inputs.read_stations(text))
-  parse_file("{folder}/connections.csv", text => inputs.read_timetable(stations, text))
+fn load(folder: Path) -> (Timetable, QuickIndex) {
+  stations = loading.stations(folder)
+  index = QuickIndex(stations)
+  (loading.timetable(folder, stations, index), index)
 }
 
 fn print_answers(batch: Batch) {
@@ -63,7 +60,7 @@ fn measure(name: Str, take timetable: Timetable, options: BenchOptions) -> bench
 
 fn print_timings(folders: [cli.File], options: BenchOptions) {
   // Timing is slow, so every timetable is read before the first is timed.
-  timetables = folders.map(folder => (copy folder.text(), load(folder.path())))
+  timetables = folders.map(folder => (copy folder.text(), load(folder.path()).0))
   var rows = List<bench.Measurement>()
   for (name, timetable) in take timetables { rows.push(measure(name, timetable, options)) }
 
@@ -83,14 +80,13 @@ fn print_timings(folders: [cli.File], options: BenchOptions) {
 fn run(command: Command) {
   match command {
     :route(folder, from, time, to) => {
-      timetable = load(folder.path())
-      query = inputs.read_query(StationIndex(timetable.stations), from, time, to)
+      (timetable, index) = load(folder.path())
+      query = inputs.read_query(index.plain, from, time, to)
       print_answers(Batch(timetable, [query]))
     }
     :batch(folder, file) => {
-      timetable = load(folder.path())
-      index = StationIndex(timetable.stations)
-      queries = parse_file(file.path(), text => inputs.read_queries(index, text))
+      (timetable, index) = load(folder.path())
+      queries = loading.queries(file.path(), index)
       print_answers(Batch(timetable, queries))
     }
     :bench(folders, options) => print_timings(folders, options)

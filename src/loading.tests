@@ -1,0 +1,62 @@
+import sim
+import system { FakeDisk }
+import ./csv_samples { damage, random_csv, sample_stations }
+import ./timetable { Connection }
+
+with Fs, Disk, FileInfo, FileControl = FakeDisk.new()
+
+// With blocks this large, a file is read whole.
+const whole = 1 << 30
+
+fn write_sample(path: Path, columns: [Str], row_count: Size) {
+  var bytes = random_csv(columns, row_count, Sim.below(2) == 0).into_bytes()
+  for _ in 0..Sim.below(3) { damage(edit bytes, 0) }
+  io.make_folders("day")
+  io.save(path, bytes)
+}
+
+type Outcome<T> = loaded(T) | refused(Text)
+
+fn timetable_by(block_bytes: Size) -> Outcome<(List<Text>, List<Connection>)> {
+  index = QuickIndex(sample_stations())
+  loaded = timetable("day", sample_stations(), index, block_bytes) catch e {
+    return :refused(e.message)
+  }
+
+  :loaded((loaded.trip_names, loaded.connections))
+}
+
+fn queries_by(block_bytes: Size) -> Outcome<List<Query>> {
+  index = QuickIndex(sample_stations())
+  :loaded(queries("day/q.csv", index, block_bytes) catch e { return :refused(e.message) })
+}
+
+test "a timetable is read or refused in the same way, however it's cut" (size: u8) {
+  write_sample("day/connections.csv", inputs.connection_columns, size % 10)
+  expect timetable_by(40 + Sim.below(200)) == timetable_by(whole)
+}
+
+test "queries are read or refused in the same way, however they're cut" (size: u8) {
+  write_sample("day/q.csv", inputs.query_columns, size % 10)
+  expect queries_by(24 + Sim.below(200)) == queries_by(whole)
+}
+
+fn count_by_blocks(text: Str) -> Int? {
+  io.save("q.csv", text) catch _ { panic("the fake disk has room") }
+  fold_blocks(
+    "q.csv",
+    inputs.query_columns,
+    usual_block_bytes,
+    0,
+    (_, _, block) => block.bytes[..block.size].count(byte => byte == '\n'),
+    (edit total, take count, _) => { total += count },
+  )
+}
+
+test "every line of a large file is in one block, even a last one with no line feed" {
+  expect count_by_blocks("from,time,to\n" + "A,8:00,A\n".repeat(15_000) + "A,8:00,A") == 15_001
+}
+
+test "a file with a line that doesn't fit in a block is left to be read whole" {
+  expect count_by_blocks("from,time,to\nA,8:00,A" + " ".repeat(70_000) + "\n") is none
+}

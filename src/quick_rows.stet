@@ -1,0 +1,188 @@
+// Reads the usual kind of CSV row quickly. It gives up on quotes, blank lines and mistakes, and
+// leaves those to inputs.stet. Whatever it does read, it reads in the same way.
+import masks
+import ./inputs { ConnectionRows, Layout, StationIndex }
+import ./journey { Query }
+import ./times { Seconds }
+import ./timetable { Connection, Station, StationId, TripId }
+
+// Positions in a block fit in 16 bits.
+pub const most_block_bytes = 0xffff - spare_bytes
+
+// Bytes are read in whole vectors and words, so a block has this many after its end.
+pub const spare_bytes = 64
+
+// Whole lines of valid UTF-8, which are the first `size` bytes. The last ends in a line feed too.
+pub data Block { bytes: [u8], size: Size } where size + spare_bytes <= bytes.size
+
+data Cell { start: Size, end: Size }
+
+pub fn read_queries(stations: QuickIndex, layout: Layout, block: Block) -> List<Query>? {
+  ends = try cell_ends(block, layout.width)
+  [from, time, to] = layout.columns else panic("a query has three columns")
+  var queries = List<Query>()
+  queries.reserve_exact(ends.size / layout.width)
+  for row in 0..ends.size - 1 by layout.width {
+    queries.push(Query {
+      origin: try stations.find(block, cell_at(block, ends, row + from)),
+      start: try read_time(block, cell_at(block, ends, row + time)),
+      destination: try stations.find(block, cell_at(block, ends, row + to)),
+    })
+  }
+
+  queries
+}
+
+pub fn read_connections(stations: QuickIndex, layout: Layout, block: Block) -> ConnectionRows? {
+  ends = try cell_ends(block, layout.width)
+  [from, leaves, to, reaches, name] = layout.columns else panic("a connection has five columns")
+  var rows = ConnectionRows {}, trip_name = block.bytes[..0], trip: TripId = 0
+  rows.connections.reserve_exact(ends.size / layout.width)
+  for row in 0..ends.size - 1 by layout.width {
+    departs = try read_time(block, cell_at(block, ends, row + leaves))
+    arrives = try read_time(block, cell_at(block, ends, row + reaches))
+    cell = cell_at(block, ends, row + name)
+    if arrives < departs or cell.start == cell.end { return none }
+
+    // A trip's rows are often together.
+    if block.bytes[cell.start..cell.end] != trip_name {
+      trip_name = block.bytes[cell.start..cell.end]
+      trip = rows.trip_id(try trip_name.utf8())
+    }
+
+    rows.connections.push(Connection {
+      from: try stations.find(block, cell_at(block, ends, row + from)),
+      departs,
+      to: try stations.find(block, cell_at(block, ends, row + to)),
+      arrives,
+      trip,
+    })
+  }
+
+  rows
+}
+
+// Returns 0, and then the position after each cell's comma or line feed. Returns none unless every
+// line has `width` cells, with no quotes, and with no carriage return except at its end.
+simd fn cell_ends(block: Block, width: Size) -> List<u16>? {
+  require block.size <= most_block_bytes
+
+  var ends = List<u16>.filled(block.size + 65, 0), count = 1, line_count = 0
+  var unusual: u64 = 0, after_return: u64 = 0
+  for at in 0..block.size by 64 {
+    bytes = block.bytes[at..at + 64]
+    inside = u64.max_value() >> max(at + 64 - block.size, 0)
+    feeds = masks.bitmask_x64(k => bytes[k] == '\n') & inside
+    returns = masks.bitmask_x64(k => bytes[k] == '\r') & inside
+    unusual |= masks.bitmask_x64(k => bytes[k] == '"') & inside
+    unusual |= ((returns <<% 1) | after_return) & ~feeds
+    after_return = returns >> 63
+    line_count += feeds.count_ones()
+
+    // Writing eight at a time, even if there are fewer, saves a branch that's hard to predict.
+    var separators = feeds | (masks.bitmask_x64(k => bytes[k] == ',') & inside), next = count
+    count += separators.count_ones()
+    while next < count {
+      edit eight = ends[next..next + 8]
+      for k in 0..8 {
+        eight[k] = u16(at + separators.trailing_zeros() + 1)
+        separators = masks.clear_first_set_bit(separators)
+      }
+
+      next += 8
+    }
+  }
+
+  if unusual != 0 or count - 1 != line_count * width { return none }
+  for line in 1..=line_count {
+    if block.bytes[ends[line * width] - 1] != '\n' { return none }
+  }
+
+  ends.truncate(count)
+  ends
+}
+
+// Leaves out the spaces around it, as `trim` does.
+inline fn cell_at(block: Block, ends: [u16], at: Size) -> Cell {
+  var start: Size = ends[at], end: Size = ends[at + 1] - 1
+  while start < end and block.bytes[end - 1] <= ' ' and is_trimmed(block.bytes[end - 1]) {
+    end -= 1
+  }
+
+  while start < end and block.bytes[start] <= ' ' and is_trimmed(block.bytes[start]) { start += 1 }
+  Cell { start, end }
+}
+
+const trimmed = ascii_set_where(c => [c].trim().is_empty())
+
+inline fn is_trimmed(byte: u8) -> Bool { trimmed.has(byte) }
+
+// HH:MM and HH:MM:SS are read as one word.
+inline fn read_time(block: Block, cell: Cell) -> Seconds? {
+  size = cell.end - cell.start
+  if size != 5 and size != 8 {
+    return times.parse_time(try block.bytes[cell.start..cell.end].utf8())
+  }
+
+  // Each byte becomes its digit, or 0 for a colon or for seconds that aren't there. Adding then
+  // sets the top bit of one that's above its limit.
+  word = (block.bytes.load_le64(cell.start) ^ zero_time) & (u64.max_value() >> (64 - 8 * size))
+  if (word | (word +% headroom)) & 0x8080_8080_8080_8080 != 0 {
+    return times.parse_time(try block.bytes[cell.start..cell.end].utf8())
+  }
+
+  pairs = word *% 10 +% (word >> 8)
+  Seconds((pairs & 0xff) * 3600 + ((pairs >> 24) & 0xff) * 60 + ((pairs >> 48) & 0xff))
+}
+
+const zero_time = "00:00:00".bytes.load_le64(0)
+const headroom = 0x7f7f_7f7f_7f7f_7f7f - ("99:59:59".bytes.load_le64(0) ^ zero_time)
+
+// A name of up to this many bytes is compared as three words, padded with zeros.
+const short_name = 24
+
+data Key { words: [u64; 3], size: Size }
+
+// Finds most stations by one comparison, and the rest by the plain index.
+pub type QuickIndex { pub readonly plain: StationIndex, keys: List<Key>, slots: List<StationId> }
+
+pub fn QuickIndex.new(stations: [Station]) -> QuickIndex {
+  var slots = List<StationId>.filled(1 << (16 * stations.size).bit_width(), 0)
+  keys = stations.map(station => {
+    var padded = [u8(0); short_name]
+    start = station.name.bytes.first_items(short_name)
+    padded[..start.size].copy_from(start)
+    key_of(padded, station.name.size)
+  })
+
+  for id, key in keys { slots[key.slot(slots.size)] = StationId(id) }
+  QuickIndex { plain: StationIndex(stations), keys, slots }
+}
+
+inline fn QuickIndex.find(self, block: Block, cell: Cell) -> StationId? {
+  key = key_of(block.bytes[cell.start..cell.start + short_name], cell.end - cell.start)
+  id = @slots[key.slot(@slots.size)]
+  if key.size <= short_name and @keys.get(id) == key { return id }
+  @plain.get(try block.bytes[cell.start..cell.end].utf8())
+}
+
+const name_masks = List.filled_by(short_name + 1, size => {
+  var mask = [u8(0); short_name]
+  mask[..size].fill(0xff)
+  [mask.load_le64(0), mask.load_le64(8), mask.load_le64(16)]
+})
+
+inline fn key_of(bytes: [u8], size: Size) -> Key {
+  mask = name_masks[min(size, short_name)]
+  words = [
+    bytes.load_le64(0) & mask[0],
+    bytes.load_le64(8) & mask[1],
+    bytes.load_le64(16) & mask[2],
+  ]
+  Key { words, size }
+}
+
+inline fn Key.slot(self, slot_count: Size) -> Size {
+  mixed = @words[0] ^ (@words[1] *% 0xff51_afd7_ed55_8ccd) ^ (@words[2] *% 0xc4ce_b9fe_1a85_ec53)
+  Size(((mixed ^ (mixed >> 32)) *% 0x9e37_79b9_7f4a_7c15).mul_high(u64(slot_count)))
+}
