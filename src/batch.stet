@@ -55,7 +55,7 @@ fn prepare(timetable: Frozen<Timetable>, queries: [Query]) -> Progress {
 
   ((by_start, scanned), (graph, reduced)) = parallel.both_complete(
     () => {
-      by_start = order.by_time(queries.size, at => queries[at].start)
+      by_start = order.by_time(queries, query => query.start)
       scanned = wide_scan.arrivals(timetable, queries, by_start)
       (by_start, scanned)
     },

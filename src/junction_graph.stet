@@ -6,6 +6,7 @@
 part junction_rides
 
 import ./junctions
+import ./order
 import ./station_graph { Edge, StationGraph }
 import ./timetable { StationId, Timetable }
 
@@ -115,16 +116,16 @@ fn JunctionGraph.add_calls(edit self, graph: StationGraph) {
 
 // Returns each event's time, or none if there are too many. The first stands for a query's start.
 fn JunctionGraph.add_events(edit self, timetable: Timetable, graph: StationGraph) -> List<u32>? {
-  var order = List.filled_by(@calls.size, at => {
+  unsorted = List.filled_by(@calls.size, at => {
     arrival = graph.arrivals[@calls[at].arrival]
     (arrival.time + timetable.stations[arrival.station].transfer, u32(at))
   })
 
-  order.sort_by_int(((ready, at)) => Int(ready) * most_junctions + @calls[at].junction)
+  sorted = order.by_two_times(unsorted, ((ready, _)) => ready, ((_, at)) => @calls[at].junction)
 
   var times: List<u32> = [0]
   @event_junctions.push(JunctionId.max_value())
-  for (ready, at) in order {
+  for (ready, at) in sorted {
     junction = @calls[at].junction
     if times.last() != ready or @event_junctions.last() != junction {
       if times.size == no_event { return none }

@@ -1,8 +1,61 @@
-// Sorts positions by time, which moves less memory than sorting the items would.
+// Sorts by time. A day has few enough seconds to count the items at each, which is quicker than
+// comparing them.
 
-// Returns the positions from 0 to `count`, in order of their times. Ties stay in order.
-pub fn by_time(count: Size, time_of: fn(Int) -> u32) -> List<u32> {
-  var entries = List.filled_by(count, i => (u64(time_of(i)) << 32) | u32(i))
-  entries.sort_by_int(entry => Int(entry >> 32))
-  entries.map(entry => u32.wrap(entry))
+// Returns the positions of the items, in order of their times. Ties stay in order.
+pub fn by_time<T: Plain>(items: [T], time_of: fn(T) -> u32) -> List<u32> {
+  var places = Places.of(items, time_of) else {
+    var positions = List.filled_by(items.size, at => u32(at))
+    positions.sort_by_int(at => time_of(items[at]))
+    return positions
+  }
+
+  var positions = List<u32>.filled(items.size, 0)
+  for at, item in items { positions[places.next(time_of(item))] = u32(at) }
+  positions
+}
+
+// Sorts by one time, and then by another. Ties stay in order.
+pub fn by_two_times<T: Plain>(
+  take items: List<T>,
+  first: fn(T) -> u32,
+  second: fn(T) -> u32,
+) -> List<T> {
+  var places = Places.of(items, first) else {
+    items.sort_by_int(item => (Int(first(item)) - (1 << 31)) * (1 << 32) + second(item))
+    return items
+  }
+
+  var sorted = List.filled(items.size, items[0])
+  for at in by_time(items, second) { sorted[places.next(first(items[at]))] = items[at] }
+  sorted
+}
+
+// For each second, where the next item with that time goes.
+type Places { places: List<u32> }
+
+// Counting stops paying when there are this many seconds for each item.
+const most_seconds_per_item = 8
+
+// Returns none if there are too few items for their times.
+fn Places.of<T: Plain>(items: [T], time_of: fn(T) -> u32) -> Places? {
+  if items.is_empty() { return none }
+  var places = List<u32>()
+  for item in items {
+    time = time_of(item)
+    if time >= places.size {
+      if time >= most_seconds_per_item * items.size { return none }
+      places.grow_to(Int(time) + 1, 0)
+    }
+
+    places[time] += 1
+  }
+
+  var total: u32 = 0
+  for edit place in places { total += replace(edit place, total) }
+  Places { places }
+}
+
+inline fn Places.next(edit self, time: u32) -> Size {
+  @places[time] += 1
+  @places[time] - 1
 }

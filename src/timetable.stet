@@ -1,4 +1,5 @@
 // A day's timetable: its stations, its trips, and its connections in order of departure.
+import ./order
 import ./times { Seconds }
 
 // Positions in a timetable's lists. They have 32 bits, so that a scan reads less memory.
@@ -45,9 +46,22 @@ pub fn Timetable.new(
   require connections.size <= ConnectionId.max_value()
   require connections.all(connection => connection.fits(stations.size, trip_names.size))
 
-  connections.sort_by_int(connection => Int(connection.departs) * (1 << 30) + connection.arrives)
-  check_trips(connections, trip_names.size)
-  Timetable { stations, trip_names, connections }
+  sorted = order.by_two_times(
+    connections,
+    connection => connection.departs,
+    connection => connection.arrives - connection.departs,
+  )
+
+  // The sort isn't proved, and the proofs about a timetable rest on this.
+  if not is_in_order(sorted, stations.size, trip_names.size) { panic("the sort went wrong") }
+  check_trips(sorted, trip_names.size)
+  Timetable { stations, trip_names, connections: sorted }
+}
+
+fn is_in_order(connections: [Connection], station_count: Size, trip_count: Size) -> Bool {
+  connections.size <= ConnectionId.max_value()
+    and connections.all(connection => connection.fits(station_count, trip_count))
+    and connections.is_sorted_by(connection => connection.departs)
 }
 
 fn check_trips(connections: [Connection], trip_count: Size) {

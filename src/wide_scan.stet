@@ -87,7 +87,7 @@ fn Schedule.of(timetable: Timetable, queries: [Query], by_start: [u32]) -> Sched
   connections = timetable.connections[..]
   station_count = timetable.stations.size
   empty_row = try RowId.of(station_count)
-  by_ready = order.by_time(connections.size, at => timetable.ready_after(connections[at]))
+  by_ready = order.by_time(connections, connection => timetable.ready_after(connection))
 
   var last_of_trip = List<ConnectionId>.filled(timetable.trip_names.size, 0)
   for at, connection in connections { last_of_trip[connection.trip] = ConnectionId(at) }

@@ -5,7 +5,7 @@ import ./scan { Scan }
 import ./synthetic
 import ./times { Seconds }
 
-fn by_start(queries: [Query]) -> List<u32> { order.by_time(queries.size, at => queries[at].start) }
+fn by_start(queries: [Query]) -> List<u32> { order.by_time(queries, asked => asked.start) }
 
 fn scan_all(timetable: Timetable, queries: [Query]) -> List<u32>? {
   arrivals(timetable, queries, by_start(queries))
