@@ -49,7 +49,7 @@ pub fn Batch.new(take timetable: Timetable, take queries: List<Query>) -> Batch 
 }
 
 fn prepare(timetable: Frozen<Timetable>, queries: [Query]) -> Progress {
-  if queries.size < least_together or timetable.has_instant_change() {
+  if queries.size < least_together or timetable.has_instant_change {
     return :nothing_yet(Planner.sharing(timetable, StationGraph(timetable)))
   }
 

@@ -27,6 +27,8 @@ pub type Timetable {
   pub readonly stations: List<Station>,
   pub readonly trip_names: List<Text>,
   pub readonly connections: List<Connection>,
+  // Whether a rider can take some connection, change, and leave again, all at one instant.
+  pub readonly has_instant_change: Bool,
 }
   claim @connections.size <= ConnectionId.max_value()
   claim every connection in @connections { connection.fits(@stations.size, @trip_names.size) }
@@ -55,7 +57,11 @@ pub fn Timetable.new(
   // The sort isn't proved, and the proofs about a timetable rest on this.
   if not is_in_order(sorted, stations.size, trip_names.size) { panic("the sort went wrong") }
   check_trips(sorted, trip_names.size)
-  Timetable { stations, trip_names, connections: sorted }
+  has_instant_change = sorted.any(connection => {
+    connection.arrives == connection.departs and stations[connection.to].transfer == 0
+  })
+
+  Timetable { stations, trip_names, connections: sorted, has_instant_change }
 }
 
 fn is_in_order(connections: [Connection], station_count: Size, trip_count: Size) -> Bool {
@@ -88,9 +94,4 @@ pub fn Timetable.count_before(self, time: Int) -> Size {
 // When a rider who gets off this connection can board another trip.
 pub inline fn Timetable.ready_after(self, connection: Connection) -> u32 {
   connection.arrives + @stations[connection.to].transfer
-}
-
-// Whether a rider can take some connection, change, and leave again, all at one instant.
-pub fn Timetable.has_instant_change(self) -> Bool {
-  @connections.any(connection => @ready_after(connection) == connection.departs)
 }

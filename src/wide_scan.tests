@@ -26,8 +26,7 @@ test "the wide scan finds the model's arrivals" (size: u8) {
 test "it finds the plain scan's arrivals when the searches take several passes" {
   timetable = synthetic.network(25, 1)
   queries = random_queries(timetable, 2500, 25 * 3600)
-  schedule = try Schedule.of(timetable, queries, by_start(queries))
-  expect schedule.searches.size > searches_per_pass
+  expect Searches(timetable, queries, by_start(queries)).list.size > searches_per_pass
 
   var scan = Scan(timetable)
   expected = queries.map(asked => u32(scan.journey(timetable, asked)?.arrives else unreached))
