@@ -5,12 +5,11 @@ import ./journey { Journey, Leg, Query, follows_rules }
 import ./junction_graph { JunctionGraph }
 import ./junction_search
 import ./labels { unreached }
-import ./order
 import ./planner { Planner }
 import ./report { Page, Report }
 import ./station_graph { StationGraph }
 import ./timetable { Timetable }
-import ./wide_scan
+import ./wide_scan { Scanned }
 
 // With fewer queries than this, it's quicker not to prepare for answering them together.
 const least_together = 256
@@ -53,12 +52,8 @@ fn prepare(timetable: Frozen<Timetable>, queries: [Query]) -> Progress {
     return :nothing_yet(Planner.sharing(timetable, StationGraph(timetable)))
   }
 
-  ((by_start, scanned), (graph, reduced)) = parallel.both_complete(
-    () => {
-      by_start = order.by_time(queries, query => query.start)
-      scanned = wide_scan.arrivals(timetable, queries, by_start)
-      (by_start, scanned)
-    },
+  (scanned, (graph, reduced)) = parallel.both_complete(
+    () => wide_scan.scan(timetable, queries),
     () => {
       graph = StationGraph(timetable)
       reduced = JunctionGraph.of(timetable, graph, steps_per_edge * graph.edges.size * queries.size)
@@ -66,11 +61,12 @@ fn prepare(timetable: Frozen<Timetable>, queries: [Query]) -> Progress {
     },
   )
 
-  arrivals = take scanned else return :nothing_yet(Planner.sharing(timetable, graph))
+  Scanned { arrivals, sequence } =
+    take scanned else return :nothing_yet(Planner.sharing(timetable, graph))
   junctions = reduced else return :scanned(Planner.sharing(timetable, graph), arrivals)
 
   // Queries that start together read the same rows, so those stay in the cache.
-  runs = by_start.chunks(queries_per_run).list()
+  runs = sequence.chunks(queries_per_run).list()
   found = parallel.map(
     runs,
     run => junction_search.journeys(
@@ -82,16 +78,16 @@ fn prepare(timetable: Frozen<Timetable>, queries: [Query]) -> Progress {
     ),
   )
 
-  :searched(arrivals, FoundLegs(by_start, found))
+  :searched(arrivals, FoundLegs(sequence, found))
 }
 
-fn FoundLegs.new(by_start: [u32], take found: List<junction_search.Journeys>) -> FoundLegs {
+fn FoundLegs.new(sequence: [u32], take found: List<junction_search.Journeys>) -> FoundLegs {
   var runs = List<List<Leg>>()
-  var places = List.filled(by_start.size, Place { run: 0, first: 0, end: 0 })
+  var places = List.filled(sequence.size, Place { run: 0, first: 0, end: 0 })
   for journeys in take found {
     var first: u32 = 0
     for i, end in journeys.ends {
-      places[by_start[runs.size * queries_per_run + i]] = Place { run: u32(runs.size), first, end }
+      places[sequence[runs.size * queries_per_run + i]] = Place { run: u32(runs.size), first, end }
       first = end
     }
 

@@ -14,7 +14,7 @@ import ./station_graph { StationGraph }
 import ./timetable { Timetable }
 
 // This many searches take turns, so that one works while the others' rows are fetched.
-const group_size = 16
+const slot_count = 16
 
 // What a search knows about `lanes` junctions. If one has been reached, `earliest` is the event
 // there, and `via` is the event where that ride was boarded. Otherwise `via` is `no_event`, and
@@ -35,8 +35,8 @@ type Searches {
   first_rides: List<Stretch>,  // for each slot, the best ride from its origin to each junction
 }
 
-// Each query has a deadline, which may be `unreached`. It's quickest if the queries start at about
-// the same time.
+// Each query has a deadline, which may be `unreached`. Queries in a row share a search if they have
+// the same trains to choose from at their origin.
 pub fn journeys(
   timetable: Timetable,
   graph: StationGraph,
@@ -49,26 +49,39 @@ pub fn journeys(
     graph,
     junctions,
     width,
-    labels: List.filled(group_size * width, no_labels),
-    first_rides: List.filled(group_size * width * lanes, Stretch { first: 0, last: 0 }),
+    labels: List.filled(slot_count * width, no_labels),
+    first_rides: List.filled(slot_count * width * lanes, Stretch { first: 0, last: 0 }),
   }
 
-  var stretches = List<Stretch>(), ends = List<u32>()
-  for first in 0..queries.size by group_size {
-    group = queries[first..].first_items(group_size)
+  var stretches = List<Stretch>(), ends = List<u32>(), groups = List<(Size, Size)>(), next = 0
+  while next < queries.size {
+    groups.clear()
     searches.labels.fill(no_labels)
-    for slot, query in group { searches.leave_origin(slot, query) }
-    for slot, query in group {
-      transfer = timetable.stations[query.destination].transfer
-      ready_by = deadlines[first + slot].saturating_add(transfer)
-      bounds = junctions.bounds_to(query.destination)
-      set_deadlines(junctions, bounds, ready_by, edit searches.labels.chunk(slot, width))
+    while next < queries.size and groups.size < slot_count {
+      (first, origin) = (next, queries[next].origin)
+      (earliest, latest) = searches.leave_origin(groups.size, queries[first])
+      while queries.get(next) is some(query)
+          and query.origin == origin
+          and earliest <= query.start <= latest {
+        for at in 0..width { junctions.bounds_to(query.destination).prefetch(at * lanes) }
+        junctions.rides_to[query.destination].prefetch(0)
+        next += 1
+      }
+
+      groups.push((first, next))
     }
 
-    settle_all(junctions, edit searches.labels, width, group.size)
-    for slot, query in group {
-      searches.add_journey(slot, query, edit stretches)
-      ends.push(u32(stretches.size))
+    for slot, (first, end) in groups {
+      edit labels = searches.labels.chunk(slot, width)
+      set_deadlines(timetable, junctions, queries[first..end], deadlines[first..end], edit labels)
+    }
+
+    settle_all(junctions, edit searches.labels, width, groups.size)
+    for slot, (first, end) in groups {
+      for query in queries[first..end] {
+        searches.add_journey(slot, query, edit stretches)
+        ends.push(u32(stretches.size))
+      }
     }
   }
 
@@ -80,16 +93,21 @@ pub fn journeys(
   Journeys { legs, ends }
 }
 
-// Rides the next trip of each line from the origin.
-fn Searches.leave_origin(edit self, slot: Size, query: Query) {
+// Rides the next trip of each line from the origin. Returns the first and the last time at which
+// those are the next trips.
+fn Searches.leave_origin(edit self, slot: Size, query: Query) -> (u32, u32) {
   edit labels = @labels.chunk(slot, @width)
   edit first_rides = @first_rides.chunk(slot, @width * lanes)
   if @junctions.junction_at[query.origin] is some(junction) {
     labels[junction / lanes].earliest[junction % lanes] = query_start
   }
 
+  var since: u32 = 0, until = u32.max_value()
   for edge in @graph.edges_from[query.origin] {
-    trip = @graph.next_trip(edge, query.start) else continue
+    departures = @graph.departure_times(edge)
+    trip = departures.partition_point(departs => departs < query.start)
+    if trip > 0 { since = max(since, departures[trip - 1] + 1) }
+    until = min(until, departures.get(trip) else continue)
     first = u32(@graph.arrival_index(edge, trip))
     for call in @junctions.calls_after(edge, trip) {
       edit earliest = labels[call.junction / lanes].earliest[call.junction % lanes]
@@ -99,23 +117,33 @@ fn Searches.leave_origin(edit self, slot: Size, query: Query) {
       }
     }
   }
+
+  (since, until)
 }
 
 // Rules out the events that are too late, and marks the junctions that the origin's rides reach.
 simd fn set_deadlines(
+  timetable: Timetable,
   junctions: JunctionGraph,
-  bounds: [u16],
-  ready_by: u32,
+  queries: [Query],
+  deadlines: [u32],
   edit labels: [Labels],
 ) {
   simd.enable_gathers()
   events_by_span = junctions.events_by_span[..span_count]
   for at, edit part in labels {
-    least_times = bounds[at * lanes..at * lanes + lanes]
+    var latest = [u32(0); lanes]
+    for i, query in queries {
+      ready_by = deadlines[i].saturating_add(timetable.stations[query.destination].transfer)
+      bounds = junctions.bounds_to(query.destination)[at * lanes..at * lanes + lanes]
+      for k in 0..lanes {
+        latest[k] = max(latest[k], ready_by.saturating_sub(bounds[k]))
+      }
+    }
+
     var spans = [u32(0); lanes], limits = [u32(0); lanes]
     for k in 0..lanes {
-      latest = ready_by.saturating_sub(least_times[k])
-      spans[k] = min(latest >> junctions.span_bits, span_count - 1)
+      spans[k] = min(latest[k] >> junctions.span_bits, span_count - 1)
     }
 
     for k in 0..lanes { limits[k] = events_by_span[spans[k] % span_count] }
@@ -146,7 +174,7 @@ data Running { first_labels: u32, event: EventId = query_start, row: u32 = 0 }
 // Runs the first `count` searches until they have no junction left to settle.
 simd fn settle_all(junctions: JunctionGraph, edit labels: [Labels], width: Size, count: Size) {
   (rows, event_rows) = (junctions.rows[..], junctions.event_rows[..])
-  var running = [Running { first_labels: 0 }; group_size], left = count
+  var running = [Running { first_labels: 0 }; slot_count], left = count
   for slot in 0..count { running[slot].first_labels = u32(slot * width) }
   while left > 0 {
     var kept = 0

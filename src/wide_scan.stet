@@ -24,19 +24,23 @@ data Search { connection: ConnectionId, goals_end: u32 }
 
 data Goal { query: u32, destination: StationId }
 
-// The searches are in order of their connections.
-type Searches { list: List<Search> = [], goals: List<Goal> = [] }
+// The searches are in order of their connections. A query is among `others` if it's already at its
+// destination, or if nothing more leaves its origin.
+type Searches { list: List<Search> = [], goals: List<Goal> = [], others: List<u32> = [] }
+
+pub data Scanned {
+  arrivals: List<u32>,  // each query's earliest, or `unreached`
+  // The queries' positions, roughly in order of time. Those that shared a search are together.
+  sequence: List<u32>,
+}
 
 const end_of_list: u32 = 0xffff_ffff
 
-// Returns each query's earliest arrival, or `unreached`. `by_start` has their positions in order of
-// time. Returns none if the timetable has instant changes, or needs more rows than there are ids.
-pub fn arrivals(timetable: Timetable, queries: [Query], by_start: [u32]) -> List<u32>? {
+// Returns none if the timetable has instant changes, or needs more rows than there are ids.
+pub fn scan(timetable: Timetable, queries: [Query]) -> Scanned? {
   if timetable.has_instant_change { return none }
-  (planned, searches) = parallel.both_complete(
-    () => Schedule.of(timetable),
-    () => Searches(timetable, queries, by_start),
-  )
+  (planned, searches) =
+    parallel.both_complete(() => Schedule.of(timetable), () => Searches(timetable, queries))
 
   schedule = try planned
   passes = parallel.filled_by(searches.list.size.ceil_div(searches_per_pass), pass => {
@@ -63,11 +67,11 @@ pub fn arrivals(timetable: Timetable, queries: [Query], by_start: [u32]) -> List
     }
   }
 
-  times
+  Scanned { arrivals: times, sequence: searches.goals.map(found => found.query) + searches.others }
 }
 
-// A query has no goal if it's already at its destination, or if nothing more leaves its origin.
-fn Searches.new(timetable: Timetable, queries: [Query], by_start: [u32]) -> Searches {
+fn Searches.new(timetable: Timetable, queries: [Query]) -> Searches {
+  by_start = order.by_time(queries, query => query.start)
   var searches = Searches {}, started = 0
   searches.goals.reserve_exact(queries.size)
 
@@ -77,7 +81,9 @@ fn Searches.new(timetable: Timetable, queries: [Query], by_start: [u32]) -> Sear
   for at, connection in timetable.connections {
     while by_start.get(started) is some(id) and queries[id].start <= connection.departs {
       queries.prefetch(by_start.get(started + prefetch_distance) else id)
-      if queries[id].origin != queries[id].destination {
+      if queries[id].origin == queries[id].destination {
+        searches.others.push(id)
+      } else {
         next_waiting[started] = replace(edit waiting[queries[id].origin], u32(started))
       }
 
@@ -93,6 +99,15 @@ fn Searches.new(timetable: Timetable, queries: [Query], by_start: [u32]) -> Sear
     }
 
     searches.list.push(Search { connection: ConnectionId(at), goals_end: u32(searches.goals.size) })
+  }
+
+  searches.others.extend(by_start[started..])
+  for first in waiting {
+    var next = first
+    while next != end_of_list {
+      searches.others.push(by_start[next])
+      next = next_waiting[next]
+    }
   }
 
   searches

@@ -5,10 +5,13 @@ import ./scan { Scan }
 import ./synthetic
 import ./times { Seconds }
 
-fn by_start(queries: [Query]) -> List<u32> { order.by_time(queries, asked => asked.start) }
-
 fn scan_all(timetable: Timetable, queries: [Query]) -> List<u32>? {
-  arrivals(timetable, queries, by_start(queries))
+  Scanned { arrivals, sequence } = try scan(timetable, queries)
+  if sequence.sorted() != List.filled_by(queries.size, at => u32(at)) {
+    panic("every query should be in the sequence once")
+  }
+
+  arrivals
 }
 
 test "the wide scan finds the model's arrivals" (size: u8) {
@@ -26,10 +29,10 @@ test "the wide scan finds the model's arrivals" (size: u8) {
 test "it finds the plain scan's arrivals when the searches take several passes" {
   timetable = synthetic.network(25, 1)
   queries = random_queries(timetable, 2500, 25 * 3600)
-  expect Searches(timetable, queries, by_start(queries)).list.size > searches_per_pass
+  expect Searches(timetable, queries).list.size > searches_per_pass
 
-  var scan = Scan(timetable)
-  expected = queries.map(asked => u32(scan.journey(timetable, asked)?.arrives else unreached))
+  var plain = Scan(timetable)
+  expected = queries.map(asked => u32(plain.journey(timetable, asked)?.arrives else unreached))
   expect scan_all(timetable, queries) == expected
 }
 
