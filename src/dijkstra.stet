@@ -60,16 +60,21 @@ inline fn Dijkstra.ride_next_trip(
   if not (departures.last() is some(latest) and latest >= ready) { return }
   trip = departures.partition_point(departs => departs < ready)
 
-  arrivals = @graph.onward_arrivals(edge, trip)
-  for hop, arrival in arrivals {
-    if arrival.time >= deadline or @ridden[edge.id + hop] <= trip { return }
+  first = @graph.arrival_index(edge, trip)
+  for hop, arrives in @graph.onward_arrivals(edge, trip) {
+    if arrives >= deadline or @ridden[edge.id + hop] <= trip { return }
     @ridden[edge.id + hop] = u32(trip)
 
-    next_ready = arrival.time + timetable.stations[arrival.station].transfer
-    if next_ready < @labels.ready[arrival.station] {
-      @labels.ready[arrival.station] = next_ready
-      @labels.via[arrival.station] = Leg { first: arrivals[0].connection, last: arrival.connection }
-      @queue.push(queue_entry(next_ready, arrival.station), (a, b) => a < b)
+    station = @graph.stops[edge.id + hop]
+    next_ready = arrives + timetable.stations[station].transfer
+    if next_ready < @labels.ready[station] {
+      @labels.ready[station] = next_ready
+      @labels.via[station] = Leg {
+        first: @graph.connections[first],
+        last: @graph.connections[first + hop],
+      }
+
+      @queue.push(queue_entry(next_ready, station), (a, b) => a < b)
     }
   }
 }

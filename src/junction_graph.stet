@@ -117,8 +117,8 @@ fn JunctionGraph.add_calls(edit self, graph: StationGraph) {
 // Returns each event's time, or none if there are too many. The first stands for a query's start.
 fn JunctionGraph.add_events(edit self, timetable: Timetable, graph: StationGraph) -> List<u32>? {
   unsorted = List.filled_by(@calls.size, at => {
-    arrival = graph.arrivals[@calls[at].arrival]
-    (arrival.time + timetable.stations[arrival.station].transfer, u32(at))
+    transfer = timetable.stations[@stations[@calls[at].junction]].transfer
+    (graph.arrivals[@calls[at].arrival] + transfer, u32(at))
   })
 
   sorted = order.by_two_times(unsorted, ((ready, _)) => ready, ((_, at)) => @calls[at].junction)

@@ -92,8 +92,8 @@ fn JunctionGraph.ride_lengths(
     for edge in graph.edges_from[station] {
       var least = List.filled(edge.hops_left, u32.max_value())
       for trip, departs in graph.departure_times(edge) {
-        for hop, arrival in graph.onward_arrivals(edge, trip) {
-          least[hop] = min(least[hop], arrival.time - departs)
+        for hop, arrives in graph.onward_arrivals(edge, trip) {
+          least[hop] = min(least[hop], arrives - departs)
         }
       }
 

@@ -86,8 +86,8 @@ pub fn journeys(
   }
 
   legs = stretches.map(stretch => Leg {
-    first: graph.arrivals[stretch.first].connection,
-    last: graph.arrivals[stretch.last].connection,
+    first: graph.connections[stretch.first],
+    last: graph.connections[stretch.last],
   })
 
   Journeys { legs, ends }
@@ -186,6 +186,7 @@ simd fn settle_all(junctions: JunctionGraph, edit labels: [Labels], width: Size,
       // A search that has finished is written too, and then overwritten, to save a branch.
       is_running = next < event_rows.size
       next_row = event_rows[if is_running { next } else { 0 }]
+      for at in 0..=width { rows.prefetch(next_row + at * lanes) }
       running[kept] = Running { first_labels, event: EventId.wrap(next), row: next_row }
       kept += Int(is_running)
     }
@@ -228,7 +229,7 @@ data Best {
 
 // Of two rides that arrive together, the plain search keeps the one that it tried first.
 inline fn Best.consider(edit self, graph: StationGraph, event: EventId, stretch: Stretch) {
-  arrives = graph.arrivals[stretch.last].time
+  arrives = graph.arrivals[stretch.last]
   if arrives < @arrives or (arrives == @arrives and event < @event) {
     self = Best { arrives, event, stretch }
   }

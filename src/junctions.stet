@@ -60,6 +60,6 @@ fn is_as_good_aboard(
   departures = graph.departure_times(outward)
   transfer = timetable.stations[inward.to].transfer
   every trip in 1..inward.trip_count {
-    departures[trip - 1] < graph.onward_arrivals(inward, trip)[0].time + transfer
+    departures[trip - 1] < graph.onward_arrivals(inward, trip)[0] + transfer
   }
 }

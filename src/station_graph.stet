@@ -18,16 +18,16 @@ pub type Edge {
 
 pub fn Edge.is_first(self) -> Bool { @hops_left == @hop_count }
 
-pub data Arrival { station: StationId, time: Seconds, connection: ConnectionId }
-
 pub type StationGraph {
+  pub readonly edges: List<Edge> = [],
   pub readonly edges_from: List<List<Edge>>,
   pub readonly edges_into: List<List<u32>>,  // their ids
-  pub readonly edges: List<Edge> = [],
-  // The two lists are in different orders, so that each is read from adjacent memory: a search
-  // looks through one edge's departures, and then follows one trip's arrivals.
+  pub readonly stops: List<StationId> = [],  // where each edge ends, for a search to read quickly
+  // Departures and arrivals are in different orders, so that each is read from adjacent memory: a
+  // search looks through one edge's departures, and then follows one trip's arrivals.
   departures: List<Seconds> = [],
-  pub readonly arrivals: List<Arrival> = [],
+  pub readonly arrivals: List<Seconds> = [],
+  pub readonly connections: List<ConnectionId> = [],  // for each arrival
 }
 
 pub fn StationGraph.new(timetable: Timetable) -> StationGraph {
@@ -36,6 +36,9 @@ pub fn StationGraph.new(timetable: Timetable) -> StationGraph {
     edges_into: List.filled(timetable.stations.size, []),
   }
 
+  graph.departures.reserve_exact(timetable.connections.size)
+  graph.arrivals.reserve_exact(timetable.connections.size)
+  graph.connections.reserve_exact(timetable.connections.size)
   for line in lines.group_trips(timetable) { graph.add_line(timetable, line.trips) }
   graph
 }
@@ -57,14 +60,13 @@ fn StationGraph.add_line(edit self, timetable: Timetable, trips: [lines.Trip]) {
     @edges.push(edge)
     @edges_from[edge.from].push(edge)
     @edges_into[edge.to].push(edge.id)
+    @stops.push(edge.to)
     for trip in trips { @departures.push(timetable.connections[trip[hop]].departs) }
   }
 
   for trip in trips {
-    for id in trip {
-      connection = timetable.connections[id]
-      @arrivals.push(Arrival { station: connection.to, time: connection.arrives, connection: id })
-    }
+    @connections.extend(trip)
+    for id in trip { @arrivals.push(timetable.connections[id].arrives) }
   }
 }
 
@@ -74,8 +76,8 @@ pub inline fn StationGraph.departure_times(self, edge: Edge) -> [Seconds] {
   @departures[first..first + edge.trip_count]
 }
 
-// Where one of the line's trips calls, from the end of this edge to the end of the line.
-pub inline fn StationGraph.onward_arrivals(self, edge: Edge, trip: Size) -> [Arrival] {
+// When one of the line's trips arrives, from the end of this edge to the end of the line.
+pub inline fn StationGraph.onward_arrivals(self, edge: Edge, trip: Size) -> [Seconds] {
   first = @arrival_index(edge, trip)
   @arrivals[first..first + edge.hops_left]
 }
