@@ -1,11 +1,11 @@
 // The station graph, reduced to its junctions, with each ride between them worked out in advance.
 //
-// A rider is only ever ready at a junction at certain times, when a train has come in and the
-// transfer time is over. Those are the graph's events. Each has a row, which gives the earliest
-// event at every junction that one more ride leads to.
+// An event is a time and a station at which a train has come in, its transfer time is over, and a
+// change may be useful. A junction is a station that has events. Each event has a row, which gives
+// the earliest event at every junction that one more ride leads to.
 part junction_rides
 
-import ./junctions
+import ./changes
 import ./order
 import ./station_graph { Edge, StationGraph }
 import ./timetable { StationId, Timetable }
@@ -33,7 +33,8 @@ const most_rides = 1 << 21
 pub const span_count = 4096
 type SpanBits = Int where 0 <= it < 32
 
-// A trip's call at a junction. `arrival` is its position among the station graph's.
+// A trip's call at a junction, which may have no event. `arrival` is its position among the station
+// graph's.
 pub data Call { junction: JunctionId, event: EventId, arrival: u32 }
 
 // The first trip's calls after an edge, as positions in `calls`.
@@ -59,7 +60,8 @@ pub type JunctionGraph {
 // Returns none if building it would take much more than `budget` steps, or if the network is too
 // large for it. The timetable mustn't have instant changes.
 pub fn JunctionGraph.of(timetable: Timetable, graph: StationGraph, budget: Int) -> JunctionGraph? {
-  stations = junctions.find(timetable, graph)
+  is_useful = changes.find_useful(timetable, graph)
+  stations = find_junctions(graph, is_useful)
   if stations.size > most_junctions or stations.size * timetable.stations.size > most_items {
     return none
   }
@@ -69,7 +71,7 @@ pub fn JunctionGraph.of(timetable: Timetable, graph: StationGraph, budget: Int) 
 
   var reduced = JunctionGraph { stations, junction_at }
   reduced.add_calls(graph)
-  times = try reduced.add_events(timetable, graph)
+  times = try reduced.add_events(timetable, graph, is_useful)
   if not reduced.is_affordable(graph, budget) { return none }
   reduced.add_rows(graph, times)
   reduced.add_spans(times)
@@ -86,6 +88,20 @@ pub inline fn JunctionGraph.calls_after(self, edge: Edge, trip: Size) -> [Call] 
 inline fn calls_in(calls: [Call], onward: Onward, trip: Size) -> [Call] {
   first = Int(onward.first) + trip * onward.per_trip
   calls[first..first + onward.count]
+}
+
+fn find_junctions(graph: StationGraph, is_useful: [Bool]) -> List<StationId> {
+  var stations = List<StationId>()
+  for station, ids in graph.edges_into {
+    has_event = ids.any(id => {
+      edge = graph.edges[id]
+      any trip in 0..edge.trip_count { is_useful[graph.arrival_index(edge, trip)] }
+    })
+
+    if has_event { stations.push(StationId(station)) }
+  }
+
+  stations
 }
 
 // The calls don't have their events yet.
@@ -115,11 +131,18 @@ fn JunctionGraph.add_calls(edit self, graph: StationGraph) {
 }
 
 // Returns each event's time, or none if there are too many. The first stands for a query's start.
-fn JunctionGraph.add_events(edit self, timetable: Timetable, graph: StationGraph) -> List<u32>? {
-  unsorted = List.filled_by(@calls.size, at => {
-    transfer = timetable.stations[@stations[@calls[at].junction]].transfer
-    (graph.arrivals[@calls[at].arrival] + transfer, u32(at))
-  })
+fn JunctionGraph.add_events(
+  edit self,
+  timetable: Timetable,
+  graph: StationGraph,
+  is_useful: [Bool],
+) -> List<u32>? {
+  var unsorted = List<(u32, u32)>()
+  for at, call in @calls {
+    if not is_useful[call.arrival] { continue }
+    transfer = timetable.stations[@stations[call.junction]].transfer
+    unsorted.push((graph.arrivals[call.arrival] + transfer, u32(at)))
+  }
 
   sorted = order.by_two_times(unsorted, ((ready, _)) => ready, ((_, at)) => @calls[at].junction)
 

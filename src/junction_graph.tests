@@ -5,13 +5,14 @@ fn reduce(timetable: Timetable, budget: Int = 1 << 40) -> JunctionGraph? {
   JunctionGraph.of(timetable, StationGraph(timetable), budget)
 }
 
-// Each train in reaches station 1 at a time of its own, and one train goes on from there.
+// Each train in reaches station 1 at a time of its own, and two trains go on from there.
 fn feeder(train_count: Size) -> Timetable {
   var trips = List<List<Call>>.filled_by(train_count, i => {
     [(0, Seconds(i), Seconds(i)), (1, Seconds(i + 10), Seconds(i + 10))]
   })
 
   trips.push([(1, 12, 12), (2, 20, 20)])
+  trips.push([(1, 70_000, 70_000), (2, 70_009, 70_009)])
   timetable_of([0, 1, 3], trips)
 }
 

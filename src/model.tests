@@ -98,7 +98,7 @@ pub fn random_railway(spread: Int) -> World {
       )
     })
 
-    for _ in 0..1 + Sim.below(2) {
+    for _ in 0..1 + Sim.below(3) {
       stops = track[Sim.below(2)..track.size - Sim.below(2)].filter(_ => Sim.below(10) > 0)
       for path in [copy stops, stops.reversed()] {
         var start = Sim.below(4 * spread)

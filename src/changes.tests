@@ -3,22 +3,32 @@ import ./dijkstra { Dijkstra }
 import ./model { random_queries, random_railway }
 import ./samples { Call, timetable_of }
 import ./times { Seconds }
+import ./timetable { ConnectionId, StationId }
 
+// The stations that have a useful change.
 fn junctions_of(transfers: [Seconds], trips: [List<Call>]) -> List<StationId> {
   timetable = timetable_of(transfers, trips)
-  find(timetable, StationGraph(timetable))
+  Set.of(useful_connections(timetable).map(id => timetable.connections[id].to)).keys().sorted()
 }
 
-test "Dijkstra only changes trips at junctions" (size: u8) {
+fn useful_connections(timetable: Timetable) -> List<ConnectionId> {
+  graph = StationGraph(timetable)
+  var ids = List<ConnectionId>()
+  for at, is_useful in find_useful(timetable, graph) {
+    if is_useful { ids.push(graph.connections[at]) }
+  }
+
+  ids
+}
+
+test "Dijkstra only changes trips where that's found to be useful" (size: u8) {
   spread = 1 + Int(size) % 6
   timetable = random_railway(spread).timetable()
-  junctions = find(timetable, StationGraph(timetable))
+  useful = useful_connections(timetable)
   var dijkstra = Dijkstra(timetable, StationGraph(timetable))
   for asked in random_queries(timetable, 60, 12 * spread) {
     journey = dijkstra.journey(timetable, asked) else continue
-    for i, leg in journey.legs {
-      expect i == 0 or junctions.has(timetable.connections[leg.first].from)
-    }
+    for i in 1..journey.legs.size { expect useful.has(journey.legs[i - 1].last) }
   }
 }
 
@@ -40,5 +50,12 @@ test "a station is a junction if a rider can catch up with the train ahead there
 test "it's a junction if the way back leads somewhere new" {
   out: List<Call> = [(0, 10, 10), (1, 20, 20), (2, 30, 30)]
   back: List<Call> = [(2, 31, 31), (1, 32, 32), (3, 40, 40)]
-  expect junctions_of([0, 20, 0, 0], [out, back]) == [1, 2]
+  expect junctions_of([0, 20, 0, 0], [out, back]) == [2]
+}
+
+test "a stop on a shared track is a junction only if the change can't be made before it" {
+  first: List<Call> = [(0, 10, 10), (1, 20, 20), (2, 30, 30), (3, 40, 40)]
+  second: List<Call> = [(4, 13, 13), (1, 23, 23), (2, 33, 33), (5, 43, 43)]
+  expect junctions_of([1, 3, 1, 1, 1, 1], [first, second]) == [1]
+  expect junctions_of([1, 4, 1, 1, 1, 1], [first, second]) == [2]
 }
