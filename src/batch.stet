@@ -22,7 +22,7 @@ const steps_per_edge = 4
 const queries_per_run = 1024
 
 // A piece is written out on one core. Only a few pieces' answers are in memory at once.
-const most_per_piece = 256
+const most_per_piece = 512
 
 // What every core reads.
 pub type Batch {

@@ -16,6 +16,9 @@ import ./timetable { Timetable }
 // This many searches take turns, so that one works while the others' rows are fetched.
 const slot_count = 16
 
+// How many queries ahead to fetch an origin's departures.
+const lookahead = 4
+
 // What a search knows about `lanes` junctions. If one has been reached, `earliest` is the event
 // there, and `via` is the event where that ride was boarded. Otherwise `via` is `no_event`, and
 // `earliest` is the first event that would be too late.
@@ -65,6 +68,7 @@ pub fn journeys(
           and earliest <= query.start <= latest {
         for at in 0..width { junctions.bounds_to(query.destination).prefetch(at * lanes) }
         junctions.rides_to[query.destination].prefetch(0)
+        if queries.get(next + lookahead) is some(later) { graph.prefetch_departures(later.origin) }
         next += 1
       }
 
@@ -220,19 +224,23 @@ inline fn settle(event: EventId, row: [EventId], edit labels: [Labels]) -> Size 
   Int(floor) + gap
 }
 
-// The best ride so far to some station, and the event where it was boarded.
-data Best {
-  arrives: u32 = unreached,
-  event: EventId = query_start,
-  stretch: Stretch = Stretch { first: 0, last: 0 },
-}
+// The best ride so far to some station. `rank` has its arrival, and below that the event where it
+// was boarded, since of two rides that arrive together, the plain search keeps the one it tried
+// first.
+data Best { rank: u64 = no_ride, stretch: Stretch = Stretch { first: 0, last: 0 } }
 
-// Of two rides that arrive together, the plain search keeps the one that it tried first.
+const no_ride = u64.max_value()
+
+// This has no branch, so that a search can go on while the arrival is fetched.
 inline fn Best.consider(edit self, graph: StationGraph, event: EventId, stretch: Stretch) {
-  arrives = graph.arrivals[stretch.last]
-  if arrives < @arrives or (arrives == @arrives and event < @event) {
-    self = Best { arrives, event, stretch }
+  rank = (u64(graph.arrivals[stretch.last]) << 16) | event
+  keep: u32 = 0 -% u32(rank >= @rank)
+  @stretch = Stretch {
+    first: (@stretch.first & keep) | (stretch.first & ~keep),
+    last: (@stretch.last & keep) | (stretch.last & ~keep),
   }
+
+  @rank = min(@rank, rank)
 }
 
 // Finds the last ride, and follows the others back from it.
@@ -246,10 +254,10 @@ fn Searches.add_journey(self, slot: Size, query: Query, edit stretches: List<Str
     last.consider(@graph, event, @junctions.next_stretch(ride, event) else continue)
   }
 
-  if last.arrives == unreached { return }
+  if last.rank == no_ride { return }
   first = stretches.size
   stretches.push(last.stretch)
-  var event = last.event
+  var event = EventId.wrap(last.rank)
   while event != query_start {
     to = @junctions.event_junctions[event]
     event = labels[to / lanes].via[to % lanes]

@@ -97,3 +97,11 @@ pub inline fn StationGraph.next_trip(self, edge: Edge, ready: u32) -> Size? {
   trip = @departure_times(edge).partition_point(departs => departs < ready)
   if trip < edge.trip_count { trip } else { none }
 }
+
+pub inline fn StationGraph.prefetch_departures(self, station: StationId) {
+  for edge in @edges_from[station] {
+    for part in 0..3 {
+      @departures.prefetch(edge.first_departure + edge.trip_count * part / 2)
+    }
+  }
+}
