@@ -3,7 +3,7 @@
 import parallel
 import ./journey { Journey, Leg, Query, follows_rules }
 import ./junction_graph { JunctionGraph }
-import ./junction_search
+import ./junction_search { Journeys }
 import ./labels { unreached }
 import ./planner { Planner }
 import ./report { Page, Report }
@@ -38,9 +38,8 @@ type Progress =
   | scanned(Planner, arrivals: List<u32>)
   | searched(arrivals: List<u32>, FoundLegs)
 
-// The legs of each run of queries, and where each query's are among them.
-type FoundLegs { runs: List<List<Leg>>, places: List<Place> }
-data Place { run: u32, first: u32, end: u32 }
+// The journeys of each run of queries, and each query's place in the sequence that they make up.
+type FoundLegs { runs: List<Journeys>, places: List<u32> }
 
 pub fn Batch.new(take timetable: Timetable, take queries: List<Query>) -> Batch {
   frozen = Frozen.of(timetable)
@@ -81,25 +80,14 @@ fn prepare(timetable: Frozen<Timetable>, queries: [Query]) -> Progress {
   :searched(arrivals, FoundLegs(sequence, found))
 }
 
-fn FoundLegs.new(sequence: [u32], take found: List<junction_search.Journeys>) -> FoundLegs {
-  var runs = List<List<Leg>>()
-  var places = List.filled(sequence.size, Place { run: 0, first: 0, end: 0 })
-  for journeys in take found {
-    var first: u32 = 0
-    for i, end in journeys.ends {
-      places[sequence[runs.size * queries_per_run + i]] = Place { run: u32(runs.size), first, end }
-      first = end
-    }
-
-    runs.push(take journeys.legs)
-  }
-
+fn FoundLegs.new(sequence: [u32], take runs: List<Journeys>) -> FoundLegs {
+  var places = List<u32>.filled(sequence.size, 0)
+  for place, at in sequence { places[at] = u32(place) }
   FoundLegs { runs, places }
 }
 
 inline fn FoundLegs.of_query(self, at: Size) -> [Leg] {
-  place = @places[at]
-  @runs[place.run][place.first..place.end]
+  @runs[@places[at] / queries_per_run].legs_of(@places[at] % queries_per_run)
 }
 
 // Positions in the list of queries.
@@ -135,9 +123,12 @@ fn Batch.for_each_answer(self, piece: Piece, handle: fn(Query, Journey?)) {
       }
     }
     :searched(arrivals, found) => {
-      for at in piece.first..piece.end { found.of_query(at).prefetch(0) }
-      for at in piece.first..piece.end {
-        for leg in found.of_query(at) {
+      // The legs and their connections are scattered, so they're all fetched before they're needed.
+      journeys =
+        List<[Leg]>.filled_by(piece.end - piece.first, i => found.of_query(piece.first + i))
+      for legs in journeys { legs.prefetch(0) }
+      for legs in journeys {
+        for leg in legs {
           @timetable.connections.prefetch(leg.first)
           @timetable.connections.prefetch(leg.last)
         }
@@ -145,7 +136,7 @@ fn Batch.for_each_answer(self, piece: Piece, handle: fn(Query, Journey?)) {
 
       var answer: Journey? = none
       for at in piece.first..piece.end {
-        set_answer(edit answer, @timetable, @queries[at], found.of_query(at))
+        set_answer(edit answer, @timetable, @queries[at], journeys[at - piece.first])
         confirm(@timetable, @queries[at], arrivals[at], answer)
         handle(@queries[at], answer)
       }

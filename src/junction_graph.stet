@@ -138,6 +138,7 @@ fn JunctionGraph.add_events(
   is_useful: [Bool],
 ) -> List<u32>? {
   var unsorted = List<(u32, u32)>()
+  unsorted.reserve_exact(@calls.size)
   for at, call in @calls {
     if not is_useful[call.arrival] { continue }
     transfer = timetable.stations[@stations[call.junction]].transfer

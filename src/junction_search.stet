@@ -27,7 +27,11 @@ data Labels { earliest: [EventId; lanes], via: [EventId; lanes] }
 const no_labels = Labels { earliest: [no_event; lanes], via: [no_event; lanes] }
 
 // The legs of one journey after another. A query that's unreachable has none.
-pub data Journeys { legs: List<Leg>, ends: List<u32> }
+pub type Journeys { legs: List<Leg>, starts: List<u32> }
+
+pub inline fn Journeys.legs_of(self, query: Size) -> [Leg] {
+  @legs[@starts[query]..@starts[query + 1]]
+}
 
 // The graphs, and the working memory for a group of searches. Each search has a slot in it.
 type Searches {
@@ -56,7 +60,8 @@ pub fn journeys(
     first_rides: List.filled(slot_count * width * lanes, Stretch { first: 0, last: 0 }),
   }
 
-  var stretches = List<Stretch>(), ends = List<u32>(), groups = List<(Size, Size)>(), next = 0
+  var stretches = List<Stretch>(), starts: List<u32> = [0], groups = List<(Size, Size)>(), next = 0
+  starts.reserve_exact(queries.size)
   while next < queries.size {
     groups.clear()
     searches.labels.fill(no_labels)
@@ -84,7 +89,7 @@ pub fn journeys(
     for slot, (first, end) in groups {
       for query in queries[first..end] {
         searches.add_journey(slot, query, edit stretches)
-        ends.push(u32(stretches.size))
+        starts.push(u32(stretches.size))
       }
     }
   }
@@ -94,7 +99,7 @@ pub fn journeys(
     last: graph.connections[stretch.last],
   })
 
-  Journeys { legs, ends }
+  Journeys { legs, starts }
 }
 
 // Rides the next trip of each line from the origin. Returns the first and the last time at which

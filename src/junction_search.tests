@@ -14,8 +14,8 @@ fn plain_answers(timetable: Timetable, queries: [Query]) -> List<Journey?> {
 fn search(timetable: Timetable, queries: [Query], deadlines: [u32]) -> List<List<Leg>> {
   graph = StationGraph(timetable)
   junctions = JunctionGraph.of(timetable, graph, Int.max_value()) else panic("it's a small network")
-  Journeys { legs, ends } = journeys(timetable, graph, junctions, queries, deadlines)
-  List.filled_by(ends.size, i => copy legs[(ends.get(i - 1) else 0)..ends[i]])
+  found = journeys(timetable, graph, junctions, queries, deadlines)
+  List.filled_by(queries.size, i => copy found.legs_of(i))
 }
 
 // Tries the deadline that the scan would give, and later ones.

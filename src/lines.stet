@@ -29,7 +29,11 @@ pub fn group_trips(timetable: Timetable) -> List<Line> {
 }
 
 fn trips_by_departure(timetable: Timetable) -> List<Trip> {
-  var trips = List<Trip>.filled(timetable.trip_names.size, [])
+  var lengths = List.filled(timetable.trip_names.size, 0)
+  for connection in timetable.connections { lengths[connection.trip] += 1 }
+
+  var trips = List<Trip>.filled(lengths.size, [])
+  for id, edit trip in trips { trip.reserve_exact(lengths[id]) }
   for at, connection in timetable.connections { trips[connection.trip].push(ConnectionId(at)) }
   trips.retain(trip => not trip.is_empty())
   trips.sort_by_int(trip => trip[0])

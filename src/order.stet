@@ -25,9 +25,36 @@ pub fn by_two_times<T: Plain>(
     return items
   }
 
-  var sorted = List.filled(items.size, items[0])
-  for at in by_time(items, second) { sorted[places.next(first(items[at]))] = items[at] }
-  sorted
+  var homes = List<u32>.filled(items.size, 0)
+  by_second = by_time(items, second)
+  for i, at in by_second {
+    items.prefetch(by_second.get(i + prefetch_distance) else at)
+    homes[at] = u32(places.next(first(items[at])))
+  }
+
+  send_home(edit items, edit homes)
+  items
+}
+
+const prefetch_distance = 16
+
+// Moves each item to its home, without a second list. Every swap sends one item home. Following a
+// cycle of swaps would wait for memory at each, so this sweeps the list until none is left to make.
+fn send_home<T: Plain>(edit items: [T], edit homes: [u32]) {
+  var strays = List.filled_by(items.size, at => u32(at))
+  while not strays.is_empty() {
+    var kept = 0
+    for i in 0..strays.size {
+      at = strays[i]
+      home = homes[at]
+      items.swap(at, home)
+      homes.swap(at, home)
+      strays[kept] = at
+      kept += Int(homes[at] != at)
+    }
+
+    strays.truncate(kept)
+  }
 }
 
 // For each second, where the next item with that time goes.

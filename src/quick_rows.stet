@@ -67,7 +67,7 @@ pub fn read_connections(stations: QuickIndex, layout: Layout, block: Block) -> C
 simd fn cell_ends(block: Block, width: Size) -> List<u16>? {
   require block.size <= most_block_bytes
 
-  var ends = List<u16>.filled(block.size + 65, 0), count = 1, line_count = 0
+  var ends = List<u16>.filled(1, 0), count = 1, line_count = 0
   var unusual: u64 = 0, after_return: u64 = 0
   for at in 0..block.size by 64 {
     bytes = block.bytes[at..at + 64]
@@ -82,6 +82,7 @@ simd fn cell_ends(block: Block, width: Size) -> List<u16>? {
     // Writing eight at a time, even if there are fewer, saves a branch that's hard to predict.
     var separators = feeds | (masks.bitmask_x64(k => bytes[k] == ',') & inside), next = count
     count += separators.count_ones()
+    if ends.size < count + 8 { ends.grow_to(count + 2048, 0) }
     while next < count {
       edit eight = ends[next..next + 8]
       for k in 0..8 {

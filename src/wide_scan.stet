@@ -19,14 +19,12 @@ const searches_per_pass = 64 * row_words
 type Row = [u64; row_words]
 
 // Queries share a search if the same connection is the first that they can take from their origin.
-// Its goals start where the previous search's end.
-data Search { connection: ConnectionId, goals_end: u32 }
+// Its queries start where the previous search's end.
+data Search { connection: ConnectionId, queries_end: u32 }
 
-data Goal { query: u32, destination: StationId }
-
-// The searches are in order of their connections. A query is among `others` if it's already at its
-// destination, or if nothing more leaves its origin.
-type Searches { list: List<Search> = [], goals: List<Goal> = [], others: List<u32> = [] }
+// The searches are in order of their connections. `sequence` has the positions of their queries,
+// and then of those that need no search, as they're at their destination or nothing more leaves.
+type Searches { list: List<Search> = [], sequence: List<u32> = [] }
 
 pub data Scanned {
   arrivals: List<u32>,  // each query's earliest, or `unreached`
@@ -43,46 +41,40 @@ pub fn scan(timetable: Timetable, queries: [Query]) -> Scanned? {
     parallel.both_complete(() => Schedule.of(timetable), () => Searches(timetable, queries))
 
   schedule = try planned
-  passes = parallel.filled_by(searches.list.size.ceil_div(searches_per_pass), pass => {
-    first = pass * searches_per_pass
-    first_goal = if first == 0 { 0 } else { searches.list[first - 1].goals_end }
-    run_pass(
-      timetable,
-      schedule,
-      searches.list[first..].first_items(searches_per_pass),
-      searches.goals,
-      first_goal,
-    )
+  Searches { list, sequence } = take searches
+  passes = parallel.filled_by(list.size.ceil_div(searches_per_pass), pass => {
+    first = list.get(pass * searches_per_pass - 1)?.queries_end else 0
+    searching = list.chunk_up_to(pass, searches_per_pass)
+    ids = sequence[first..searching[searching.size - 1].queries_end]
+    run_pass(timetable, schedule, searching, ids.map(id => queries[id].destination), first)
   })
 
-  var times = queries.map(query => {
+  var arrivals = queries.map(query => {
     if query.origin == query.destination { u32(query.start) } else { unreached }
   })
 
-  var goal = 0
-  for found in passes {
-    for time in found {
-      times[searches.goals[goal].query] = time
-      goal += 1
-    }
+  var next = 0
+  for times in passes {
+    for i, time in times { arrivals[sequence[next + i]] = time }
+    next += times.size
   }
 
-  Scanned { arrivals: times, sequence: searches.goals.map(found => found.query) + searches.others }
+  Scanned { arrivals, sequence }
 }
 
 fn Searches.new(timetable: Timetable, queries: [Query]) -> Searches {
   by_start = order.by_time(queries, query => query.start)
-  var searches = Searches {}, started = 0
-  searches.goals.reserve_exact(queries.size)
+  var searches = Searches {}, others = List<u32>(), started = 0
+  searches.sequence.reserve_exact(queries.size)
 
-  // The queries that are waiting at each station are linked by their positions in `by_start`.
+  // The queries that are waiting at each station are in a linked list.
   var waiting = List.filled(timetable.stations.size, end_of_list)
   var next_waiting = List.filled(queries.size, end_of_list)
   for at, connection in timetable.connections {
     while by_start.get(started) is some(id) and queries[id].start <= connection.departs {
       queries.prefetch(by_start.get(started + prefetch_distance) else id)
       if queries[id].origin == queries[id].destination {
-        searches.others.push(id)
+        others.push(id)
       } else {
         next_waiting[started] = replace(edit waiting[queries[id].origin], u32(started))
       }
@@ -90,48 +82,52 @@ fn Searches.new(timetable: Timetable, queries: [Query]) -> Searches {
       started += 1
     }
 
-    var next = replace(edit waiting[connection.from], end_of_list)
-    if next == end_of_list { continue }
-    while next != end_of_list {
-      query = by_start[next]
-      searches.goals.push(Goal { query, destination: queries[query].destination })
-      next = next_waiting[next]
-    }
-
-    searches.list.push(Search { connection: ConnectionId(at), goals_end: u32(searches.goals.size) })
+    first = replace(edit waiting[connection.from], end_of_list)
+    if first == end_of_list { continue }
+    add_linked(edit searches.sequence, by_start, next_waiting, first)
+    searches.list.push(Search {
+      connection: ConnectionId(at),
+      queries_end: u32(searches.sequence.size),
+    })
   }
 
-  searches.others.extend(by_start[started..])
   for first in waiting {
-    var next = first
-    while next != end_of_list {
-      searches.others.push(by_start[next])
-      next = next_waiting[next]
-    }
+    add_linked(edit searches.sequence, by_start, next_waiting, first)
   }
 
+  searches.sequence.extend(by_start[started..])
+  searches.sequence.extend(others)
   searches
+}
+
+inline fn add_linked(edit list: List<u32>, items: [u32], links: [u32], first: u32) {
+  var at = first
+  while at != end_of_list {
+    list.push(items[at])
+    at = links[at]
+  }
 }
 
 const prefetch_distance = 16
 
-// A goal that a pass looks out for. `next` links those that have the same destination.
+// A query that a pass looks out for. `next` links those that have the same destination.
 data Watch { bit: u32, next: u32 }
 
-// Scans from the first search's start, until every goal is reached. Returns their arrivals.
+// Scans from the first search's start, until every destination is reached. Returns the arrivals.
+// The destinations are those of the sequence's queries, from `first_query` on.
 simd fn run_pass(
   timetable: Timetable,
   schedule: Schedule,
   searches: [Search],
-  goals: [Goal],
-  first_goal: Size,
+  destinations: [StationId],
+  first_query: Size,
 ) -> List<u32> {
   var watches = List<Watch>(), first_watch = List.filled(schedule.station_count, end_of_list)
   var wanted = List<Row>.filled(schedule.station_count + 1, [0; row_words])
   for bit, search in searches {
-    for goal in goals[first_goal + watches.size..search.goals_end] {
-      wanted[goal.destination][bit / 64] |= u64(1) << (bit % 64)
-      next = replace(edit first_watch[goal.destination], u32(watches.size))
+    for destination in destinations[watches.size..search.queries_end - first_query] {
+      wanted[destination][bit / 64] |= u64(1) << (bit % 64)
+      next = replace(edit first_watch[destination], u32(watches.size))
       watches.push(Watch { bit: u32(bit), next })
     }
   }
