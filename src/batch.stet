@@ -19,10 +19,10 @@ const least_together = 256
 const steps_per_edge = 4
 
 // This many queries that start at about the same time are searched on one core.
-const queries_per_run = 1024
+const queries_per_run = 512
 
 // A piece is written out on one core. Only a few pieces' answers are in memory at once.
-const most_per_piece = 512
+const most_per_piece = 256
 
 // What every core reads.
 pub type Batch {
