@@ -1,7 +1,7 @@
 // Answers a list of queries on all cores, by the quickest methods that suit it. Whichever they are,
 // each query is answered by a scan and by Dijkstra, and gets the same legs.
 import parallel
-import ./journey { Journey, Leg, Query, follows_rules }
+import ./journey { Journey, Leg, Query, follows_rules, is_journey }
 import ./junction_graph { JunctionGraph }
 import ./junction_search { Journeys }
 import ./labels { unreached }
@@ -174,6 +174,11 @@ fn confirm(timetable: Timetable, query: Query, scanned: u32, answer: Journey?) {
 }
 
 fn is_confirmed(timetable: Timetable, query: Query, scanned: u32, answer: Journey?) -> Bool {
+  claim result == match answer {
+    some(journey) => is_journey(timetable, query, journey) and journey.arrives == scanned
+    none => scanned == unreached
+  }
+
   match answer {
     some(journey) => journey.arrives == scanned and follows_rules(timetable, query, journey)
     none => scanned == unreached

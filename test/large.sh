@@ -33,6 +33,11 @@ awk 'BEGIN {
 [ "$(grep -c arrives out)" = 100 ]
 [ "$(grep -c unreachable out)" = 100 ]
 
+# A batch this long is scanned all together, and must give the same answers.
+{ cat queries.csv; tail -n +2 queries.csv; } > twice.csv
+"$PROGRAM" batch chain twice.csv > together
+cat out out | cmp - together
+
 "$PROGRAM" bench chain --stations 25000 --queries 20 > out
 grep -Eq '^chain +20,001 +2,000,000 +[0-9]+/20 +[0-9.]+ us +[0-9.]+ us' out
 grep -Eq '^generated +25,000 +[0-9,]+ +[0-9]+/20 +[0-9.]+ us +[0-9.]+ us' out
