@@ -22,7 +22,7 @@
 ## Other rules
 - A change that takes exactly the transfer time is allowed. A connection or a transfer may take no
   time at all.
-- The legs that are printed are Dijkstra's. The scan's arrive at the same time, but may differ.
+- The legs that are printed are Dijkstra's, and a query gets the same ones alone or in any batch.
 - A rider who is already at the destination arrives at the query's time, with no legs.
 - The timetable doesn't repeat: nobody waits for the next day's trains.
 - Times go up to 99999:59:59. A transfer time has at most three decimals, and is rounded up to a

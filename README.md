@@ -32,6 +32,26 @@ A timetable is a folder with two CSV files, as in demo/. Each file begins with a
 Times are `HH:MM` or `HH:MM:SS`. After midnight they count on, as in `24:10`. The exit code is 0
 for an answer, even "unreachable", and 2 for a mistake in the command or a file.
 
+## Long batches
+
+A batch of 256 queries or more is answered by faster forms of the same two methods, and prints
+exactly what its queries would one by one.
+
+- The scan runs 512 searches at once, with a bit for each (src/wide_scan.stet).
+- Dijkstra only stops at junctions, where a change can be useful, and passes over those from which
+  it's too late to match the scan's arrival (src/junction_search.stet). It still finds an earlier
+  journey if there is one, so each method still checks the other.
+
+On four cores, 100,000 queries on a timetable of 1,000 stations, 70 junctions and 110,000
+connections take about 0.08 s and 21 MB, reading and printing included. test/regional.awk writes
+that load. The legs of all the answers are held until they're printed, at 8 bytes each.
+
+Some timetables are left to the plain methods, which would take 3 to 8 s for that many queries:
+- Dijkstra is, if there are more than 1,024 junctions, or 65,534 arrivals after which a change can
+  be useful, or if its tables would be too large or take too long to build.
+- Both are, if a connection that takes no time reaches a station with no transfer time, or if the
+  stations and the connections under way at one time come to more than about 65,000.
+
 ## Timing the methods
 
     $ tmp/rail bench
@@ -44,9 +64,10 @@ for an answer, even "unreachable", and 2 for a mistake in the command or a file.
 
     scan and Dijkstra are the mean time for a query. Only Dijkstra needs the setup, once.
 
-That takes about 20 seconds. The generated networks are grids with local and express trains, on
-which Dijkstra caught up at about 100,000 stations. A network's shape matters as much as its size,
-so time your own timetables too:
+That takes about 20 seconds. It times the plain methods, one query at a time on one core, and not
+the forms that a long batch uses. The generated networks are grids with local and express trains,
+on which Dijkstra caught up at about 100,000 stations. A network's shape matters as much as its
+size, so time your own timetables too:
 
     tmp/rail bench demo --stations 25000 --queries 50
 
@@ -54,7 +75,8 @@ so time your own timetables too:
 
 These are about the timetable and the query as they were loaded.
 
-**Proved**
+**Proved** for the plain scan, which answers `route` and a batch of fewer than 256 queries. None of
+this is proved for the scan that a longer batch uses.
 - No journey that follows the rules arrives sooner than the answer, and the answer is only
   "unreachable" if there's no such journey.
 - The scan, which skips early connections and stops once it can't do better, gives the same arrival
@@ -62,15 +84,21 @@ These are about the timetable and the query as they were loaded.
 - The scan for an arrival always ends, can't panic, and never allocates or frees memory. Listing
   the legs afterward does allocate.
 
-**Checked on every query.** If a check fails, the program stops with 101 and doesn't print that
-answer. The check of a journey is proved to match the rules in src/journey.stet.
+**Checked on every query,** in a batch of any length. If a check fails, the program stops with 101
+and doesn't print that answer. The check of a journey is proved to match the rules in
+src/journey.stet.
 - Both methods give the same arrival, or both find none.
-- Each method's journey goes from the origin, no earlier than asked, to the destination.
+- The printed journey goes from the origin, no earlier than asked, to the destination.
 - Each leg stays on one trip, and doesn't arrive before it departs.
 - Each later leg starts where the last one ended, at least that station's transfer time after it.
+
+The plain scan's own legs get the same check. A long batch's scan only finds arrivals.
 
 **Only tested**
 - That those checks always pass. Both methods are compared with a slow model on random timetables
   that have ties, loops, overtaking and connections that take no time.
-- Reading the files, keeping each trip's connections in order, refusing broken trips, printing the
-  answers, and the timings.
+- That no journey beats a long batch's answer, and that it gets the plain methods' arrivals and
+  legs. They're compared on random timetables, and on two regional ones with 100,000 queries each.
+- Reading the files, sorting the connections without losing any, keeping each trip's in order,
+  refusing broken trips, printing the answers, and the timings. The quick reader and the printer are
+  compared with plain ones.

@@ -26,7 +26,7 @@ data Labels { earliest: [EventId; lanes], via: [EventId; lanes] }
 
 const no_labels = Labels { earliest: [no_event; lanes], via: [no_event; lanes] }
 
-// The legs of one journey after another. A query that's unreachable has none.
+// The legs of one journey after another. There are none if it's unreachable, or goes nowhere.
 pub type Journeys { legs: List<Leg>, starts: List<u32> }
 
 pub inline fn Journeys.legs_of(self, query: Size) -> [Leg] {
