@@ -137,20 +137,19 @@ fn JunctionGraph.add_events(
   graph: StationGraph,
   is_useful: [Bool],
 ) -> List<u32>? {
-  var unsorted = List<(u32, u32)>()
+  var unsorted = List<(u32, JunctionId, u32)>()
   unsorted.reserve_exact(@calls.size)
   for at, call in @calls {
     if not is_useful[call.arrival] { continue }
     transfer = timetable.stations[@stations[call.junction]].transfer
-    unsorted.push((graph.arrivals[call.arrival] + transfer, u32(at)))
+    unsorted.push((graph.arrivals[call.arrival] + transfer, call.junction, u32(at)))
   }
 
-  sorted = order.by_two_times(unsorted, ((ready, _)) => ready, ((_, at)) => @calls[at].junction)
+  sorted = order.by_two_times(unsorted, ((ready, _, _)) => ready, ((_, junction, _)) => junction)
 
   var times: List<u32> = [0]
   @event_junctions.push(JunctionId.max_value())
-  for (ready, at) in sorted {
-    junction = @calls[at].junction
+  for (ready, junction, at) in sorted {
     if times.last() != ready or @event_junctions.last() != junction {
       if times.size == no_event { return none }
       times.push(ready)

@@ -6,7 +6,7 @@ fn scaled(items: [(u8, u8, u8)], is_large: Bool) -> List<(u32, u32, u8)> {
 
 test "positions come out as a stable sort has them" (raw: List<(u8, u8, u8)>, is_large: Bool) {
   items = scaled(raw, is_large)
-  expect by_time(items, item => item.0).map(at => items[at]) == items.sorted_by(item => item.0)
+  expect by_time(items.map(item => item.0)).map(at => items[at]) == items.sorted_by(item => item.0)
 }
 
 test "so do items that are sorted by two times" (raw: List<(u8, u8, u8)>, is_large: Bool) {

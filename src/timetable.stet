@@ -18,6 +18,8 @@ pub data Connection {
   trip: TripId,
 } where departs <= arrives
 
+fn Connection.duration(self) -> u32 { @arrives - @departs }
+
 fn Connection.fits(self, station_count: Size, trip_count: Size) -> Bool {
   @from < station_count and @to < station_count and @trip < trip_count
 }
@@ -47,27 +49,33 @@ pub fn Timetable.new(
 ) -> Timetable {
   require connections.size <= ConnectionId.max_value()
   require connections.all(connection => connection.fits(stations.size, trip_names.size))
+  claim if succeeds {
+    result.stations == stations and result.trip_names == trip_names
+  }
+
+  // No connection is lost, repeated or changed.
+  claim if succeeds { is_permutation(result.connections, connections) }
+  claim if succeeds {
+    order.is_stable_sort(
+      result.connections,
+      connections,
+      each => each.departs,
+      each => each.duration(),
+    )
+  }
 
   sorted = order.by_two_times(
     connections,
     connection => connection.departs,
-    connection => connection.arrives - connection.departs,
+    connection => connection.duration(),
   )
 
-  // The sort isn't proved, and the proofs about a timetable rest on this.
-  if not is_in_order(sorted, stations.size, trip_names.size) { panic("the sort went wrong") }
   check_trips(sorted, trip_names.size)
   has_instant_change = sorted.any(connection => {
     connection.arrives == connection.departs and stations[connection.to].transfer == 0
   })
 
   Timetable { stations, trip_names, connections: sorted, has_instant_change }
-}
-
-fn is_in_order(connections: [Connection], station_count: Size, trip_count: Size) -> Bool {
-  connections.size <= ConnectionId.max_value()
-    and connections.all(connection => connection.fits(station_count, trip_count))
-    and connections.is_sorted_by(connection => connection.departs)
 }
 
 fn check_trips(connections: [Connection], trip_count: Size) {

@@ -63,7 +63,7 @@ pub fn scan(timetable: Timetable, queries: [Query]) -> Scanned? {
 }
 
 fn Searches.new(timetable: Timetable, queries: [Query]) -> Searches {
-  by_start = order.by_time(queries, query => query.start)
+  by_start = order.by_time(queries.map(query => query.start))
   var searches = Searches {}, others = List<u32>(), started = 0
   searches.sequence.reserve_exact(queries.size)
 

@@ -19,7 +19,7 @@ fn Schedule.of(timetable: Timetable) -> Schedule? {
   connections = timetable.connections[..]
   station_count = timetable.stations.size
   empty_row = try RowId.of(station_count)
-  by_ready = order.by_time(connections, connection => timetable.ready_after(connection))
+  by_ready = order.by_time(connections.map(connection => timetable.ready_after(connection)))
 
   var last_of_trip = List<ConnectionId>.filled(timetable.trip_names.size, 0)
   for at, connection in connections { last_of_trip[connection.trip] = ConnectionId(at) }
