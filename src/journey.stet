@@ -1,6 +1,6 @@
 // What a rider asks for, and the rules that every journey has to follow.
 import ./times { Seconds }
-import ./timetable { ConnectionId, StationId, Timetable }
+import ./timetable { Connection, ConnectionId, StationId, Timetable, are_consecutive, last_on_trip }
 
 pub data Query { origin: StationId, start: Seconds, destination: StationId }
 
@@ -19,6 +19,41 @@ pub spec fn is_ride(timetable: Timetable, leg: Leg) -> Bool {
   leg.first <= leg.last < timetable.connections.size
     and timetable.connections[leg.first].trip == timetable.connections[leg.last].trip
     and timetable.connections[leg.first].departs <= timetable.connections[leg.last].arrives
+}
+
+// The connections that a rider is on during a leg.
+spec fn hops_of(timetable: Timetable, leg: Leg) -> [Connection] {
+  if not leg.first <= leg.last < timetable.connections.size { return [] }
+  trip = timetable.connections[leg.first].trip
+  timetable.connections[leg.first..leg.last + 1].filter(connection => connection.trip == trip)
+}
+
+// `is_ride` only looks at a leg's ends. But a train really takes the rider from one to the other,
+// and never jumps to another station or goes back in time on the way.
+pub proof fn rides_are_unbroken(timetable: Timetable, leg: Leg) {
+  require is_ride(timetable, leg)
+
+  spec hops = hops_of(timetable, leg)
+  claim hops.first() == timetable.connections[leg.first]
+  claim hops.last() == timetable.connections[leg.last]
+  claim every i in 1..hops.size { hops[i - 1].leads_to(hops[i]) }
+
+  decreases leg.last
+
+  connections = timetable.connections
+  trip = connections[leg.first].trip
+  if leg.first < leg.last {
+    previous = last_on_trip(connections, trip, leg.last)
+    prove are_consecutive(connections, previous, leg.last)
+    shorter = Leg { first: leg.first, last: ConnectionId(previous) }
+    rides_are_unbroken(timetable, shorter)
+    prove every end in previous + 1..leg.last + 1 {
+      connections[leg.first..end].filter(connection => connection.trip == trip)
+        == hops_of(timetable, shorter)
+    }
+
+    prove hops == hops_of(timetable, shorter) + [connections[leg.last]]
+  }
 }
 
 pub spec fn is_start(timetable: Timetable, query: Query, leg: Leg) -> Bool {

@@ -24,7 +24,27 @@ fn Connection.fits(self, station_count: Size, trip_count: Size) -> Bool {
   @from < station_count and @to < station_count and @trip < trip_count
 }
 
-// A trip's connections come in the order in which its train runs them.
+// A rider can stay aboard from this connection to the next.
+pub spec fn Connection.leads_to(self, next: Connection) -> Bool {
+  next.from == @to and next.departs >= @arrives
+}
+
+// The connections at `i` and `j` are on one trip, and it has none between them.
+pub spec fn are_consecutive(connections: [Connection], i: Int, j: Int) -> Bool {
+  0 <= i < j < connections.size
+    and connections[i].trip == connections[j].trip
+    and every k in i + 1..j { connections[k].trip != connections[j].trip }
+}
+
+// Each trip's connections are in the order in which its train runs them, with none missing.
+spec fn are_trips_unbroken(connections: [Connection]) -> Bool {
+  every j in 0..connections.size {
+    every i in 0..j {
+      if are_consecutive(connections, i, j) { connections[i].leads_to(connections[j]) }
+    }
+  }
+}
+
 pub type Timetable {
   pub readonly stations: List<Station>,
   pub readonly trip_names: List<Text>,
@@ -37,6 +57,7 @@ pub type Timetable {
   claim every j in 0..@connections.size {
     every i in 0..j { @connections[i].departs <= @connections[j].departs }
   }
+  claim are_trips_unbroken(@connections)
 
 // A trip on which nobody could stay aboard from `previous` to `next`.
 pub data BrokenTrip { previous: Connection, next: Connection }
@@ -79,8 +100,22 @@ pub fn Timetable.new(
 }
 
 fn check_trips(connections: [Connection], trip_count: Size) {
+  claim succeeds == are_trips_unbroken(connections)
+
   var latest = List<Connection?>.filled(trip_count, none)
-  for next in connections {
+  for at, next in connections {
+    invariant every trip, found in latest {
+      found == connections.get(last_on_trip(connections, trip, at))
+    }
+
+    invariant every j in 0..at {
+      every i in 0..j {
+        if are_consecutive(connections, i, j) { connections[i].leads_to(connections[j]) }
+      }
+    }
+
+    spec before = last_on_trip(connections, next.trip, at)
+    prove before == -1 or are_consecutive(connections, before, at)
     if latest[next.trip] is some(previous) {
       if next.from != previous.to or next.departs < previous.arrives {
         fail BrokenTrip { previous, next }
@@ -89,6 +124,17 @@ fn check_trips(connections: [Connection], trip_count: Size) {
 
     latest[next.trip] = next
   }
+}
+
+// The position of a trip's last connection before `end`, or -1 if it has none.
+pub spec fn last_on_trip(connections: [Connection], trip: Int, end: Int) -> Int {
+  require 0 <= end <= connections.size
+  claim -1 <= result < end
+  claim result == -1 or connections[result].trip == trip
+  claim every at in result + 1..end { connections[at].trip != trip }
+
+  if end == 0 { return -1 }
+  if connections[end - 1].trip == trip { end - 1 } else { last_on_trip(connections, trip, end - 1) }
 }
 
 // How many connections depart before this time, which is also where the others start.

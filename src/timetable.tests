@@ -24,3 +24,13 @@ test "a trip can't jump to another station, or leave before it has arrived" {
 }
 
 test "a timetable may be empty" { expect one_trip([]).connections.is_empty() }
+
+test "a break is found even if another trip leaves from there in between" {
+  stations = ["A", "B", "C"].map(name => Station { name, transfer: 0 })
+  (previous, next) = (hop(0, 10, 1, 20), hop(2, 40, 0, 50))
+  between = Connection { ..hop(1, 25, 2, 30), trip: 1 }
+  expect Timetable(stations, ["T", "U"], [previous, between, next]) fails BrokenTrip {
+    previous,
+    next,
+  }
+}
