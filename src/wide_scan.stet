@@ -5,13 +5,13 @@
 // - When it departs, its row is made from its station's row and its trip's previous connection's.
 // - When it has arrived, and the transfer time is over, its row is added to its far end's.
 // No step compares times, since the steps are in order of time.
-part wide_schedule
+part wide_schedule, wide_schedule_proof
 
 import parallel
 import ./journey { Query }
 import ./labels { unreached }
 import ./order
-import ./timetable { ConnectionId, StationId, Timetable }
+import ./timetable { ConnectionId, StationId, Timetable, last_on_trip }
 
 const row_words = 8
 const searches_per_pass = 64 * row_words
@@ -133,10 +133,12 @@ simd fn run_pass(
   }
 
   (steps, moments) = (schedule.steps[..], schedule.moments[..])
-  first_steps = schedule.first_steps(timetable, searches)
+  first_steps = searches.map(search => Size(schedule.departure_steps[search.connection]))
   var rows = List<Row>.filled(schedule.row_count, [0; row_words])
   var times = List.filled(watches.size, unreached), left = watches.size
-  var at = first_steps[0], started = 0, moment = moments.partition_point(moment => moment.end <= at)
+  var at = first_steps[0]
+  var started = 0
+  var passed = moments.partition_point(moment => moment.first_step <= at)
   while left > 0 {
     end = first_steps.get(started) else steps.size
     at += take_steps(steps[at..end], edit rows, wanted)
@@ -147,9 +149,9 @@ simd fn run_pass(
       continue
     }
 
-    while moments[moment].end <= at { moment += 1 }
+    while moments.get(passed) is some(moment) and moment.first_step <= at { passed += 1 }
     station = steps[at].target
-    time = moments[moment].time - timetable.stations[station].transfer
+    time = moments[passed - 1].time - timetable.stations[station].transfer
     var watch = first_watch[station]
     while watch != end_of_list {
       Watch { bit, next } = watches[watch]
