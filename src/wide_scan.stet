@@ -5,7 +5,7 @@
 // - When it departs, its row is made from its station's row and its trip's previous connection's.
 // - When it has arrived, and the transfer time is over, its row is added to its far end's.
 // No step compares times, since the steps are in order of time.
-part wide_schedule, wide_schedule_proof
+part wide_schedule, wide_schedule_proof, wide_searches
 
 import parallel
 import ./journey { Query }
@@ -17,14 +17,6 @@ const row_words = 8
 const searches_per_pass = 64 * row_words
 
 type Row = [u64; row_words]
-
-// Queries share a search if the same connection is the first that they can take from their origin.
-// Its queries start where the previous search's end.
-data Search { connection: ConnectionId, queries_end: u32 }
-
-// The searches are in order of their connections. `sequence` has the positions of their queries,
-// and then of those that need no search, as they're at their destination or nothing more leaves.
-type Searches { list: List<Search> = [], sequence: List<u32> = [] }
 
 pub data Scanned {
   arrivals: List<u32>,  // each query's earliest, or `unreached`
@@ -41,12 +33,11 @@ pub fn scan(timetable: Timetable, queries: [Query]) -> Scanned? {
     parallel.both_complete(() => Schedule.of(timetable), () => Searches(timetable, queries))
 
   schedule = try planned
-  Searches { list, sequence } = take searches
-  passes = parallel.filled_by(list.size.ceil_div(searches_per_pass), pass => {
-    first = list.get(pass * searches_per_pass - 1)?.queries_end else 0
-    searching = list.chunk_up_to(pass, searches_per_pass)
-    ids = sequence[first..searching[searching.size - 1].queries_end]
-    run_pass(timetable, schedule, searching, ids.map(id => queries[id].destination), first)
+  starts = searches.pass_starts()
+  Searches { firsts, sequence } = take searches
+  passes = parallel.filled_by(starts.size - 1, pass => {
+    ids = sequence[starts[pass]..starts[pass + 1]]
+    run_pass(timetable, schedule, ids.map(id => queries[id]), ids.map(id => firsts[id]))
   })
 
   var arrivals = queries.map(query => {
@@ -62,78 +53,29 @@ pub fn scan(timetable: Timetable, queries: [Query]) -> Scanned? {
   Scanned { arrivals, sequence }
 }
 
-fn Searches.new(timetable: Timetable, queries: [Query]) -> Searches {
-  by_start = order.by_time(queries.map(query => query.start))
-  var searches = Searches {}, others = List<u32>(), started = 0
-  searches.sequence.reserve_exact(queries.size)
-
-  // The queries that are waiting at each station are in a linked list.
-  var waiting = List.filled(timetable.stations.size, end_of_list)
-  var next_waiting = List.filled(queries.size, end_of_list)
-  for at, connection in timetable.connections {
-    while by_start.get(started) is some(id) and queries[id].start <= connection.departs {
-      queries.prefetch(by_start.get(started + prefetch_distance) else id)
-      if queries[id].origin == queries[id].destination {
-        others.push(id)
-      } else {
-        next_waiting[started] = replace(edit waiting[queries[id].origin], u32(started))
-      }
-
-      started += 1
-    }
-
-    first = replace(edit waiting[connection.from], end_of_list)
-    if first == end_of_list { continue }
-    add_linked(edit searches.sequence, by_start, next_waiting, first)
-    searches.list.push(Search {
-      connection: ConnectionId(at),
-      queries_end: u32(searches.sequence.size),
-    })
-  }
-
-  for first in waiting {
-    add_linked(edit searches.sequence, by_start, next_waiting, first)
-  }
-
-  searches.sequence.extend(by_start[started..])
-  searches.sequence.extend(others)
-  searches
-}
-
-inline fn add_linked(edit list: List<u32>, items: [u32], links: [u32], first: u32) {
-  var at = first
-  while at != end_of_list {
-    list.push(items[at])
-    at = links[at]
-  }
-}
-
-const prefetch_distance = 16
-
 // A query that a pass looks out for. `next` links those that have the same destination.
 data Watch { bit: u32, next: u32 }
 
 // Scans from the first search's start, until every destination is reached. Returns the arrivals.
-// The destinations are those of the sequence's queries, from `first_query` on.
 simd fn run_pass(
   timetable: Timetable,
   schedule: Schedule,
-  searches: [Search],
-  destinations: [StationId],
-  first_query: Size,
+  queries: [Query],
+  firsts: [ConnectionId],
 ) -> List<u32> {
   var watches = List<Watch>(), first_watch = List.filled(schedule.station_count, end_of_list)
   var wanted = List<Row>.filled(schedule.station_count + 1, [0; row_words])
-  for bit, search in searches {
-    for destination in destinations[watches.size..search.queries_end - first_query] {
-      wanted[destination][bit / 64] |= u64(1) << (bit % 64)
-      next = replace(edit first_watch[destination], u32(watches.size))
-      watches.push(Watch { bit: u32(bit), next })
-    }
+  var first_steps = List<Size>()
+  for i, query in queries {
+    step = schedule.departure_steps[firsts[i]]
+    if first_steps.last() != step { first_steps.push(step) }
+    bit = first_steps.size - 1
+    wanted[query.destination][bit / 64] |= u64(1) << (bit % 64)
+    next = replace(edit first_watch[query.destination], u32(watches.size))
+    watches.push(Watch { bit: u32(bit), next })
   }
 
   (steps, moments) = (schedule.steps[..], schedule.moments[..])
-  first_steps = searches.map(search => Size(schedule.departure_steps[search.connection]))
   var rows = List<Row>.filled(schedule.row_count, [0; row_words])
   var times = List.filled(watches.size, unreached), left = watches.size
   var at = first_steps[0]

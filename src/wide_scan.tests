@@ -29,7 +29,7 @@ test "the wide scan finds the model's arrivals" (size: u8) {
 test "it finds the plain scan's arrivals when the searches take several passes" {
   timetable = synthetic.network(25, 1)
   queries = random_queries(timetable, 2500, 25 * 3600)
-  expect Searches(timetable, queries).list.size > searches_per_pass
+  expect Searches(timetable, queries).pass_starts().size > 2
 
   var plain = Scan(timetable)
   expected = queries.map(asked => u32(plain.journey(timetable, asked)?.arrives else unreached))
