@@ -92,6 +92,25 @@ pub spec fn is_unbeaten(timetable: Timetable, query: Query, arrival: Seconds?) -
   }
 }
 
+// The same, for a time that's later than any arrival if there's no journey.
+pub spec fn is_lower_bound(timetable: Timetable, query: Query, time: u32) -> Bool {
+  every journey: Journey {
+    if is_journey(timetable, query, journey) { time <= journey.arrives }
+  }
+}
+
+pub spec fn are_lower_bounds(timetable: Timetable, queries: [Query], times: [u32]) -> Bool {
+  times.size == queries.size
+    and every at, query in queries { is_lower_bound(timetable, query, times[at]) }
+}
+
+// Nobody gets anywhere before they've set off.
+pub proof fn journeys_go_forward(timetable: Timetable, query: Query, legs: [Leg]) {
+  claim if can_ride(timetable, query, legs) {
+    every i in 0..legs.size { query.start <= timetable.connections[legs[i].last].arrives }
+  }
+}
+
 // Checks a journey against the rules above, however it was found.
 pub fn follows_rules(timetable: Timetable, query: Query, journey: Journey) -> Bool {
   claim result == is_journey(timetable, query, journey)

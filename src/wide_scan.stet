@@ -5,12 +5,16 @@
 // - When it departs, its row is made from its station's row and its trip's previous connection's.
 // - When it has arrived, and the transfer time is over, its row is added to its far end's.
 // No step compares times, since the steps are in order of time.
-part wide_schedule, wide_schedule_proof, wide_searches
+part wide_pass, wide_pass_proof, wide_schedule, wide_schedule_proof, wide_searches
 
 import parallel
-import ./journey { Query }
+import ./journey {
+  Journey, Leg, Query, can_ride, are_lower_bounds, is_journey, is_lower_bound, is_ride,
+  journeys_go_forward,
+}
 import ./labels { unreached }
 import ./order
+import ./times { Seconds }
 import ./timetable { ConnectionId, StationId, Timetable, last_on_trip }
 
 const row_words = 8
@@ -24,110 +28,95 @@ pub data Scanned {
   sequence: List<u32>,
 }
 
-const end_of_list: u32 = 0xffff_ffff
-
 // Returns none if the timetable has instant changes, or needs more rows than there are ids.
 pub fn scan(timetable: Timetable, queries: [Query]) -> Scanned? {
+  claim if result is some(scanned) { are_lower_bounds(timetable, queries, scanned.arrivals) }
+
   if timetable.has_instant_change { return none }
   (planned, searches) =
     parallel.both_complete(() => Schedule.of(timetable), () => Searches(timetable, queries))
 
   schedule = try planned
   starts = searches.pass_starts()
-  Searches { firsts, sequence } = take searches
   passes = parallel.filled_by(starts.size - 1, pass => {
-    ids = sequence[starts[pass]..starts[pass + 1]]
-    run_pass(timetable, schedule, ids.map(id => queries[id]), ids.map(id => firsts[id]))
+    searches.scan_part(timetable, schedule, queries, starts[pass], starts[pass + 1])
   })
 
   var arrivals = queries.map(query => {
     if query.origin == query.destination { u32(query.start) } else { unreached }
   })
 
-  var next = 0
-  for times in passes {
-    for i, time in times { arrivals[sequence[next + i]] = time }
-    next += times.size
+  proof unsearched_queries_are_answered(timetable, queries, searches.firsts, arrivals)
+  for pass, times in passes {
+    invariant searches.are_answered(timetable, queries, arrivals, starts[pass])
+
+    for i, time in times {
+      invariant searches.are_answered(timetable, queries, arrivals, starts[pass] + i)
+
+      arrivals[searches.sequence[starts[pass] + i]] = time
+    }
   }
 
-  Scanned { arrivals, sequence }
+  Scanned { arrivals, sequence: take searches.sequence }
 }
 
-// A query that a pass looks out for. `next` links those that have the same destination.
-data Watch { bit: u32, next: u32 }
-
-// Scans from the first search's start, until every destination is reached. Returns the arrivals.
-simd fn run_pass(
+// Returns the arrivals for this part of the sequence.
+fn Searches.scan_part(
+  self,
   timetable: Timetable,
   schedule: Schedule,
   queries: [Query],
-  firsts: [ConnectionId],
+  start: Size,
+  end: Size,
 ) -> List<u32> {
-  var watches = List<Watch>(), first_watch = List.filled(schedule.station_count, end_of_list)
-  var wanted = List<Row>.filled(schedule.station_count + 1, [0; row_words])
-  var first_steps = List<Size>()
-  for i, query in queries {
-    step = schedule.departure_steps[firsts[i]]
-    if first_steps.last() != step { first_steps.push(step) }
-    bit = first_steps.size - 1
-    wanted[query.destination][bit / 64] |= u64(1) << (bit % 64)
-    next = replace(edit first_watch[query.destination], u32(watches.size))
-    watches.push(Watch { bit: u32(bit), next })
+  proved require schedule.is_for(timetable), @are_for(timetable, queries), end <= queries.size
+  proved require every at in start..end { @firsts[@sequence[at]] != no_search }
+  claim result.size == end - start
+  claim every i, time in result {
+    is_lower_bound(timetable, queries[@sequence[start + i]], time)
   }
 
-  (steps, moments) = (schedule.steps[..], schedule.moments[..])
-  var rows = List<Row>.filled(schedule.row_count, [0; row_words])
-  var times = List.filled(watches.size, unreached), left = watches.size
-  var at = first_steps[0]
-  var started = 0
-  var passed = moments.partition_point(moment => moment.first_step <= at)
-  while left > 0 {
-    end = first_steps.get(started) else steps.size
-    at += take_steps(steps[at..end], edit rows, wanted)
-    if at == steps.size { break }
-    if at == end {
-      rows[steps[at].other][started / 64] |= u64(1) << (started % 64)
-      started += 1
-      continue
-    }
-
-    while moments.get(passed) is some(moment) and moment.first_step <= at { passed += 1 }
-    station = steps[at].target
-    time = moments[passed - 1].time - timetable.stations[station].transfer
-    var watch = first_watch[station]
-    while watch != end_of_list {
-      Watch { bit, next } = watches[watch]
-      is_new = ((rows[station][bit / 64] >> (bit % 64)) & 1 != 0) & (time < times[watch])
-      times[watch] = if is_new { time } else { times[watch] }
-      left -= Int(is_new)
-      watch = next
-    }
-
-    reached = rows[station]
-    for k in 0..row_words { wanted[station][k] &= ~reached[k] }
-    at += 1
-  }
-
-  times
+  ids = @sequence[start..end]
+  run_pass(timetable, schedule, ids.map(id => queries[id]), ids.map(id => @firsts[id]))
 }
 
-// Takes steps until one brings a search to a station where it's wanted. Returns that step's
-// position, or the number of steps. The last row of `wanted` is empty, and stands for all the rest.
-inline fn take_steps(steps: [Step], edit rows: [Row], wanted: [Row]) -> Size {
-  require wanted.size >= 1
+// The first `done` queries of the sequence have their arrivals, and so do those with no search.
+spec fn Searches.are_answered(
+  self,
+  timetable: Timetable,
+  queries: [Query],
+  arrivals: [u32],
+  done: Int,
+) -> Bool {
+  arrivals.size == queries.size == @firsts.size and every at, id in @sequence {
+    id < queries.size
+      and if at < done or @firsts[id] == no_search {
+        is_lower_bound(timetable, queries[id], arrivals[id])
+      }
+  }
+}
 
-  for at, step in steps {
-    (one, other) = (rows[step.one], rows[step.other])
-    watched = wanted[min(Int(step.target), wanted.size - 1)]
-    var union: Row = [0; row_words], found: u64 = 0
-    for k in 0..row_words { union[k] = one[k] | other[k] }
-    rows[step.target] = union
-    for k in 0..row_words {
-      found |= if union[k] & watched[k] != 0 { u64(1) << k } else { 0 }
-    }
-
-    if found != 0 { return at }
+proof fn unsearched_queries_are_answered(
+  timetable: Timetable,
+  queries: [Query],
+  firsts: [ConnectionId],
+  arrivals: [u32],
+) {
+  require queries.size == firsts.size == arrivals.size
+  require every at, query in queries {
+    is_first(timetable, query, firsts[at])
+      and (query.origin != query.destination or arrivals[at] == query.start)
   }
 
-  steps.size
+  claim every at, query in queries {
+    if firsts[at] == no_search { is_lower_bound(timetable, query, arrivals[at]) }
+  }
+
+  prove every query in queries {
+    every journey: Journey {
+      if is_journey(timetable, query, journey) { query.start <= journey.arrives }
+    }
+  } by {
+    journeys_go_forward(timetable, query, journey.legs)
+  }
 }

@@ -59,3 +59,16 @@ test "it leaves a timetable that needs too many rows to the plain scan" {
   found = scan_all(timetable, [query(0, 0, 1)])
   expect if fits { found == [6] } else { found is none }
 }
+
+test "a pass is full at 512 searches, and queries that share the last one stay in it" {
+  (count, pass_count) = each((511, 1), (512, 1), (513, 2), (1024, 2), (1025, 3))
+  trips = List<List<Call>>.filled_by(count, i => {
+    [(0, 0, Seconds(2 * i + 1)), (1, Seconds(2 * i + 5), Seconds(2 * i + 5))]
+  })
+
+  timetable = timetable_of([0, 0], trips)
+  queries = List.filled_by(2 * count + 1, i => query(0, Seconds(i), 1))
+  expect Searches(timetable, queries).pass_starts().size == pass_count + 1
+  expect scan_all(timetable, queries)
+    == List.filled_by(2 * count, i => u32(i / 2 * 2 + 5)) + [unreached]
+}

@@ -70,14 +70,12 @@ spec fn are_next_departures(timetable: Timetable, next_from: [ConnectionId], fir
 
 // Where each pass's queries start in the sequence, and then where those with no search start.
 fn Searches.pass_starts(self) -> List<Size> {
-  claim result.size >= 1 and result[0] == 0 and result[result.size - 1] <= @sequence.size
-  claim every at, id in @sequence {
-    if at < result[result.size - 1] {
-      @firsts.get(id) != no_search
-    } else {
-      at > result[result.size - 1] or @firsts.get(id) == no_search
-    }
-  }
+  proved require order.is_order_of(@sequence, @firsts)
+  claim result.first() == 0
+    and result.last() is some(end)
+    and end <= @sequence.size
+    and (every start in result { start <= end })
+    and every at, id in @sequence { (@firsts[id] != no_search) == (at < end) }
 
   var starts: List<Size> = [0], count = 0, previous = no_search, end = 0
   while @sequence.get(end) is some(id) and @firsts[id] != no_search {
