@@ -1,7 +1,9 @@
 // Answers a list of queries on all cores, by the quickest methods that suit it. Whichever they are,
 // each query is answered by a scan and by Dijkstra, and gets the same legs.
 import parallel
-import ./journey { Journey, Leg, Query, follows_rules, is_journey }
+import ./journey {
+  Journey, Leg, Query, are_lower_bounds, follows_rules, is_answer, is_journey, is_lower_bound,
+}
 import ./junction_graph { JunctionGraph }
 import ./junction_search { Journeys }
 import ./labels { unreached }
@@ -31,12 +33,21 @@ pub type Batch {
   progress: Progress,
   report: Report,
 }
+  claim @progress.is_for(@timetable, @queries)
 
 // What's been done for all the queries together. The rest is done a piece at a time.
 type Progress =
   | nothing_yet(Planner)
   | scanned(Planner, arrivals: List<u32>)
   | searched(arrivals: List<u32>, FoundLegs)
+
+// Nothing is assumed of the legs that Dijkstra has found.
+spec fn Progress.is_for(self, timetable: Timetable, queries: [Query]) -> Bool {
+  match self {
+    :nothing_yet(planner) => identical(planner.timetable.value, timetable)
+    :scanned(_, arrivals) | :searched(arrivals, _) => are_lower_bounds(timetable, queries, arrivals)
+  }
+}
 
 // The journeys of each run of queries, and each query's place in the sequence that they make up.
 type FoundLegs { runs: List<Journeys>, places: List<u32> }
@@ -47,6 +58,8 @@ pub fn Batch.new(take timetable: Timetable, take queries: List<Query>) -> Batch 
 }
 
 fn prepare(timetable: Frozen<Timetable>, queries: [Query]) -> Progress {
+  claim result.is_for(timetable, queries)
+
   if queries.size < least_together or timetable.has_instant_change {
     return :nothing_yet(Planner.sharing(timetable, StationGraph(timetable)))
   }
@@ -166,8 +179,12 @@ inline fn set_answer(edit answer: Journey?, timetable: Timetable, query: Query, 
   }
 }
 
-// Lets no answer out unless it follows the rules, and arrives when the scan said.
+// Lets no answer out unless it follows the rules, and arrives when the scan said. No journey beats
+// the scan, so whatever Dijkstra passed over, it wasn't an earlier one.
 fn confirm(timetable: Timetable, query: Query, scanned: u32, answer: Journey?) {
+  proved require is_lower_bound(timetable, query, scanned)
+  claim is_answer(timetable, query, answer)
+
   if not is_confirmed(timetable, query, scanned, answer) {
     panic("the two methods disagree, or one of them broke a rule")
   }

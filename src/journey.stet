@@ -92,7 +92,13 @@ pub spec fn is_unbeaten(timetable: Timetable, query: Query, arrival: Seconds?) -
   }
 }
 
-// The same, for a time that's later than any arrival if there's no journey.
+// It follows the rules and nothing beats it. It's only none if there's no journey.
+pub spec fn is_answer(timetable: Timetable, query: Query, answer: Journey?) -> Bool {
+  is_unbeaten(timetable, query, answer?.arrives)
+    and if answer is some(journey) { is_journey(timetable, query, journey) }
+}
+
+// Like `is_unbeaten`, for a time that's later than any arrival if there's no journey.
 pub spec fn is_lower_bound(timetable: Timetable, query: Query, time: u32) -> Bool {
   every journey: Journey {
     if is_journey(timetable, query, journey) { time <= journey.arrives }

@@ -20,6 +20,7 @@ pub fn Planner.sharing(timetable: Frozen<Timetable>, take graph: StationGraph) -
 // Returns Dijkstra's legs. The scan's arrive at the same time, but it boards each trip at the first
 // stop that it can, even if that means setting off the wrong way to meet it.
 pub fn Planner.answer(edit self, query: Query) -> Journey? {
+  claim identical(@timetable, old @timetable)
   claim if result is some(journey) { is_journey(@timetable, query, journey) }
   claim is_unbeaten(@timetable, query, result?.arrives)
 

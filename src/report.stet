@@ -1,6 +1,6 @@
 // Writes the answers to queries for a planner to read.
 import printf
-import ./journey { Journey, Query }
+import ./journey { Journey, Query, is_answer }
 import ./times { Seconds, duration_text, time_text }
 import ./timetable { Timetable }
 
@@ -72,6 +72,8 @@ pub simd fn Report.write(
   query: Query,
   answer: Journey?,
 ) {
+  proved require is_answer(timetable, query, answer)
+
   room = 2 * @stations.longest + @trips.longest + @minimums.longest + 2 * most_other_bytes + stride
   var at = page.size
   make_room(edit page.bytes, at + room)
