@@ -33,7 +33,7 @@ pub type Batch {
   progress: Progress,
   report: Report,
 }
-  claim @progress.is_for(@timetable, @queries)
+  claim @progress.is_for(@timetable, @queries) and @report.is_for(@timetable)
 
 // What's been done for all the queries together. The rest is done a piece at a time.
 type Progress =

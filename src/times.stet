@@ -39,8 +39,24 @@ pub fn time_text(time: Seconds) -> Text {
   if time % 60 == 0 { whole_minutes } else { "{whole_minutes}:{Int(time % 60).zero_pad(2)}" }
 }
 
-// Writes a length of time, such as "1 h 5 min" or "30 s".
+// A length of time, such as "1 h 5 min" or "30 s". It leaves out the parts that are zero.
+pub spec fn duration_bytes(length: Int) -> [u8] {
+  if length == 0 { return "0 min".bytes }
+  and_part(and_part(and_part([], length / 3600, " h"), length / 60 % 60, " min"), length % 60, " s")
+}
+
+spec fn and_part(text: [u8], count: Int, unit: [u8]) -> [u8] {
+  if count == 0 { return text }
+  if text.size == 0 {
+    signed_decimal(count) + unit
+  } else {
+    text + [' '] + signed_decimal(count) + unit
+  }
+}
+
 pub fn duration_text(length: Seconds) -> Text {
+  claim result.bytes == duration_bytes(length)
+
   var parts = List<Text>()
   if length >= 3600 { parts.push("{length / 3600} h") }
   if length / 60 % 60 > 0 or length == 0 { parts.push("{length / 60 % 60} min") }
