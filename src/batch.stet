@@ -8,7 +8,7 @@ import ./junction_graph { JunctionGraph }
 import ./junction_search { Journeys }
 import ./labels { unreached }
 import ./planner { Planner }
-import ./report { Page, Report }
+import ./report { Entry, Page, Report, is_listing }
 import ./station_graph { StationGraph }
 import ./timetable { Timetable }
 import ./wide_scan { Scanned }
@@ -28,8 +28,8 @@ const most_per_piece = 256
 
 // What every core reads.
 pub type Batch {
-  timetable: Frozen<Timetable>,
-  queries: List<Query>,
+  pub readonly timetable: Frozen<Timetable>,
+  pub readonly queries: List<Query>,
   progress: Progress,
   report: Report,
 }
@@ -53,6 +53,8 @@ spec fn Progress.is_for(self, timetable: Timetable, queries: [Query]) -> Bool {
 type FoundLegs { runs: List<Journeys>, places: List<u32> }
 
 pub fn Batch.new(take timetable: Timetable, take queries: List<Query>) -> Batch {
+  claim identical(result.timetable.value, timetable) and result.queries == queries
+
   frozen = Frozen.of(timetable)
   Batch { progress: prepare(frozen, queries), report: Report(frozen), timetable: frozen, queries }
 }
@@ -106,7 +108,15 @@ inline fn FoundLegs.of_query(self, at: Size) -> [Leg] {
 // Positions in the list of queries.
 pub data Piece { first: Size, end: Size }
 
+pub spec fn are_end_to_end(pieces: [Piece], count: Int) -> Bool {
+  (pieces.last()?.end else 0) == count and every i, piece in pieces {
+    (pieces.get(i - 1)?.end else 0) == piece.first <= piece.end <= count
+  }
+}
+
 pub fn Batch.pieces(self) -> List<Piece> {
+  claim are_end_to_end(result, @queries.size)
+
   // A short batch is still cut up, since its timetable may be large.
   size = (@queries.size / 16).clamp(1, most_per_piece)
   List.filled_by(@queries.size.ceil_div(size), i => Piece {
@@ -115,24 +125,49 @@ pub fn Batch.pieces(self) -> List<Piece> {
   })
 }
 
-pub fn Batch.answers_text(self, piece: Piece) -> List<u8> {
+// The text for some queries. The other fields say which, and take no memory.
+pub type Answers {
+  pub readonly text: List<u8>,
+  pub readonly timetable: ProofOnly<Timetable>,
+  pub readonly queries: ProofOnly<List<Query>>,
+  entries: ProofOnly<List<Entry>>,
+}
+  // It shows a journey that follows the rules and that nothing beats, or else there's no journey.
+  claim is_listing(@text, @timetable, @queries, @entries)
+
+pub fn Batch.answers(self, piece: Piece) -> Answers {
+  require piece.first <= piece.end <= @queries.size
+  claim identical(result.timetable, @timetable.value)
+  claim result.queries == @queries[piece.first..piece.end]
+
   var page = Page(piece.end - piece.first)
-  @for_each_answer(piece, (query, answer) => @report.write(edit page, @timetable, query, answer))
-  page.into_bytes()
+  @for_each_answer(piece, (at, answer) => {
+    invariant piece.first <= at <= piece.end
+    invariant is_listing(page.text(), @timetable, @queries[piece.first..at], page.entries)
+
+    @report.write(edit page, @timetable, @queries[at], answer)
+  })
+
+  Answers {
+    timetable: proof_only(@timetable.value),
+    queries: proof_only(@queries[piece.first..piece.end]),
+    entries: page.entries,
+    text: page.into_bytes(),
+  }
 }
 
-fn Batch.for_each_answer(self, piece: Piece, handle: fn(Query, Journey?)) {
+fn Batch.for_each_answer(self, piece: Piece, handle: fn(Int, Journey?)) {
   match @progress {
     :nothing_yet(shared) => {
       var planner = copy shared
-      for query in @queries[piece.first..piece.end] { handle(query, planner.answer(query)) }
+      for at in piece.first..piece.end { handle(at, planner.answer(@queries[at])) }
     }
     :scanned(shared, arrivals) => {
       var planner = copy shared
       for at in piece.first..piece.end {
         answer = planner.by_dijkstra(@queries[at])
         confirm(@timetable, @queries[at], arrivals[at], answer)
-        handle(@queries[at], answer)
+        handle(at, answer)
       }
     }
     :searched(arrivals, found) => {
@@ -151,7 +186,7 @@ fn Batch.for_each_answer(self, piece: Piece, handle: fn(Query, Journey?)) {
       for at in piece.first..piece.end {
         set_answer(edit answer, @timetable, @queries[at], journeys[at - piece.first])
         confirm(@timetable, @queries[at], arrivals[at], answer)
-        handle(@queries[at], answer)
+        handle(at, answer)
       }
     }
   }

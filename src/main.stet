@@ -3,13 +3,16 @@ import cli
 import cores
 import io
 import system
-import ./batch { Batch }
+import ./batch { Answers, Batch }
 import ./bench
 import ./inputs { InputError }
 import ./loading
 import ./quick_rows { QuickIndex }
 import ./synthetic
 import ./timetable { Timetable }
+
+// Answers can only be printed as `Answers`, whose claim says that they're right.
+claim never uses Stdout except [print_piece, print_timings, cli.read, cli.report]
 
 // Finds the earliest arrival between two stations, by a connection scan and by a time-dependent
 // Dijkstra. A TIMETABLE is a folder with stations.csv (station, transfer_minutes) and
@@ -39,14 +42,21 @@ fn load(folder: Path) -> (Timetable, QuickIndex) {
   (loading.timetable(folder, stations, index), index)
 }
 
+// The pieces cover each query once. That the fold adds them all, in order, is up to `cores.fold`.
 fn print_answers(batch: Batch) {
   _ = cores.fold(
     batch.pieces(),
     :in_order,
     0,
-    piece => batch.answers_text(piece),
-    (edit _, take text) => io.with_stdout(add => add(text)),
+    piece => batch.answers(piece),
+    (edit _, take answers) => print_piece(answers),
   )
+}
+
+fn print_piece(answers: Answers) {
+  claim if succeeds { io.printed() == answers.text }
+
+  io.with_stdout(add => add(answers.text))
 }
 
 fn measure(name: Str, take timetable: Timetable, options: BenchOptions) -> bench.Measurement {

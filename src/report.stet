@@ -73,13 +73,17 @@ pub fn Report.new(timetable: Timetable) -> Report {
 const most_other_bytes = 80
 
 // The text so far is the first `size` bytes.
-pub type Page { bytes: List<u8> = [], size: Size = 0 }
+pub type Page {
+  bytes: List<u8> = [],
+  size: Size = 0,
+  pub readonly entries: ProofOnly<List<Entry>> = proof_only([]),
+}
   claim @size <= @bytes.size
 
 pub spec fn Page.text(self) -> [u8] { @bytes[..@size] }
 
 pub fn Page.new(answer_count: Size) -> Page {
-  claim result.text() == []
+  claim result.text() == [] and result.entries == []
 
   var page = Page {}
   page.bytes.reserve_exact(answer_count * 512)
@@ -105,7 +109,9 @@ pub simd fn Report.write(
   proved require @is_for(timetable), is_answer(timetable, query, answer)
   require query.fits(timetable)
   claim page.text() == (old page).text() + answer_text(timetable, query, answer)
+  claim page.entries == old page.entries + [Entry { query, answer }]
 
+  page.entries = proof_only(page.entries + [Entry { query, answer }])
   room = 2 * @stations.longest + @trips.longest + @minimums.longest + 2 * most_other_bytes + stride
   make_room(edit page.bytes, page.size + room)
   var at = @put_query(edit page.bytes, page.size, timetable, query)

@@ -67,3 +67,24 @@ spec fn trip_text(timetable: Timetable, id: Int) -> [u8] {
 
 spec fn name_bytes(name: Str) -> [u8] { safe_name(name).bytes }
 spec fn time_bytes(time: Seconds) -> [u8] { time_text(time).bytes }
+
+// A query, and the journey that's shown for it.
+pub data Entry { query: Query, answer: Journey? }
+
+pub spec fn listing(timetable: Timetable, entries: [Entry]) -> [u8] {
+  entries.flat_map(entry => answer_text(timetable, entry.query, entry.answer))
+}
+
+// The text has a right answer to each of these queries, in order, and nothing else.
+pub spec fn is_listing(
+  text: [u8],
+  timetable: Timetable,
+  queries: [Query],
+  entries: [Entry],
+) -> Bool {
+  text == listing(timetable, entries)
+    and entries.size == queries.size
+    and every at, entry in entries {
+      entry.query == queries[at] and is_answer(timetable, entry.query, entry.answer)
+    }
+}
