@@ -1,7 +1,8 @@
 // These tests run the real main on a simulated machine.
 import sim
 import server/scenarios { CommandResult, run_command, start_command, write_file }
-import ./model { World, random_world }
+import ./journey { Query }
+import ./model { World, random_queries, random_railway, random_world }
 import ./times { Seconds, time_text }
 
 const demo_stations: [u8] = embed "../demo/stations.csv"
@@ -109,6 +110,63 @@ test "a batch prints the model's arrivals" (size: u8) with scenarios {
     result = run_command("batch demo q.csv")
     headings = result.stdout.lines().filter(line => not line.starts_with(" "))
     expect result.exit_code == 0 and headings.join("\n") == expected.join("\n")
+  })
+}
+
+// A line such as "  08:00 S1 -> 08:20 S2 on T3", read back.
+data PrintedLeg { departs: Seconds, from: Int, arrives: Seconds, to: Int, trip: Int }
+
+fn read_leg(line: Str) -> PrintedLeg? {
+  [departs, from, "->", arrives, to, "on", trip] = line.words().list() else return none
+  PrintedLeg {
+    departs: try times.parse_time(departs),
+    from: try from[1..].to_int(),
+    arrives: try times.parse_time(arrives),
+    to: try to[1..].to_int(),
+    trip: try trip[1..].to_int(),
+  }
+}
+
+// Follows the printed legs on the model's trains. Returns when they reach the destination, if a
+// rider can take them all.
+fn ride(world: World, asked: Query, legs: [PrintedLeg]) -> Seconds? {
+  var station = Int(asked.origin), arrived = asked.start
+  for i, leg in legs {
+    transfer = if i == 0 { 0 } else { world.transfers[station] }
+    if leg.from != station or leg.departs < arrived + transfer { return none }
+    calls = world.trips[leg.trip]
+    boarded = try calls.find_where(call => call.0 == leg.from and call.2 == leg.departs)
+    if not calls[boarded + 1..].any(call => call.0 == leg.to and call.1 == leg.arrives) {
+      return none
+    }
+
+    (station, arrived) = (leg.to, leg.arrives)
+  }
+
+  if station == asked.destination { arrived } else { none }
+}
+
+test "a long batch prints the model's arrivals, with legs that its trains run" (size: u8)
+    with scenarios {
+  spread = 1 + Int(size) % 12
+  world = if size % 3 == 0 { random_world(spread) } else { random_railway(spread) }
+  queries = random_queries(world.timetable(), 256 + Sim.below(20), 10 * spread)
+  rows = queries.map(asked => "S{asked.origin},{time_text(asked.start)},S{asked.destination}\n")
+  with_demo(() => {
+    write_world(world)
+    write_file("q.csv", "from,time,to\n" + rows.join(""))
+    result = run_command("batch demo q.csv")
+    answers = result.stdout.replace("\n  ", "|").lines().map(line => copy line)
+    expect result.exit_code == 0 and answers.size == queries.size
+
+    for at, asked in queries {
+      arrival = world.earliest_arrivals(asked.origin, asked.start)[asked.destination]
+      outcome = if arrival is some(time) { "arrives {time_text(time)}" } else { "unreachable" }
+      lines = answers[at].split('|').list()
+      expect lines[0]
+        == "S{asked.origin} at {time_text(asked.start)} to S{asked.destination}: {outcome} by both methods"
+      expect ride(world, asked, lines.filter_map(read_leg)) == arrival
+    }
   })
 }
 
