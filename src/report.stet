@@ -17,16 +17,15 @@ spec fn Phrases.phrase(self, id: Int) -> [u8] {
   if start <= end <= @bytes.size { @bytes[start..end] } else { [] }
 }
 
-inline fn Phrases.new(count: Size, text_of: fn(Int) -> Text) -> Phrases {
-  claim every id in 0..count { result.phrase(id) == text_of(id).bytes }
+fn Phrases.new(texts: [Text]) -> Phrases {
+  claim every id, text in texts { result.phrase(id) == text.bytes }
 
   var phrases = Phrases {}
-  for i in 0..count {
+  for i, text in texts {
     invariant phrases.starts.size == i + 1 and phrases.starts[i] == phrases.bytes.size
     invariant every start in phrases.starts { start <= phrases.bytes.size }
-    invariant every id in 0..i { phrases.phrase(id) == text_of(id).bytes }
+    invariant every id in 0..i { phrases.phrase(id) == texts[id].bytes }
 
-    text = text_of(i)
     phrases.bytes.extend(text)
     phrases.longest = max(phrases.longest, text.size)
     phrases.starts.push(phrases.bytes.size)
@@ -58,13 +57,11 @@ pub spec fn Report.is_for(self, timetable: Timetable) -> Bool {
 pub fn Report.new(timetable: Timetable) -> Report {
   claim result.is_for(timetable)
 
-  (stations, trips) = (timetable.stations[..], timetable.trip_names[..])
   Report {
-    stations: Phrases(stations.size, id => safe_name(stations[id].name)),
-    trips: Phrases(trips.size, id => safe_name(trips[id])),
+    stations: Phrases(timetable.stations.map(station => safe_name(station.name))),
+    trips: Phrases(timetable.trip_names.map(name => safe_name(name))),
     minimums: Phrases(
-      stations.size,
-      id => " to change (minimum {duration_text(stations[id].transfer)})\n",
+      timetable.stations.map(station => " to change (minimum {duration_text(station.transfer)})\n")
     ),
   }
 }
@@ -255,8 +252,8 @@ type Lengths { minutes: Phrases, seconds: Phrases }
 
 fn Lengths.new() -> Lengths {
   Lengths {
-    minutes: Phrases(usual_minutes, n => duration_text(Seconds(n * 60))),
-    seconds: Phrases(60, n => duration_text(Seconds(n))),
+    minutes: Phrases(List.filled_by(usual_minutes, n => duration_text(Seconds(n * 60)))),
+    seconds: Phrases(List.filled_by(60, n => duration_text(Seconds(n)))),
   }
 }
 
