@@ -1,4 +1,6 @@
 // Reads a planner's CSV files. Columns are found by name, and other columns are ignored.
+part inputs_meaning
+
 import csv
 import ./journey { Query }
 import ./times { Seconds, time_text }
@@ -7,23 +9,34 @@ import ./timetable { BrokenTrip, Connection, Station, StationId, Timetable, Trip
 // A mistake in what a planner wrote.
 pub data InputError { message: Text }
 
-pub type StationIndex { ids: Map<Text, StationId> }
+pub type StationIndex { ids: Map<Text, StationId>, pub readonly stations: ProofOnly<List<Station>> }
+  claim every name, id in @ids { @stations.get(id) is some(station) and station.name == name }
 
-pub fn StationIndex.new(stations: [Station]) -> StationIndex {
-  var ids = Map<Text, StationId>()
-  for id, station in stations { ids[station.name] = StationId(id) }
-  StationIndex { ids }
+pub spec fn StationIndex.is_named(self, id: Int, name: [u8]) -> Bool {
+  @stations.get(id) is some(station) and station.name.bytes == name
 }
 
-pub fn StationIndex.get(self, name: Str) -> StationId? { @ids.get(name) }
+pub fn StationIndex.new(stations: [Station]) -> StationIndex {
+  claim result.stations == stations
+
+  var ids = Map<Text, StationId>()
+  for id, station in stations { ids[station.name] = StationId(id) }
+  StationIndex { ids, stations: proof_only(stations) }
+}
+
+pub fn StationIndex.get(self, name: Str) -> StationId? {
+  claim if result is some(id) { @is_named(id, name) }
+
+  @ids.get(name)
+}
 
 fn StationIndex.find(self, name: Str) -> StationId {
-  @ids.get(name) else fail InputError { message: "unknown station \"{name}\"" }
+  @get(name) else fail InputError { message: "unknown station \"{name}\"" }
 }
 
 pub fn read_stations(text: Str) -> List<Station> {
   var stations = List<Station>(), names = Set<Text>()
-  for_each_row(text, ["station", "transfer_minutes"], cells => {
+  for_each_row(text, ["station", "transfer_minutes"], (_, cells) => {
     name = cells[0]
     if names.has(name) {
       fail InputError { message: "station \"{name}\" is listed twice" }
@@ -41,36 +54,79 @@ pub fn read_stations(text: Str) -> List<Station> {
 pub const connection_columns: [Str; 5] = ["from", "departs", "to", "arrives", "trip"]
 pub const query_columns: [Str; 3] = ["from", "time", "to"]
 
-// Connections as they're listed. Trips are numbered in the order in which they first come up.
-pub data ConnectionRows { connections: List<Connection> = [], trip_ids: Map<Text, TripId> = Map() }
+// Trips are numbered in the order in which they first come up, so no two have the same name.
+pub type TripIndex { ids: Map<Text, TripId> = Map() }
+  claim every id, entry in @ids.entry_list() { entry.value == id }
 
-pub fn ConnectionRows.trip_id(edit self, name: Str) -> TripId {
-  unused_id = TripId(@trip_ids.size)
-  @trip_ids.get_or_insert(name, unused_id)
+pub spec fn TripIndex.is_named(self, id: Int, name: [u8]) -> Bool {
+  @ids.entry_list().get(id) is some(entry) and entry.key.bytes == name
 }
+
+pub spec fn TripIndex.extends(self, earlier: TripIndex) -> Bool {
+  every id, entry in earlier.ids.entry_list() { @is_named(id, entry.key) }
+}
+
+pub fn TripIndex.id_of(edit self, name: Str) -> TripId {
+  claim @is_named(result, name) and @extends(old self)
+
+  unused_id = TripId(@ids.size)
+  @ids.get_or_insert(name, unused_id)
+}
+
+// Connections as they're listed.
+pub data ConnectionRows { connections: List<Connection> = [], trips: TripIndex = TripIndex {} }
 
 // Adds the rows of a file's next block.
 pub fn ConnectionRows.append(edit self, more: ConnectionRows, block_count: Size) {
+  spec count = (old @connections).size
+  claim @connections.size == count + more.connections.size
+  claim @connections[..count] == old @connections and @trips.extends(old @trips)
+  claim every at, connection in more.connections {
+    added = @connections[count + at]
+    added == Connection { ..connection, trip: added.trip }
+      and more.trips.ids.entry_list().get(connection.trip) is some(entry)
+      and @trips.is_named(added.trip, entry.key)
+  }
+
   if @connections.is_empty() {
     @connections.reserve(more.connections.size * (block_count + 2))
   }
 
-  ids = more.trip_ids.map((name, _) => @trip_id(name))
+  var ids = List<TripId>()
+  for at, name in more.trips.ids.keys() {
+    invariant ids.size == at and @trips.extends(old @trips)
+    invariant every i, id in ids { @trips.is_named(id, more.trips.ids.entry_list()[i].key) }
+
+    ids.push(@trips.id_of(name))
+  }
+
   for connection in more.connections {
     @connections.push(Connection { ..connection, trip: ids[connection.trip] })
   }
 }
 
 pub fn read_connections(index: StationIndex, text: Str) -> ConnectionRows {
+  claim if succeeds {
+    are_connection_rows(index, layout_of(text, connection_columns), rows_of(text), result)
+  }
+
   var rows = ConnectionRows {}
-  for_each_row(text, connection_columns, cells => {
+  for_each_row(text, connection_columns, (at, cells) => {
+    invariant 0 <= at <= rows_of(text).size
+    invariant are_connection_rows(
+      index,
+      layout_of(text, connection_columns),
+      rows_of(text)[..at],
+      rows,
+    )
+
     (from, departs) = (index.find(cells[0]), read_time("departs", cells[1]))
     (to, arrives) = (index.find(cells[2]), read_time("arrives", cells[3]))
     if arrives < departs {
       fail InputError { message: "it arrives before it departs (after midnight, write 24:10)" }
     }
 
-    trip = rows.trip_id(cells[4])
+    trip = rows.trips.id_of(cells[4])
     rows.connections.push(Connection { from, departs, to, arrives, trip })
   })
 
@@ -78,14 +134,21 @@ pub fn read_connections(index: StationIndex, text: Str) -> ConnectionRows {
 }
 
 pub fn timetable_of(stations: [Station], take rows: ConnectionRows) -> Timetable {
-  Timetable(copy stations, rows.trip_ids.keys(), take rows.connections) catch broken {
-    fail InputError { message: describe_break(stations, rows.trip_ids.keys(), broken) }
+  Timetable(copy stations, rows.trips.ids.keys(), take rows.connections) catch broken {
+    fail InputError { message: describe_break(stations, rows.trips.ids.keys(), broken) }
   }
 }
 
 pub fn read_queries(index: StationIndex, text: Str) -> List<Query> {
+  claim if succeeds {
+    are_query_rows(index, layout_of(text, query_columns), rows_of(text), result)
+  }
+
   var queries = List<Query>()
-  for_each_row(text, query_columns, cells => {
+  for_each_row(text, query_columns, (at, cells) => {
+    invariant 0 <= at <= rows_of(text).size
+    invariant are_query_rows(index, layout_of(text, query_columns), rows_of(text)[..at], queries)
+
     queries.push(read_query(index, cells[0], cells[1], cells[2]))
   })
 
@@ -110,36 +173,59 @@ fn describe_break(stations: [Station], trip_names: [Text], broken: BrokenTrip) -
 // How many cells a row has, and the positions of those that are wanted.
 pub data Layout { width: Size, columns: List<Size> }
 
-pub fn layout_of(header: Str, columns: [Str]) -> Layout {
-  var reader = csv.named_reader(header, ',')
-  Layout { columns: find_columns(edit reader, columns), width: reader.names.size }
-}
+// Only reads the text's header.
+pub fn layout_of(text: Str, columns: [Str]) -> Layout {
+  claim if succeeds { result.columns.size == columns.size }
+  claim if succeeds {
+    every column in result.columns { column < result.width }
+  }
 
-fn find_columns(edit reader: csv.Reader, columns: [Str]) -> List<Size> {
+  var reader = csv.named_reader(text, ',')
   reader.rename_columns(name => name.trim().lower_ascii())
-  columns.map(column => Size(reader.names.find_where(name => name == column)
-    else fail InputError { message: "the header has no column \"{column}\"" }))
+  positions = columns.map(
+    column => Size(reader.names.find_where(name => name == column)
+      else fail InputError { message: "the header has no column \"{column}\"" })
+  )
+
+  Layout { columns: positions, width: reader.names.size }
 }
 
-// Passes on each row's cells for these columns, without the spaces around them. None is empty.
-fn for_each_row<n>(text: Str, columns: [Str; n], handle: fn([Str; n]) fails InputError) {
+// Passes on each row's position, and its cells for these columns, without the spaces around them.
+// None is empty.
+fn for_each_row<n>(text: Str, columns: [Str; n], handle: fn(Int, [Str; n]) fails InputError) {
   {
-    var reader = csv.named_reader(text, ',')
-    positions = find_columns(edit reader, columns)
+    layout = layout_of(text, columns)
+    var reader = csv.named_reader(text, ','), at = 0
     while reader.next() {
-      var cells = columns
-      {
-        for i, position in positions {
-          cells[i] = reader.row[position].trim()
-          if cells[i].is_empty() { fail InputError { message: "{columns[i]} is empty" } }
-        }
+      invariant 0 <= at <= rows_of(text).size
+        and not reader.is_exact()
+        and reader.separator_byte() == ','
+      invariant csv.table_of(reader.remaining(), ',') == rows_of(text)[at..]
 
-        handle(cells)
-      } catch e {
+      handle(at, wanted_cells(reader.row, layout, columns)) catch e {
         fail InputError { message: "line {reader.line}: {e.message}" }
       }
+
+      at += 1
     }
   } catch csv.ParseError(e) {
     fail InputError { message: "line {e.line}: {e.kind.message()}" }
   }
+}
+
+fn wanted_cells<n>(row: [Text], layout: Layout, columns: [Str; n]) -> [Str; n] {
+  proved require layout.columns.size == n
+  claim if succeeds {
+    every i in 0..n {
+      result[i].bytes == layout.cell(row.map(cell => cell.bytes), i)
+    }
+  }
+
+  var cells = columns
+  for i, position in layout.columns {
+    cells[i] = row[position].trim()
+    if cells[i].is_empty() { fail InputError { message: "{columns[i]} is empty" } }
+  }
+
+  cells
 }

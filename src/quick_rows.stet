@@ -47,7 +47,7 @@ pub fn read_connections(stations: QuickIndex, layout: Layout, block: Block) -> C
     // A trip's rows are often together.
     if block.bytes[cell.start..cell.end] != trip_name {
       trip_name = block.bytes[cell.start..cell.end]
-      trip = rows.trip_id(try trip_name.utf8())
+      trip = rows.trips.id_of(try trip_name.utf8())
     }
 
     rows.connections.push(Connection {

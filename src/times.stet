@@ -11,8 +11,31 @@ type Minutes = Decimal(3)
 pub const time_hint = "must be a time such as 08:05, 08:05:30 or 25:10"
 pub const minutes_hint = "must be a number of minutes such as 0, 4 or 1.5"
 
-// Reads H:MM or H:MM:SS. The hours go on past 23 for trains that run after midnight.
+// The time that H:MM or H:MM:SS stands for. The hours go on past 23 for trains after midnight.
+pub spec fn time_in(text: [u8]) -> Int? {
+  (hours, some(rest)) = text.cut(':') else return none
+  (minutes, seconds) = rest.cut(':')
+  (try hours.parse_digits(10)) * 3600
+    + (try sixtieths_in(minutes)) * 60
+    + if seconds is some(digits) { try sixtieths_in(digits) } else { 0 }
+}
+
+spec fn sixtieths_in(text: [u8]) -> Int? {
+  [tens, units] = text else return none
+  if '0' <= tens <= '5' and '0' <= units <= '9' {
+    10 * Int(tens - '0') + Int(units - '0')
+  } else {
+    none
+  }
+}
+
 pub fn parse_time(text: Str) -> Seconds? {
+  claim if time_in(text) is some(time) and time <= max_seconds {
+    result == time
+  } else {
+    result is none
+  }
+
   (hours_text, rest) = text.cut(':')
   (minutes_text, seconds_text) = (try rest).cut(':')
   hours = try Seconds.of(try hours_text.parse_digits(10))
@@ -22,6 +45,8 @@ pub fn parse_time(text: Str) -> Seconds? {
 }
 
 fn parse_sixtieths(text: Str) -> Int? {
+  claim result == sixtieths_in(text)
+
   number = try text.parse_digits(10)
   if text.size == 2 and number < 60 { number } else { none }
 }

@@ -1,0 +1,61 @@
+// What a file's rows say. The readers here and in quick_rows.stet are both proved to read this.
+part of inputs
+
+// The rows after the header, as the csv library defines them.
+spec fn rows_of(text: [u8]) -> [List<List<u8>>] {
+  csv.table_of(csv.after_records(csv.without_bom(text, true), ',', false, 1), ',')
+}
+
+pub spec fn Layout.cell(self, row: [List<u8>], column: Int) -> [u8] {
+  position = @columns.get(column) else return []
+  cell = row.get(position) else return []
+  cell.trim()
+}
+
+pub spec fn is_query_row(
+  index: StationIndex,
+  layout: Layout,
+  row: [List<u8>],
+  query: Query,
+) -> Bool {
+  index.is_named(query.origin, layout.cell(row, 0))
+    and times.time_in(layout.cell(row, 1)) == query.start
+    and index.is_named(query.destination, layout.cell(row, 2))
+}
+
+// There's a query for each row, in order.
+pub spec fn are_query_rows(
+  index: StationIndex,
+  layout: Layout,
+  rows: [List<List<u8>>],
+  queries: [Query],
+) -> Bool {
+  rows.size == queries.size
+    and every at, query in queries { is_query_row(index, layout, rows[at], query) }
+}
+
+pub spec fn is_connection_row(
+  index: StationIndex,
+  layout: Layout,
+  row: [List<u8>],
+  connection: Connection,
+  trips: TripIndex,
+) -> Bool {
+  index.is_named(connection.from, layout.cell(row, 0))
+    and times.time_in(layout.cell(row, 1)) == connection.departs
+    and index.is_named(connection.to, layout.cell(row, 2))
+    and times.time_in(layout.cell(row, 3)) == connection.arrives
+    and trips.is_named(connection.trip, layout.cell(row, 4))
+}
+
+// There's a connection for each row, in order.
+pub spec fn are_connection_rows(
+  index: StationIndex,
+  layout: Layout,
+  rows: [List<List<u8>>],
+  read: ConnectionRows,
+) -> Bool {
+  rows.size == read.connections.size and every at, connection in read.connections {
+    is_connection_row(index, layout, rows[at], connection, read.trips)
+  }
+}
