@@ -1,5 +1,7 @@
 // Reads the usual kind of CSV row quickly. It gives up on quotes, blank lines and mistakes, and
 // leaves those to inputs.stet. Whatever it does read, it reads in the same way.
+part quick_rows_proof
+
 import masks
 import ./inputs { ConnectionRows, Layout, StationIndex }
 import ./journey { Query }
@@ -16,6 +18,10 @@ pub const spare_bytes = 64
 pub data Block { bytes: [u8], size: Size } where size + spare_bytes <= bytes.size
 
 data Cell { start: Size, end: Size }
+
+spec fn Block.text_of(self, cell: Cell) -> [u8] {
+  if cell.start <= cell.end <= @bytes.size { @bytes[cell.start..cell.end] } else { [] }
+}
 
 pub fn read_queries(stations: QuickIndex, layout: Layout, block: Block) -> List<Query>? {
   ends = try cell_ends(block, layout.width)
@@ -120,19 +126,33 @@ inline fn is_trimmed(byte: u8) -> Bool { trimmed.has(byte) }
 
 // HH:MM and HH:MM:SS are read as one word.
 inline fn read_time(block: Block, cell: Cell) -> Seconds? {
+  claim if result is some(time) { times.time_in(block.text_of(cell)) == time }
+
   size = cell.end - cell.start
   if size != 5 and size != 8 {
     return times.parse_time(try block.bytes[cell.start..cell.end].utf8())
   }
 
+  word = block.bytes.load_le64(cell.start)
+  time = time_of_word(word, size)
+    else return times.parse_time(try block.bytes[cell.start..cell.end].utf8())
+  proof loaded_word_has_bytes(block.bytes, cell.start)
+  proof usual_times_are_read(block.text_of(cell), word)
+  time
+}
+
+inline fn time_of_word(word: u64, size: Int) -> Seconds? {
+  proved require size == 5 or size == 8
+  claim if result is some(time) { is_usual_time(word, size) and time == usual_time(word, size) }
+
   // Each byte becomes its digit, or 0 for a colon or for seconds that aren't there. Adding then
   // sets the top bit of one that's above its limit.
-  word = (block.bytes.load_le64(cell.start) ^ zero_time) & (u64.max_value() >> (64 - 8 * size))
-  if (word | (word +% headroom)) & 0x8080_8080_8080_8080 != 0 {
-    return times.parse_time(try block.bytes[cell.start..cell.end].utf8())
-  }
-
-  pairs = word *% 10 +% (word >> 8)
+  digits = (word ^ zero_time) & (u64.max_value() >> (64 - 8 * size))
+  if (digits | (digits +% headroom)) & 0x8080_8080_8080_8080 != 0 { return none }
+  pairs = digits *% 10 +% (digits >> 8)
+  prove is_usual_time(word, size) by bits
+  prove pairs & 0xff == pair_at(word, 0) and (pairs >> 24) & 0xff == pair_at(word, 3) by bits
+  prove (pairs >> 48) & 0xff == if size == 8 { pair_at(word, 6) } else { 0 } by bits
   Seconds((pairs & 0xff) * 3600 + ((pairs >> 24) & 0xff) * 60 + ((pairs >> 48) & 0xff))
 }
 
@@ -146,21 +166,30 @@ data Key { words: [u64; 3], size: Size }
 
 // Finds most stations by one comparison, and the rest by the plain index.
 pub type QuickIndex { pub readonly plain: StationIndex, keys: List<Key>, slots: List<StationId> }
+  claim @keys.size == @plain.stations.size
+  claim every id, key in @keys { key.is_for(@plain.stations[id].name) }
 
 pub fn QuickIndex.new(stations: [Station]) -> QuickIndex {
-  var slots = List<StationId>.filled(1 << (16 * stations.size).bit_width(), 0)
-  keys = stations.map(station => {
-    var padded = [u8(0); short_name]
-    start = station.name.bytes.first_items(short_name)
-    padded[..start.size].copy_from(start)
-    key_of(padded, station.name.size)
-  })
+  claim result.plain.stations == stations
 
+  var slots = List<StationId>.filled(1 << (16 * stations.size).bit_width(), 0)
+  keys = stations.map(station => key_of_name(station.name))
   for id, key in keys { slots[key.slot(slots.size)] = StationId(id) }
   QuickIndex { plain: StationIndex(stations), keys, slots }
 }
 
+fn key_of_name(name: Str) -> Key {
+  claim result.is_for(name)
+
+  var padded = [u8(0); short_name]
+  start = name.bytes.first_items(short_name)
+  padded[..start.size].copy_from(start)
+  key_of(padded, name.size)
+}
+
 inline fn QuickIndex.find(self, block: Block, cell: Cell) -> StationId? {
+  claim if result is some(id) { @plain.is_named(id, block.text_of(cell)) }
+
   key = key_of(block.bytes[cell.start..cell.start + short_name], cell.end - cell.start)
   id = @slots[key.slot(@slots.size)]
   if key.size <= short_name and @keys.get(id) == key { return id }
@@ -174,12 +203,27 @@ const name_masks = List.filled_by(short_name + 1, size => {
 })
 
 inline fn key_of(bytes: [u8], size: Size) -> Key {
+  claim result.size == size
+  claim every at in 0..min(size, short_name) { result.byte(at) == bytes[at] }
+
   mask = name_masks[min(size, short_name)]
   words = [
     bytes.load_le64(0) & mask[0],
     bytes.load_le64(8) & mask[1],
     bytes.load_le64(16) & mask[2],
   ]
+
+  proof {
+    loaded_word_has_bytes(bytes, 0)
+    loaded_word_has_bytes(bytes, 8)
+    loaded_word_has_bytes(bytes, 16)
+  }
+
+  prove every at in 0..min(size, short_name) { byte_of(mask[at / 8], at % 8) == 0xff }
+  prove every at in 0..min(size, short_name) { byte_of(words[at / 8], at % 8) == bytes[at] } by {
+    masking_keeps_byte(bytes.load_le64(at / 8 * 8), mask[at / 8], at % 8)
+  }
+
   Key { words, size }
 }
 
