@@ -1,6 +1,6 @@
 // Reads the usual kind of CSV row quickly. It gives up on quotes, blank lines and mistakes, and
 // leaves those to inputs.stet. Whatever it does read, it reads in the same way.
-part quick_rows_proof
+part quick_cells, quick_cells_proof, quick_rows_proof
 
 import masks
 import ./inputs { ConnectionRows, Layout, StationIndex }
@@ -16,6 +16,8 @@ pub const spare_bytes = 64
 
 // Whole lines of valid UTF-8, which are the first `size` bytes. The last ends in a line feed too.
 pub data Block { bytes: [u8], size: Size } where size + spare_bytes <= bytes.size
+
+pub spec fn Block.text(self) -> [u8] { @bytes[..@size] }
 
 data Cell { start: Size, end: Size }
 
@@ -67,62 +69,6 @@ pub fn read_connections(stations: QuickIndex, layout: Layout, block: Block) -> C
 
   rows
 }
-
-// Returns 0, and then the position after each cell's comma or line feed. Returns none unless every
-// line has `width` cells, with no quotes, and with no carriage return except at its end.
-simd fn cell_ends(block: Block, width: Size) -> List<u16>? {
-  require block.size <= most_block_bytes
-
-  var ends = List<u16>.filled(1, 0), count = 1, line_count = 0
-  var unusual: u64 = 0, after_return: u64 = 0
-  for at in 0..block.size by 64 {
-    bytes = block.bytes[at..at + 64]
-    inside = u64.max_value() >> max(at + 64 - block.size, 0)
-    feeds = masks.bitmask_x64(k => bytes[k] == '\n') & inside
-    returns = masks.bitmask_x64(k => bytes[k] == '\r') & inside
-    unusual |= masks.bitmask_x64(k => bytes[k] == '"') & inside
-    unusual |= ((returns <<% 1) | after_return) & ~feeds
-    after_return = returns >> 63
-    line_count += feeds.count_ones()
-
-    // Writing eight at a time, even if there are fewer, saves a branch that's hard to predict.
-    var separators = feeds | (masks.bitmask_x64(k => bytes[k] == ',') & inside), next = count
-    count += separators.count_ones()
-    if ends.size < count + 8 { ends.grow_to(count + 2048, 0) }
-    while next < count {
-      edit eight = ends[next..next + 8]
-      for k in 0..8 {
-        eight[k] = u16(at + separators.trailing_zeros() + 1)
-        separators = masks.clear_first_set_bit(separators)
-      }
-
-      next += 8
-    }
-  }
-
-  if unusual != 0 or count - 1 != line_count * width { return none }
-  for line in 1..=line_count {
-    if block.bytes[ends[line * width] - 1] != '\n' { return none }
-  }
-
-  ends.truncate(count)
-  ends
-}
-
-// Leaves out the spaces around it, as `trim` does.
-inline fn cell_at(block: Block, ends: [u16], at: Size) -> Cell {
-  var start: Size = ends[at], end: Size = ends[at + 1] - 1
-  while start < end and block.bytes[end - 1] <= ' ' and is_trimmed(block.bytes[end - 1]) {
-    end -= 1
-  }
-
-  while start < end and block.bytes[start] <= ' ' and is_trimmed(block.bytes[start]) { start += 1 }
-  Cell { start, end }
-}
-
-const trimmed = ascii_set_where(c => [c].trim().is_empty())
-
-inline fn is_trimmed(byte: u8) -> Bool { trimmed.has(byte) }
 
 // HH:MM and HH:MM:SS are read as one word.
 inline fn read_time(block: Block, cell: Cell) -> Seconds? {
