@@ -173,6 +173,10 @@ fn describe_break(stations: [Station], trip_names: [Text], broken: BrokenTrip) -
 // How many cells a row has, and the positions of those that are wanted.
 pub data Layout { width: Size, columns: List<Size> }
 
+pub fn Layout.fits(self, wanted_count: Size) -> Bool {
+  @columns.size == wanted_count <= @width and @columns.all(column => column < @width)
+}
+
 // Only reads the text's header.
 pub fn layout_of(text: Str, columns: [Str]) -> Layout {
   claim if succeeds { result.columns.size == columns.size }

@@ -1,9 +1,13 @@
 // Reads the usual kind of CSV row quickly. It gives up on quotes, blank lines and mistakes, and
 // leaves those to inputs.stet. Whatever it does read, it reads in the same way.
-part quick_cells, quick_cells_proof, quick_rows_proof
+part quick_cells, quick_cells_proof, quick_rows_proof, quick_table_proof
 
+import csv
 import masks
-import ./inputs { ConnectionRows, Layout, StationIndex }
+import ./inputs {
+  ConnectionRows, Layout, StationIndex, are_connection_rows, are_query_rows, is_connection_row,
+  is_query_row,
+}
 import ./journey { Query }
 import ./times { Seconds }
 import ./timetable { Connection, Station, StationId, TripId }
@@ -19,6 +23,9 @@ pub data Block { bytes: [u8], size: Size } where size + spare_bytes <= bytes.siz
 
 pub spec fn Block.text(self) -> [u8] { @bytes[..@size] }
 
+// What a block's rows are to the csv library.
+pub spec fn Block.rows(self) -> [List<List<u8>>] { csv.table_of(@text(), ',') }
+
 data Cell { start: Size, end: Size }
 
 spec fn Block.text_of(self, cell: Cell) -> [u8] {
@@ -26,30 +33,55 @@ spec fn Block.text_of(self, cell: Cell) -> [u8] {
 }
 
 pub fn read_queries(stations: QuickIndex, layout: Layout, block: Block) -> List<Query>? {
+  require layout.fits(3)
+  claim if is_utf8(block.text()) and result is some(queries) {
+    are_query_rows(stations.plain, layout, block.rows(), queries)
+  }
+
   ends = try cell_ends(block, layout.width)
-  [from, time, to] = layout.columns else panic("a query has three columns")
+  [from, time, to] = layout.columns else never
   var queries = List<Query>()
   queries.reserve_exact(ends.size / layout.width)
-  for row in 0..ends.size - 1 by layout.width {
+  for row in 0..(ends.size - 1) / layout.width {
+    invariant queries.size == row and every i, query in queries {
+      is_query_row(
+        stations.plain,
+        layout,
+        row_at(block.text(), ends, layout.width, i * layout.width),
+        query,
+      )
+    }
+
+    first = row * layout.width
     queries.push(Query {
-      origin: try stations.find(block, cell_at(block, ends, row + from)),
-      start: try read_time(block, cell_at(block, ends, row + time)),
-      destination: try stations.find(block, cell_at(block, ends, row + to)),
+      origin: try stations.find(block, cell_at(block, ends, first + from)),
+      start: try read_time(block, cell_at(block, ends, first + time)),
+      destination: try stations.find(block, cell_at(block, ends, first + to)),
     })
   }
 
+  proof if is_utf8(block.text()) { blocks_have_rows(block, ends, layout.width) }
   queries
 }
 
 pub fn read_connections(stations: QuickIndex, layout: Layout, block: Block) -> ConnectionRows? {
+  require layout.fits(5)
+  claim if is_utf8(block.text()) and result is some(rows) {
+    are_connection_rows(stations.plain, layout, block.rows(), rows)
+  }
+
   ends = try cell_ends(block, layout.width)
-  [from, leaves, to, reaches, name] = layout.columns else panic("a connection has five columns")
+  [from, leaves, to, reaches, name] = layout.columns else never
   var rows = ConnectionRows {}, trip_name = block.bytes[..0], trip: TripId = 0
   rows.connections.reserve_exact(ends.size / layout.width)
-  for row in 0..ends.size - 1 by layout.width {
-    departs = try read_time(block, cell_at(block, ends, row + leaves))
-    arrives = try read_time(block, cell_at(block, ends, row + reaches))
-    cell = cell_at(block, ends, row + name)
+  for row in 0..(ends.size - 1) / layout.width {
+    invariant trip_name.is_empty() or rows.trips.is_named(trip, trip_name)
+    invariant rows.connections.size == row and has_connections(stations, layout, block, ends, rows)
+
+    first = row * layout.width
+    departs = try read_time(block, cell_at(block, ends, first + leaves))
+    arrives = try read_time(block, cell_at(block, ends, first + reaches))
+    cell = cell_at(block, ends, first + name)
     if arrives < departs or cell.start == cell.end { return none }
 
     // A trip's rows are often together.
@@ -58,15 +90,21 @@ pub fn read_connections(stations: QuickIndex, layout: Layout, block: Block) -> C
       trip = rows.trips.id_of(try trip_name.utf8())
     }
 
-    rows.connections.push(Connection {
-      from: try stations.find(block, cell_at(block, ends, row + from)),
+    prove has_connections(stations, layout, block, ends, rows)
+    connection = Connection {
+      from: try stations.find(block, cell_at(block, ends, first + from)),
       departs,
-      to: try stations.find(block, cell_at(block, ends, row + to)),
+      to: try stations.find(block, cell_at(block, ends, first + to)),
       arrives,
       trip,
-    })
+    }
+
+    spec cells = row_at(block.text(), ends, layout.width, first)
+    prove is_connection_row(stations.plain, layout, cells, connection, rows.trips)
+    rows.connections.push(connection)
   }
 
+  proof if is_utf8(block.text()) { blocks_have_rows(block, ends, layout.width) }
   rows
 }
 

@@ -62,3 +62,20 @@ test "short rows and long rows don't make up for each other" {
     expect read_queries(QuickIndex(sample_stations()), layout, block) is none
   })
 }
+
+fn quick_query_count(rows: Str) -> Int? {
+  var count: Int? = none
+  with_block("from,time,to,note\n" + rows, inputs.query_columns, (layout, block) => {
+    count = read_queries(QuickIndex(sample_stations()), layout, block)?.size
+  })
+
+  count
+}
+
+test "wherever a vector ends, a line may end in CR LF, and odd bytes are left to the plain reader" {
+  start = "A,8:00,A," + "x".repeat(each(50..60))
+  expect quick_query_count(start + "\r\nA,9:00,A,\r\n") == 2
+  expect quick_query_count(
+    start + each("\rx\n", "\r\r\n", "\"\n", "\u{feff}\n", ",\n", "\n\n", "\r")
+  ) is none
+}
