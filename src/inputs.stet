@@ -6,6 +6,10 @@ import ./journey { Query }
 import ./times { Seconds, time_text }
 import ./timetable { BrokenTrip, Connection, Station, StationId, Timetable, TripId }
 
+const station_columns: [Str; 2] = ["station", "transfer_minutes"]
+pub const connection_columns: [Str; 5] = ["from", "departs", "to", "arrives", "trip"]
+pub const query_columns: [Str; 3] = ["from", "time", "to"]
+
 // A mistake in what a planner wrote.
 pub data InputError { message: Text }
 
@@ -35,8 +39,20 @@ fn StationIndex.find(self, name: Str) -> StationId {
 }
 
 pub fn read_stations(text: Str) -> List<Station> {
+  claim if succeeds {
+    are_station_rows(layout_of(text, station_columns), rows_of(text), result)
+  }
+
+  // So a name in another file can only mean one of them.
+  claim if succeeds { result.all_distinct(station => station.name) }
+
   var stations = List<Station>(), names = Set<Text>()
-  for_each_row(text, ["station", "transfer_minutes"], (_, cells) => {
+  for_each_row(text, station_columns, (at, cells) => {
+    invariant 0 <= at <= rows_of(text).size
+    invariant are_station_rows(layout_of(text, station_columns), rows_of(text)[..at], stations)
+    invariant stations.all_distinct(station => station.name)
+    invariant every station in stations { names.has(station.name) }
+
     name = cells[0]
     if names.has(name) {
       fail InputError { message: "station \"{name}\" is listed twice" }
@@ -50,9 +66,6 @@ pub fn read_stations(text: Str) -> List<Station> {
 
   stations
 }
-
-pub const connection_columns: [Str; 5] = ["from", "departs", "to", "arrives", "trip"]
-pub const query_columns: [Str; 3] = ["from", "time", "to"]
 
 // Trips are numbered in the order in which they first come up, so no two have the same name.
 pub type TripIndex { ids: Map<Text, TripId> = Map() }
@@ -134,6 +147,14 @@ pub fn read_connections(index: StationIndex, text: Str) -> ConnectionRows {
 }
 
 pub fn timetable_of(stations: [Station], take rows: ConnectionRows) -> Timetable {
+  claim if succeeds {
+    result.stations == stations and is_permutation(result.connections, rows.connections)
+  }
+
+  claim if succeeds {
+    every id, name in result.trip_names { rows.trips.is_named(id, name) }
+  }
+
   Timetable(copy stations, rows.trips.ids.keys(), take rows.connections) catch broken {
     fail InputError { message: describe_break(stations, rows.trips.ids.keys(), broken) }
   }

@@ -12,6 +12,16 @@ pub spec fn Layout.cell(self, row: [List<u8>], column: Int) -> [u8] {
   cell.trim()
 }
 
+// There's a station for each row, in order.
+spec fn are_station_rows(layout: Layout, rows: [List<List<u8>>], stations: [Station]) -> Bool {
+  rows.size == stations.size and every at, station in stations {
+    station.name.bytes == layout.cell(rows[at], 0)
+      and layout.cell(rows[at], 1).utf8() is some(minutes)
+      and minutes.size <= Size.max_items()
+      and times.parse_minutes(minutes) == station.transfer
+  }
+}
+
 pub spec fn is_query_row(
   index: StationIndex,
   layout: Layout,

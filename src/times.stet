@@ -53,6 +53,10 @@ fn parse_sixtieths(text: Str) -> Int? {
 
 // Reads a transfer time. Part of a second is rounded up, so that no change is ever too short.
 pub fn parse_minutes(text: Str) -> Seconds? {
+  claim if result is some(seconds) {
+    Minutes.read(text) is some(minutes) and 0 <= 1000 * seconds - 60 * minutes.units < 1000
+  }
+
   minutes = try Minutes.read(text)
   if minutes.units < 0 { return none }
   Seconds.of((try minutes.units.checked_mul(60)).ceil_div(1000))
