@@ -142,7 +142,6 @@ pub fn Batch.answers(self, piece: Piece) -> Answers {
 
   var page = Page(piece.end - piece.first)
   @for_each_answer(piece, (at, answer) => {
-    invariant piece.first <= at <= piece.end
     invariant is_listing(page.text(), @timetable, @queries[piece.first..at], page.entries)
 
     @report.write(edit page, @timetable, @queries[at], answer)

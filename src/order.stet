@@ -41,9 +41,7 @@ fn by_comparing(times: [u32]) -> List<u32> {
   claim is_order_of(result, times)
 
   var positions = List.filled_by(times.size, at => u32(at))
-  spec unsorted = positions
   positions.sort_by_int(at => times[at])
-  proof stable_sort_is_order(positions, unsorted, times)
   positions
 }
 
@@ -69,7 +67,6 @@ pub fn by_two_times<T: Plain>(
   firsts = items.map(first)
   var places = Places.of(firsts) else {
     items.sort_by_int(item => both_times(first(item), second(item)))
-    proof one_key_sorts(items, old items, first, second)
     return items
   }
 
@@ -90,12 +87,13 @@ pub fn by_two_times<T: Plain>(
 
   proof placing_sorts(by_first, times)
   proof two_orders_sort(items, by_second, by_first, first, second)
-  spec sorted = gathered(items, gathered(by_second, by_first))
   prove every place, i in by_first { homes[by_second[i]] == place }
   send_home(edit items, edit homes)
-  prove identical(items, sorted)
   items
 }
+
+// One number that sorts as two times do.
+fn both_times(first: u32, second: u32) -> Int { (Int(first) - (1 << 31)) * (1 << 32) + second }
 
 // Moves each item to its home, without a second list. Every swap sends one item home. Following a
 // cycle of swaps would wait for memory at each, so this sweeps the list until none is left to make.
@@ -105,11 +103,6 @@ fn send_home<T: Plain>(edit items: [T], edit homes: [u32]) {
 
   var strays = List.filled_by(items.size, at => u32(at))
   while not strays.is_empty() {
-    invariant are_carried(old items, old homes, items, homes)
-    invariant every at, home in homes {
-      home == at or any stray in strays { stray == at }
-    }
-
     var kept = 0
     for i in 0..strays.size {
       invariant are_carried(old items, old homes, items, homes) and 0 <= kept <= i
@@ -174,7 +167,6 @@ fn Places.of(times: [u32]) -> Places? {
       place == if i < time { count_below(times, i) } else { count_at(times, i) }
     }
 
-    proof counts_add_up(times, time, 0)
     total += replace(edit places[time], total)
   }
 

@@ -10,11 +10,6 @@ spec fn place_of(times: [u32], at: Int) -> Int {
   count_below(times, times[at]) + count_at(times[..at], times[at])
 }
 
-proof fn counts_add_up(times: [u32], time: Int, later: Int) {
-  claim count_below(times, time + 1) == count_below(times, time) + count_at(times, time)
-  claim if time < later { count_below(times, time + 1) <= count_below(times, later) }
-}
-
 proof fn count_grows(times: [u32], at: Int, end: Int) {
   require 0 <= at < end <= times.size
   claim count_at(times[..at], times[at]) < count_at(times[..end], times[at])
@@ -30,7 +25,6 @@ proof fn places_are_in_order(times: [u32]) {
 
   prove every at in 0..times.size { place_of(times, at) < count_below(times, times[at] + 1) } by {
     count_grows(times, at, times.size)
-    counts_add_up(times, times[at], 0)
   }
 
   prove every i in 0..times.size {
@@ -38,7 +32,6 @@ proof fn places_are_in_order(times: [u32]) {
       if comes_before(times, i, j) { place_of(times, i) < place_of(times, j) }
     }
   } by {
-    counts_add_up(times, times[i], times[j])
     if i < j { count_grows(times, i, j) }
   }
 }
@@ -59,14 +52,6 @@ proof fn placing_sorts(positions: [u32], times: [u32]) {
 
   places_are_in_order(times)
   every_place_is_taken(times)
-  prove every place, at in positions { at < times.size and place_of(times, at) == place }
-}
-
-proof fn stable_sort_is_order(positions: [u32], unsorted: [u32], times: [u32]) {
-  require unsorted.size == times.size, every i, at in unsorted { at == i }
-  require positions.sorted((a, b) => (times.get(a) else 0) < (times.get(b) else 0))
-  require keeps_ties(positions, unsorted, (a, b) => (times.get(a) else 0) < (times.get(b) else 0))
-  claim is_order_of(positions, times)
 }
 
 // Each number below the list's size is in it once.
@@ -104,20 +89,13 @@ proof fn gathering_keeps_counts(times: [u32], sources: [u32]) {
     count_below(gathered(times, sources), time) == count_below(times, time)
   }
 
-  shuffle_is_gathered(times, sources)
   (shuffled, in_order) = (sources.map(at => Int(at)), range_list(0, times.size))
   prove every at in shuffled + in_order { shuffled.count_of(at) == in_order.count_of(at) } by {
-    counted_once(in_order, at)
-    counted_once(shuffled, at)
-    prove 0 <= at < times.size
     prove in_order[at] == at
-    prove shuffled.count_of(at) == 1
   }
 
   permutation_map(shuffled, in_order, at => times.get(at) else 0)
   prove shuffled.map(at => times.get(at) else 0) == gathered(times, sources)
-  prove in_order.map(at => times.get(at) else 0) == times
-  prove is_permutation(gathered(times, sources), times)
 }
 
 // Putting items in order of their second times, and then of their first, sorts them by both.
@@ -143,22 +121,4 @@ proof fn two_orders_sort<T: Exact>(
     sources.map(at => Int(at)),
     (a, b) => (first(a), second(a)) < (first(b), second(b)),
   )
-}
-
-// One number that sorts as two times do.
-fn both_times(first: u32, second: u32) -> Int { (Int(first) - (1 << 31)) * (1 << 32) + second }
-
-proof fn one_key_sorts<T: Exact>(
-  sorted: [T],
-  items: [T],
-  first: fn(T) -> u32,
-  second: fn(T) -> u32,
-) {
-  require sorted.sorted((a, b) => both_times(first(a), second(a)) < both_times(first(b), second(b)))
-  require keeps_ties(
-    sorted,
-    items,
-    (a, b) => both_times(first(a), second(a)) < both_times(first(b), second(b)),
-  )
-  claim is_stable_sort(sorted, items, first, second)
 }

@@ -44,15 +44,12 @@ simd fn separator_ends(block: Block) -> List<u16>? {
     spec text = block.text()
     (feeds, crs) = (block.mask_of(at, '\n'), block.mask_of(at, '\r'))
     found = block.mask_of(at, '"') | lone_returns(feeds, crs, after_return)
-    prove if unusual == 0 and found == 0 { is_usual(text, at + 64) } by {
-      usual_text_goes_on(text, at, block.mask_of(at, '"'), feeds, crs, after_return)
-    }
+    prove if unusual == 0 and found == 0 { is_usual(text, at + 64) }
 
     unusual |= found
     after_return = crs >> 63
 
     separators = feeds | block.mask_of(at, ',')
-    prove every k in 0..64 { has_bit(separators, k) == is_separator(text, at + k) }
     spec (before, first) = (ends, count)
     count = add_ends(edit ends, count, at, separators)
     proof ends_go_on(text, before, ends, first, at, separators, count - first)
@@ -90,7 +87,6 @@ inline fn add_ends(edit ends: List<u16>, first: Size, at: Size, separators: u64)
   var left = separators, next = first
   while next < end {
     invariant first <= next and end <= ends.size and left == cleared(separators, next - first)
-    invariant has_ends(old ends, ends, first, at, separators, next - first)
 
     edit eight = ends[next..next + 8]
     for k in 0..8 {
@@ -113,17 +109,8 @@ inline fn cell_at(block: Block, ends: [u16], at: Size) -> Cell {
   claim block.text_of(result) == cell_text(block.text(), ends, at).trim()
 
   var start: Size = ends[at], end: Size = ends[at + 1] - 1
-  while start < end and is_trimmed(block.bytes[end - 1]) {
-    invariant start <= end < ends[at + 1] and are_spaces(block.bytes, end, ends[at + 1] - 1)
-
-    end -= 1
-  }
-
-  while start < end and is_trimmed(block.bytes[start]) {
-    invariant ends[at] <= start <= end and are_spaces(block.bytes, ends[at], start)
-
-    start += 1
-  }
+  while start < end and is_trimmed(block.bytes[end - 1]) { end -= 1 }
+  while start < end and is_trimmed(block.bytes[start]) { start += 1 }
 
   proof trimming_leaves(block.bytes, ends[at], cell_end(block.text(), ends, at), start, end)
   Cell { start, end }

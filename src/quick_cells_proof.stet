@@ -39,32 +39,6 @@ spec fn marks(mask: u64, text: [u8], at: Int, byte: u8) -> Bool {
   every k in 0..64 { has_bit(mask, k) == (text.get(at + k) == byte) }
 }
 
-proof fn usual_text_goes_on(
-  text: [u8],
-  at: Int,
-  quotes: u64,
-  feeds: u64,
-  crs: u64,
-  after_return: u64,
-) {
-  require is_usual(text, at), after_return == u64(text.get(at - 1) == '\r')
-  require marks(quotes, text, at, '"'), marks(feeds, text, at, '\n'), marks(crs, text, at, '\r')
-  require quotes | lone_returns(feeds, crs, after_return) == 0
-  claim is_usual(text, at + 64)
-
-  prove every k in 0..64 {
-    not has_bit(quotes, k)
-      and (has_bit(feeds, k) or not (has_bit(crs, k - 1) or (k == 0 and after_return == 1)))
-  } by bits
-
-  prove every i in at..at + 64 {
-    text.get(i) != '"' and (text.get(i - 1) != '\r' or text.get(i) == '\n')
-  } by {
-    prove not has_bit(quotes, i - at)
-    prove i == at or has_bit(crs, i - at - 1) == (text.get(i - 1) == '\r')
-  }
-}
-
 // The mask without its lowest `count` bits that are set.
 spec fn cleared(mask: u64, count: Int) -> u64 {
   if count <= 0 { mask } else { masks.clear_first_set_bit(cleared(mask, count - 1)) }

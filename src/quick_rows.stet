@@ -120,7 +120,6 @@ inline fn read_time(block: Block, cell: Cell) -> Seconds? {
   word = block.bytes.load_le64(cell.start)
   time = time_of_word(word, size)
     else return times.parse_time(try block.bytes[cell.start..cell.end].utf8())
-  proof loaded_word_has_bytes(block.bytes, cell.start)
   proof usual_times_are_read(block.text_of(cell), word)
   time
 }
@@ -197,16 +196,7 @@ inline fn key_of(bytes: [u8], size: Size) -> Key {
     bytes.load_le64(16) & mask[2],
   ]
 
-  proof {
-    loaded_word_has_bytes(bytes, 0)
-    loaded_word_has_bytes(bytes, 8)
-    loaded_word_has_bytes(bytes, 16)
-  }
-
   prove every at in 0..min(size, short_name) { byte_of(mask[at / 8], at % 8) == 0xff }
-  prove every at in 0..min(size, short_name) { byte_of(words[at / 8], at % 8) == bytes[at] } by {
-    masking_keeps_byte(bytes.load_le64(at / 8 * 8), mask[at / 8], at % 8)
-  }
 
   Key { words, size }
 }

@@ -26,10 +26,6 @@ spec fn usual_time(word: u64, size: Int) -> Int {
 proof fn usual_times_are_read(text: [u8], word: u64) {
   require is_usual_time(word, text.size), every at, byte in text { byte == byte_of(word, at) }
   claim times.time_in(text) == usual_time(word, text.size)
-
-  prove text.find(':') == 2
-  prove text[..2].parse_digits(10) == pair_at(word, 0)
-  prove text[3..].find(':') == if text.size == 8 { some(2) } else { none }
 }
 
 spec fn Key.byte(self, at: Int) -> u8 {
@@ -40,9 +36,4 @@ spec fn Key.byte(self, at: Int) -> u8 {
 
 spec fn Key.is_for(self, name: [u8]) -> Bool {
   @size == name.size and every at in 0..min(name.size, short_name) { @byte(at) == name[at] }
-}
-
-proof fn masking_keeps_byte(word: u64, mask: u64, at: Int) {
-  require 0 <= at < 8, byte_of(mask, at) == 0xff
-  claim byte_of(word & mask, at) == byte_of(word, at)
 }

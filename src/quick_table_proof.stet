@@ -31,14 +31,6 @@ proof fn cells_are_bare(text: [u8], ends: [u16], width: Int, at: Int) {
   claim not cell.starts_with(byte_order_mark)
   claim is_utf8(cell)
 
-  prove is_one_cell(text, ends[at], ends[at + 1])
-  prove at == 0 or is_one_cell(text, ends[at - 1], ends[at])
-  prove every i in ends[at]..end { text[i] is not ',' | '"' | '\r' | '\n' } by {
-    prove not is_separator(text, i)
-    prove text[i] != '\r' or text[i + 1] == '\n'
-    prove i + 1 == ends[at + 1] - 1 or not is_separator(text, i + 1)
-  }
-
   prove not appears_at(text, byte_order_mark, ends[at])
 }
 
@@ -61,7 +53,6 @@ proof fn lines_are_written_rows(text: [u8], ends: [u16], width: Int, first: Int,
     == cell_text(text, ends, first + count - 1)
   if count > 1 {
     lines_are_written_rows(text, ends, width, first, count - 1)
-    cells_are_bare(text, ends, width, first + count - 2)
     prove (first + count - 1) % width != 0
   }
 }
@@ -73,7 +64,6 @@ proof fn written_rows_read_back(row: [Text], line_break: [u8], rest: [u8]) {
   claim csv.table_of(text, ',') == [row.map(cell => cell.bytes)] + csv.table_of(rest, ',')
 
   csv.row_round_trip(row, ',', line_break, rest, false)
-  csv.table_splits_at_first_record(row, text, ',')
 }
 
 proof fn grids_are_tables(text: [u8], ends: [u16], width: Int, first: Int) {

@@ -77,7 +77,10 @@ fn scan_everything(timetable: Timetable, query: Query, edit scan: Scan) -> Secon
   scan.start(query)
   spec at_start = scan.labels.ready
   for at in 0..timetable.connections.size {
+    // The labels only get better,
     invariant scan.fits(timetable) and improves_from(timetable, at_start, scan.labels.ready, 0)
+
+    // and each connection stays settled once it has been visited.
     invariant every i in 0..at { is_settled(timetable, scan, i) }
 
     scan.visit(timetable, at)

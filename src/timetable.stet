@@ -108,14 +108,6 @@ fn check_trips(connections: [Connection], trip_count: Size) {
       found == connections.get(last_on_trip(connections, trip, at))
     }
 
-    invariant every j in 0..at {
-      every i in 0..j {
-        if are_consecutive(connections, i, j) { connections[i].leads_to(connections[j]) }
-      }
-    }
-
-    spec before = last_on_trip(connections, next.trip, at)
-    prove before == -1 or are_consecutive(connections, before, at)
     if latest[next.trip] is some(previous) {
       if next.from != previous.to or next.departs < previous.arrives {
         fail BrokenTrip { previous, next }

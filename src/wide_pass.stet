@@ -34,15 +34,16 @@ simd fn run_pass(
   var rows = List<Row>.filled(schedule.row_count, [0; row_words])
   var at = first_steps[0], started = 0
   var passed = moments.partition_point(moment => moment.first_step <= at)
-  proof nothing_is_reached_at_first(timetable, schedule, queries, firsts, at)
   while lookout.left > 0 {
     invariant lookout.first_steps == first_steps
       and 0 <= started <= first_steps.size
       and at <= steps.size
     invariant lookout.is_for(schedule, queries, firsts) and lookout.is_counted()
     invariant lookout.is_right_at(timetable, schedule, queries, firsts, at)
+
+    // The searches that have started have their bits wherever they reach, and the rest are to come.
     invariant schedule.has_bits(rows, first_steps[..started], at)
-    invariant every bit in started..first_steps.size { at <= first_steps[bit] }
+      and every bit in started..first_steps.size { at <= first_steps[bit] }
     invariant passed == 0 or (0 < passed <= moments.size and moments[passed - 1].first_step <= at)
 
     end = first_steps.get(started) else steps.size
@@ -118,8 +119,6 @@ inline fn Lookout.new(
       first_steps.last() == schedule.departure_step(firsts[i - 1])
     }
 
-    invariant every k, watch in watches { has_search(wanted[queries[k].destination], watch.bit) }
-
     step = schedule.departure_steps[firsts[i]]
     if first_steps.last() != step { first_steps.push(step) }
     set_bit(edit wanted, query.destination, first_steps.size - 1)
@@ -159,7 +158,6 @@ inline fn Lookout.note_arrival(
 
   var watch = @last_watch[station]
   while watch != end_of_list {
-    invariant @is_counted() and @times.size == queries.size
     invariant watch == end_of_list or queries.get(watch)?.destination == station
     invariant every i, query in queries {
       is_new = query.destination == station
@@ -196,13 +194,9 @@ inline fn take_steps(
   claim schedule.is_quiet(wanted, first_steps, start, result)
 
   for i, step in schedule.steps[start..end] {
-    invariant schedule.has_bits(rows, first_steps, start + i)
-    invariant schedule.is_quiet(wanted, first_steps, start, start + i)
-
     watched = wanted[min(Int(step.target), wanted.size - 1)]
     union = union_of(rows[step.one], rows[step.other])
     rows[step.target] = union
-    prove schedule.has_bits(rows, first_steps, start + i + 1)
     if overlap(union, watched) { return start + i }
   }
 

@@ -53,8 +53,6 @@ proof fn searches_stay_aboard(timetable: Timetable, schedule: Schedule, first: I
   if leg.first < leg.last {
     previous = last_on_trip(timetable.connections, timetable.connections[leg.last].trip, leg.last)
     searches_stay_aboard(timetable, schedule, first, Leg { ..leg, last: ConnectionId(previous) })
-    prove schedule.is_right_arrival(timetable, leg.last)
-      and schedule.is_right_departure(timetable, leg.last)
     kept_rows_keep_searches(schedule, first, previous, schedule.departure_step(leg.last))
   }
 }
@@ -75,10 +73,6 @@ proof fn searches_take_legs(
     schedule.arrival_step(leg.last) + 1,
     timetable.connections[leg.last].to,
   )
-
-  prove schedule.is_right_arrival(timetable, leg.first)
-    and schedule.is_right_departure(timetable, leg.first)
-  prove schedule.is_right_arrival(timetable, leg.last)
 
   from = timetable.connections[leg.first].from
   stations_keep_searches(timetable, schedule, first, from, done, schedule.departure_step(leg.first))
@@ -106,10 +100,7 @@ proof fn searches_keep_up(
   decreases legs.size
 
   start = schedule.departure_step(first)
-  prove schedule.is_right_arrival(timetable, leg.first)
   if legs.size == 1 {
-    prove schedule.is_right_arrival(timetable, first)
-      and schedule.is_right_departure(timetable, first)
     searches_take_legs(timetable, schedule, start, leg, start)
   } else {
     previous = legs[legs.size - 2].last
@@ -290,8 +281,6 @@ proof fn quiet_steps_reach_nothing(
   require schedule.is_quiet(lookout.wanted, lookout.first_steps[..started], before, done)
   require every bit in started..lookout.first_steps.size { done <= lookout.first_steps[bit] }
   claim lookout.is_right_at(timetable, schedule, queries, firsts, done)
-
-  nothing_is_reached_at_first(timetable, schedule, queries, firsts, done)
 }
 
 // What the step at `at` means for each query that's still awaited.

@@ -10,7 +10,6 @@ part wide_pass, wide_pass_proof, wide_schedule, wide_schedule_proof, wide_search
 import parallel
 import ./journey {
   Journey, Leg, Query, can_ride, are_lower_bounds, is_journey, is_lower_bound, is_ride,
-  journeys_go_forward,
 }
 import ./labels { unreached }
 import ./order
@@ -48,8 +47,6 @@ pub fn scan(timetable: Timetable, queries: [Query]) -> Scanned? {
 
   proof unsearched_queries_are_answered(timetable, queries, searches.firsts, arrivals)
   for pass, times in passes {
-    invariant searches.are_answered(timetable, queries, arrivals, starts[pass])
-
     for i, time in times {
       invariant searches.are_answered(timetable, queries, arrivals, starts[pass] + i)
 
@@ -110,13 +107,5 @@ proof fn unsearched_queries_are_answered(
 
   claim every at, query in queries {
     if firsts[at] == no_search { is_lower_bound(timetable, query, arrivals[at]) }
-  }
-
-  prove every query in queries {
-    every journey: Journey {
-      if is_journey(timetable, query, journey) { query.start <= journey.arrives }
-    }
-  } by {
-    journeys_go_forward(timetable, query, journey.legs)
   }
 }

@@ -27,15 +27,14 @@ fn Schedule.of(timetable: Timetable) -> Schedule? {
   connections = timetable.connections[..]
   ready_times = connections.map(connection => timetable.ready_after(connection))
   by_ready = order.by_time(ready_times)
-  prove every at, ready in ready_times { ready == ready_time(timetable, at) }
 
   var draft = try Draft.of(timetable)
   for arrived, at in by_ready {
+    // The steps so far are right, and no row that's still needed has been lent again.
     invariant draft.is_for(timetable)
     invariant every i, id in by_ready { draft.schedule.has_arrived(id) == (i < arrived) }
 
     ready = ready_times[at]
-    prove draft.schedule.is_done_before(timetable, ready)
     if draft.schedule.moments.last()?.time != ready { try draft.begin_moment(timetable, ready) }
     draft.add_arrival(timetable, at)
   }
@@ -91,8 +90,6 @@ inline fn Draft.begin_moment(edit self, timetable: Timetable, time: u32) -> ()? 
 
   while timetable.connections.get(@schedule.departure_steps.size) is some(next)
       and next.departs < time {
-    invariant @is_for(timetable) and @schedule.arrival_steps == old @schedule.arrival_steps
-
     try @add_departure(timetable)
   }
 

@@ -43,8 +43,6 @@ fn Searches.new(timetable: Timetable, queries: [Query]) -> Searches {
     queries.prefetch(by_start.get(i - prefetch_distance) else id)
     query = queries[id]
     while left > 0 and connections[left - 1].departs >= query.start {
-      invariant are_next_departures(timetable, next_from, left)
-
       left -= 1
       next_from[connections[left].from] = ConnectionId(left)
     }
