@@ -18,6 +18,8 @@
 5. My journey starts at my origin, no earlier than I asked, and ends at my destination. Each leg
    starts where the last one ended, and never departs before that one arrived.
 6. No leg arrives before it departs.
+7. Each leg that I'm shown is a ride that a train in connections.csv makes, with its stations, times
+   and trip. No row of a file is lost, repeated or misread.
 
 ## Other rules
 - A change that takes exactly the transfer time is allowed. A connection or a transfer may take no

@@ -39,8 +39,8 @@ exactly what its queries would one by one.
 
 - The scan runs 512 searches at once, with a bit for each (src/wide_scan.stet).
 - Dijkstra only stops at junctions, where a change can be useful, and passes over those from which
-  it's too late to match the scan's arrival (src/junction_search.stet). It still finds an earlier
-  journey if there is one, so each method still checks the other.
+  it's too late to match the scan's arrival (src/junction_search.stet). So it leans on the scan,
+  which is proved never to be too late. Its journey shows that the scan wasn't too early.
 
 On four cores, 100,000 queries on a timetable of 1,000 stations, 70 junctions and 110,000
 connections take about 0.08 s and 21 MB, reading and printing included. test/regional.awk writes
@@ -73,20 +73,35 @@ size, so time your own timetables too:
 
 ## What's proved, and what isn't
 
-These are about the timetable and the query as they were loaded.
+**Proved,** for `route` and for a batch of any length. A proof doesn't say that there will be an
+answer: apart from the plain scan, code could still stop with a panic, and only tests say it won't.
+- No journey that follows the rules in src/journey.stet arrives sooner than the answer, and the
+  answer is only "unreachable" if there's no such journey. This is proved of both scans, and
+  Dijkstra's journey is only printed if it arrives when the scan said. So whatever a long batch's
+  Dijkstra passes over, it can't have been an earlier journey.
+- The text that's printed for a piece of a batch has one such answer for each of its queries, in
+  order. It shows the stations, times and trips of the journey that was checked, as
+  src/report_text.stet lays them out. The pieces cover every query once. Printing them all, one
+  after another, is only tested.
+- A timetable has exactly the connections that were read, in order of departure and then of
+  arrival, with ties in the order that they were listed.
+- Its trips are unbroken, so a leg is a ride that a train really makes, with no jump to another
+  station and no going back in time.
+- If the plain or the quick reader accepts some rows, it gives one connection or query for each, in
+  order, with the stations, times and trip that its cells name. Both are held to the csv library's
+  definition of rows and cells, and joining two blocks' connections loses none. For the quick
+  reader, that's given a block of valid UTF-8.
+- The stations are those of stations.csv, no two have the same name, and no transfer time is rounded
+  down.
 
-**Proved** for the plain scan, which answers `route` and a batch of fewer than 256 queries. None of
-this is proved for the scan that a longer batch uses.
-- No journey that follows the rules arrives sooner than the answer, and the answer is only
-  "unreachable" if there's no such journey.
-- The scan, which skips early connections and stops once it can't do better, gives the same arrival
-  as a scan of every connection.
+The plain scan answers `route` and a batch of fewer than 256 queries. Of it, this is proved too:
+- It skips early connections and stops once it can't do better, but gives the same arrival as a scan
+  of every connection.
 - The scan for an arrival always ends, can't panic, and never allocates or frees memory. Listing
   the legs afterward does allocate.
 
-**Checked on every query,** in a batch of any length. If a check fails, the program stops with 101
-and doesn't print that answer. The check of a journey is proved to match the rules in
-src/journey.stet.
+**Checked on every query.** If a check fails, the program stops with 101. It's proved that the
+checks match the rules, and that no answer is written without passing them.
 - Both methods give the same arrival, or both find none.
 - The printed journey goes from the origin, no earlier than asked, to the destination.
 - Each leg stays on one trip, and doesn't arrive before it departs.
@@ -95,10 +110,12 @@ src/journey.stet.
 The plain scan's own legs get the same check. A long batch's scan only finds arrivals.
 
 **Only tested**
-- That those checks always pass. Both methods are compared with a slow model on random timetables
-  that have ties, loops, overtaking and connections that take no time.
-- That no journey beats a long batch's answer, and that it gets the plain methods' arrivals and
-  legs. They're compared on random timetables, and on two regional ones with 100,000 queries each.
-- Reading the files, sorting the connections without losing any, keeping each trip's in order,
-  refusing broken trips, printing the answers, and the timings. The quick reader and the printer are
-  compared with plain ones.
+- That those checks always pass: that no scan's arrival is too early, and that Dijkstra finds a
+  journey for it. In a long batch, that rests on its pruning and on src/changes.stet, where a
+  mistake could stop the program but not print a late answer. The methods are compared with a slow
+  model on random timetables that have ties, loops, overtaking and connections that take no time.
+- That a long batch gets the same legs as its queries would one by one. They're compared on random
+  timetables, and on two regional ones with 100,000 queries each.
+- Finding the columns in a header, cutting a large file into blocks of whole lines and collecting
+  them all (src/loading.stet), and passing what was read on to the batch (src/main.stet).
+- That good files are accepted, the messages for bad ones, and the timings.

@@ -3,7 +3,8 @@
 //
 // It passes over a junction from which nobody could reach the destination by a deadline. If that's
 // the scan's arrival, the search still checks the scan: it finds the earliest arrival if the
-// deadline is too late, and nothing by the deadline if that's too early.
+// deadline is too late, and nothing by the deadline if that's too early. That's only
+// tested, so no proof relies on this search: batch.stet checks what it finds.
 import cpu/simd
 import ./journey { Leg, Query }
 import ./junction_graph {
