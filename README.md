@@ -101,7 +101,7 @@ The plain scan answers `route` and a batch of fewer than 256 queries. Of it, thi
   the legs afterward does allocate.
 
 **Checked on every query.** If a check fails, the program stops with 101. It's proved that the
-checks match the rules, and that no answer is written without passing them.
+check of a journey matches the rules, and that no journey that breaks them is written.
 - Both methods give the same arrival, or both find none.
 - The printed journey goes from the origin, no earlier than asked, to the destination.
 - Each leg stays on one trip, and doesn't arrive before it departs.

@@ -177,6 +177,12 @@ pub fn read_queries(index: StationIndex, text: Str) -> List<Query> {
 }
 
 pub fn read_query(index: StationIndex, from: Str, time: Str, to: Str) -> Query {
+  claim if succeeds {
+    index.is_named(result.origin, from) and index.is_named(result.destination, to)
+  }
+
+  claim if succeeds { times.time_in(time) == result.start }
+
   Query { origin: index.find(from), start: read_time("time", time), destination: index.find(to) }
 }
 

@@ -64,6 +64,8 @@ pub fn parse_minutes(text: Str) -> Seconds? {
 
 // Writes HH:MM, or HH:MM:SS if there are odd seconds.
 pub fn time_text(time: Seconds) -> Text {
+  claim time_in(result) == time
+
   whole_minutes = "{Int(time / 3600).zero_pad(2)}:{Int(time / 60 % 60).zero_pad(2)}"
   if time % 60 == 0 { whole_minutes } else { "{whole_minutes}:{Int(time % 60).zero_pad(2)}" }
 }
