@@ -28,6 +28,12 @@ test "columns may be in any order and case, among others, with spaces around the
     == [Connection { from: 0, departs: 60, to: 1, arrives: 120, trip: 0 }]
 }
 
+test "extra columns may have the same name" {
+  timetable = read("from,platform,departs,to,platform,arrives,trip\nAsh,1,0:01,Ash,2,0:02,T\n")
+  expect timetable.connections
+    == [Connection { from: 0, departs: 60, to: 0, arrives: 120, trip: 0 }]
+}
+
 test "a mistake in the stations is reported with its line" {
   expect stations_error("") == "the header has no column \"station\""
   expect stations_error("station\n") == "the header has no column \"transfer_minutes\""
