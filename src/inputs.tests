@@ -1,3 +1,5 @@
+import sim
+
 const stations_text = "station,transfer_minutes\nAsh,2\n\"Elm, North\",1.5\n"
 const header = "from,departs,to,arrives,trip\n"
 
@@ -32,6 +34,38 @@ test "extra columns may have the same name" {
   timetable = read("from,platform,departs,to,platform,arrives,trip\nAsh,1,0:01,Ash,2,0:02,T\n")
   expect timetable.connections
     == [Connection { from: 0, departs: 60, to: 0, arrives: 120, trip: 0 }]
+}
+
+// Headings that the program has no use for. Some are alike, or resemble the ones that it wants.
+const other_headings: List<Text> = [
+  "note", "Note ", "", " ", "\"a,\nb\"", "from_id", "to to", "trips", "station_name", "times",
+]
+
+// Puts up to four more columns anywhere among a file's own.
+fn with_extra_columns(lines: [Str]) -> Text {
+  var rows = lines.map(line => line.split(',').map(cell => copy cell))
+  for _ in 0..Sim.below(5) {
+    at = Sim.below(rows[0].size + 1)
+    rows[0].insert(at, sim.one_of(other_headings))
+    for edit row in rows[1..] {
+      row.insert(at, sim.one_of(["", "Ash", "0:03", "7", "\"x,y\""]))
+    }
+  }
+
+  rows.map(row => row.join(",")).join("\n")
+}
+
+test "extra columns make no difference to any file, whatever their names and places" (_run: u8) {
+  stations = read_stations(with_extra_columns(["station,transfer_minutes", "Ash,2", "Elm,0"]))
+  expect stations == [Station { name: "Ash", transfer: 120 }, Station { name: "Elm", transfer: 0 }]
+
+  index = StationIndex(stations)
+  rows = read_connections(index, with_extra_columns([header.trim(), "Ash,0:01,Elm,0:02,T"]))
+  expect rows.connections == [Connection { from: 0, departs: 60, to: 1, arrives: 120, trip: 0 }]
+  expect rows.trips.ids.keys() == ["T"]
+
+  expect read_queries(index, with_extra_columns(["from,time,to", "Elm,0:01,Ash"]))
+    == [Query { origin: 1, start: 60, destination: 0 }]
 }
 
 test "a mistake in the stations is reported with its line" {
