@@ -33,7 +33,7 @@
   one and the same instant, they have to be listed in the order that the train runs them.
 - Every station has to be in stations.csv, once. There's no default transfer time.
 - Names are matched exactly, apart from spaces around a cell. Columns may be in any order and
-  case, and extra ones are ignored.
+  case. Extra ones are ignored, whatever their names, but one that's needed can't be there twice.
 - A batch with a mistake in any row prints no answers.
 - `bench` asks for journeys between random stations, starting with the first half of the day's
   departures. The same `--seed` gives the same networks and queries.

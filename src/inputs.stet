@@ -211,14 +211,23 @@ pub fn layout_of(text: Str, columns: [Str]) -> Layout {
     every column in result.columns { column < result.width }
   }
 
-  var reader = csv.named_reader(text, ',')
-  reader.rename_columns(name => name.trim().lower_ascii())
-  positions = columns.map(
-    column => Size(reader.names.find_where(name => name == column)
-      else fail InputError { message: "the header has no column \"{column}\"" })
-  )
+  // A named reader would refuse two columns with one name, even if neither is wanted.
+  var reader = csv.reader(text, ',')
+  _ = reader.next()
+  headings = reader.row.map(cell => cell.trim().lower_ascii())
+  Layout { columns: columns.map(column => position_of(column, headings)), width: headings.size }
+}
 
-  Layout { columns: positions, width: reader.names.size }
+fn position_of(column: Str, headings: [Text]) -> Size {
+  claim if succeeds { result < headings.size }
+
+  at = headings.find_where(heading => heading == column)
+    else fail InputError { message: "the header has no column \"{column}\"" }
+  if headings[at + 1..].any(heading => heading == column) {
+    fail InputError { message: "the header has more than one column \"{column}\"" }
+  }
+
+  at
 }
 
 // Passes on each row's position, and its cells for these columns, without the spaces around them.
@@ -226,7 +235,8 @@ pub fn layout_of(text: Str, columns: [Str]) -> Layout {
 fn for_each_row<n>(text: Str, columns: [Str; n], handle: fn(Int, [Str; n]) fails InputError) {
   {
     layout = layout_of(text, columns)
-    var reader = csv.named_reader(text, ','), at = 0
+    var reader = csv.reader(text, ','), at = 0
+    _ = reader.next()  // the header
     while reader.next() {
       invariant 0 <= at <= rows_of(text).size
         and not reader.is_exact()
@@ -250,6 +260,10 @@ fn wanted_cells<n>(row: [Text], layout: Layout, columns: [Str; n]) -> [Str; n] {
     every i in 0..n {
       result[i].bytes == layout.cell(row.map(cell => cell.bytes), i)
     }
+  }
+
+  if row.size != layout.width {
+    fail InputError { message: "a row has a different number of cells than the header" }
   }
 
   var cells = columns

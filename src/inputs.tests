@@ -68,6 +68,16 @@ test "extra columns make no difference to any file, whatever their names and pla
     == [Query { origin: 1, start: 60, destination: 0 }]
 }
 
+test "a column that's wanted can't be there twice" {
+  expect stations_error("station,transfer_minutes, Station\nAsh,2,Elm")
+    == "the header has more than one column \"station\""
+}
+
+test "a row has as many cells as the header, even if the rest aren't wanted" {
+  expect stations_error("station,transfer_minutes,note\n" + each("Ash", "Ash,2", "Ash,1,5,"))
+    == "line 2: a row has a different number of cells than the header"
+}
+
 test "a mistake in the stations is reported with its line" {
   expect stations_error("") == "the header has no column \"station\""
   expect stations_error("station\n") == "the header has no column \"transfer_minutes\""
