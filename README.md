@@ -44,7 +44,9 @@ exactly what its queries would one by one.
 
 On four cores, 100,000 queries on a timetable of 1,000 stations, 70 junctions and 110,000
 connections take about 0.08 s and 21 MB, reading and printing included. test/regional.awk writes
-that load. The legs of all the answers are held until they're printed, at 8 bytes each.
+that load. The legs of all the answers are held until they're printed, at 8 bytes each. Where nearly
+every stop is a junction, as on a shuttle, these forms can take up to about three times as long as
+the plain ones.
 
 Some timetables are left to the plain methods, which would take 3 to 8 s for that many queries:
 - Dijkstra is, if there are more than 1,024 junctions, or 65,534 arrivals after which a change can

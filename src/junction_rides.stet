@@ -1,8 +1,8 @@
 // The rides from junctions to stations, and the least times that they add up to.
 part of junction_graph
 
-// A way to get from a junction to a station on one line. `place` is the edge's position among the
-// junction's, and `stretch` is on the line's first trip.
+// A way to get from a junction to a station on one line, as far as its next call there. `place` is
+// the edge's position among the junction's, and `stretch` is on the line's first trip.
 pub type Ride { pub readonly from: JunctionId, place: u32, stretch: Stretch, per_trip: u32 }
 
 // A leg, as the positions of its first and last hops among the station graph's arrivals.
@@ -37,7 +37,10 @@ fn JunctionGraph.add_rides(edit self, graph: StationGraph) {
     for place, edge in graph.edges_from[station] {
       first = u32(graph.arrival_index(edge, 0))
       for hop, onward in graph.line_from(edge) {
-        @rides_to[onward.to].push(Ride {
+        // If the line calls there again, it arrives no sooner.
+        edit rides = @rides_to[onward.to]
+        if rides.last()?.stretch.first == first { continue }
+        rides.push(Ride {
           from: JunctionId(junction),
           place: u32(place),
           stretch: Stretch { first, last: first + u32(hop) },

@@ -112,12 +112,16 @@ fn Searches.leave_origin(edit self, slot: Size, query: Query) -> (u32, u32) {
     labels[junction / lanes].earliest[junction % lanes] = query_start
   }
 
-  var since: u32 = 0, until = u32.max_value()
+  var since: u32 = 0, until = u32.max_value(), line_end: u32 = 0, ridden = 0
   for edge in @graph.edges_from[query.origin] {
     departures = @graph.departure_times(edge)
     trip = departures.partition_point(departs => departs < query.start)
     if trip > 0 { since = max(since, departures[trip - 1] + 1) }
     until = min(until, departures.get(trip) else continue)
+
+    // If a line comes back here, only a trip that's ahead of the one just ridden can do any better.
+    if edge.id < line_end and trip >= ridden { continue }
+    (line_end, ridden) = (edge.id + edge.hops_left, trip)
     first = u32(@graph.arrival_index(edge, trip))
     for call in @junctions.calls_after(edge, trip) {
       edit earliest = labels[call.junction / lanes].earliest[call.junction % lanes]
