@@ -81,7 +81,7 @@ pub fn Timetable.new(
       result.connections,
       connections,
       each => each.departs,
-      each => each.duration(),
+      each => each.arrives - each.departs,
     )
   }
 
