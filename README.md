@@ -89,6 +89,8 @@ answer: apart from the plain scan, code could still stop with a panic, and only 
   arrival, with ties in the order that they were listed.
 - Its trips are unbroken, so a leg is a ride that a train really makes, with no jump to another
   station and no going back in time.
+- If a header is accepted, each column that's needed is found under its own heading, and no other
+  column has that heading.
 - If the plain or the quick reader accepts some rows, it gives one connection or query for each, in
   order, with the stations, times and trip that its cells name. Both are held to the csv library's
   definition of rows and cells, and joining two blocks' connections loses none. For the quick
@@ -118,6 +120,7 @@ The plain scan's own legs get the same check. A long batch's scan only finds arr
   model on random timetables that have ties, loops, overtaking and connections that take no time.
 - That a long batch gets the same legs as its queries would one by one. They're compared on random
   timetables, and on two regional ones with 100,000 queries each.
-- Finding the columns in a header, cutting a large file into blocks of whole lines and collecting
-  them all (src/loading.stet), and passing what was read on to the batch (src/main.stet).
+- Which heading stands for what, since the claims share those lists with the code.
+- Cutting a large file into blocks of whole lines and collecting them all (src/loading.stet), and
+  passing what was read on to the batch (src/main.stet).
 - That good files are accepted, the messages for bad ones, and the timings.

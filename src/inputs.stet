@@ -211,6 +211,15 @@ pub fn layout_of(text: Str, columns: [Str]) -> Layout {
     every column in result.columns { column < result.width }
   }
 
+  // Each column is under its own heading, and no other has that heading.
+  claim if succeeds {
+    result.width == headings_of(text).size and every i, column in columns {
+      every at, heading in headings_of(text) {
+        (heading == column.bytes) == (at == result.columns[i])
+      }
+    }
+  }
+
   // A named reader would refuse two columns with one name, even if neither is wanted.
   var reader = csv.reader(text, ',')
   _ = reader.next()
@@ -219,7 +228,9 @@ pub fn layout_of(text: Str, columns: [Str]) -> Layout {
 }
 
 fn position_of(column: Str, headings: [Text]) -> Size {
-  claim if succeeds { result < headings.size }
+  claim if succeeds {
+    result < headings.size and every i, heading in headings { (heading == column) == (i == result) }
+  }
 
   at = headings.find_where(heading => heading == column)
     else fail InputError { message: "the header has no column \"{column}\"" }
