@@ -30,7 +30,8 @@ A timetable is a folder with two CSV files, as in demo/. Each file begins with a
 | a batch of queries | `from`, `time`, `to` |
 
 Times are `HH:MM` or `HH:MM:SS`. After midnight they count on, as in `24:10`. The exit code is 0
-for an answer, even "unreachable", and 2 for a mistake in the command or a file.
+for an answer, even "unreachable", 2 for a mistake in the command or a file, and 101 if the output
+couldn't be written or a check failed.
 
 ## Long batches
 
@@ -76,7 +77,8 @@ size, so time your own timetables too:
 ## What's proved, and what isn't
 
 **Proved,** for `route` and for a batch of any length. A proof doesn't say that there will be an
-answer: apart from the plain scan, code could still stop with a panic, and only tests say it won't.
+answer: apart from the plain scan's search for an arrival, code could still stop with a panic, and
+only tests say it won't.
 - No journey that follows the rules in src/journey.stet arrives sooner than the answer, and the
   answer is only "unreachable" if there's no such journey. This is proved of both scans, and
   Dijkstra's journey is only printed if it arrives when the scan said. So whatever a long batch's
@@ -119,7 +121,8 @@ The plain scan's own legs get the same check. A long batch's scan only finds arr
   mistake could stop the program but not print a late answer. The methods are compared with a slow
   model on random timetables that have ties, loops, overtaking and connections that take no time.
 - That a long batch gets the same legs as its queries would one by one. They're compared on random
-  timetables, and on two regional ones with 100,000 queries each.
+  timetables, and on two regional ones with 100,000 queries each. On shuttles, circles and hubs,
+  their speed is compared too.
 - Which heading stands for what, since the claims share those lists with the code.
 - Cutting a large file into blocks of whole lines and collecting them all (src/loading.stet), and
   passing what was read on to the batch (src/main.stet).
