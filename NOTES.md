@@ -1,26 +1,7 @@
 # Notes
 
 ## Open questions
-- **Must a trip be unbroken?** SPEC.md doesn't say. A timetable is refused if one of a trip's
-  connections doesn't leave from where the last one ended, or leaves before that one arrived, since
-  nobody could stay aboard. A train that leaves the region and comes back needs two trip names.
-- **Does the transfer time apply at the origin or the destination?** No: a rider doesn't change
-  trips there.
-- **Which journey is wanted when several arrive equally early?** Any of them. It need not have the
-  fewest changes or the latest start. A rider may be shown three changes and a three-hour wait,
-  where a later train with one change arrives at the same time.
-- **Should a trip's order be worked out when its times can't tell?** If a train calls at three
-  stations in one minute, those rows have to be listed as it runs them. If they aren't, the trip is
-  refused as broken, or if they make a circle, it may be read as starting somewhere else. The order
-  could be found from the stations, except in a circle, which would take a column for the sequence.
-- **Should a circle that takes no time be refused?** It isn't. If a train goes A, B, C, A, all at
-  08:00, and A has no transfer time, a rider from C to B is told to change at A to the start of that
-  same trip. That keeps SPEC.md's rules, but the train has gone.
-- **Should a link be able to lead out of a timetable's folder?** It can't, so drafts can't share one
-  stations.csv by a symbolic link. Allowing it takes `may read anything` in package.stet.
-- **Is one instant change worth a slow batch?** A single connection that takes no time, to a station
-  with no transfer time, leaves a whole long batch to the plain methods. The regional load then
-  takes about 4 s. The faster forms would have to learn to settle an instant.
+None.
 
 ## Rules that must always hold
 1. Both methods give me the same earliest arrival, or both say that I can't get there.
@@ -33,22 +14,42 @@
 6. No leg arrives before it departs.
 7. Each leg that I'm shown is a ride that a train in connections.csv makes, with its stations, times
    and trip. No row of a file is lost, repeated or misread.
+8. Every journey that's listed for a period is one that I can ride, by the rules above. No journey
+   beats it, even one that leaves after the period, and none with the same two times has fewer
+   changes.
+9. Nothing is missed. For any journey that leaves in the period, one that's listed, or one that
+   leaves after the period, leaves no earlier and arrives no later.
+10. Both methods agree on a period's list, and a row's figures are those of the journeys that
+    `period` lists for it.
 
 ## Other rules
 - A change that takes exactly the transfer time is allowed. A connection or a transfer may take no
   time at all.
-- The legs that are printed are Dijkstra's, and a query gets the same ones alone or in any batch.
+- The transfer time doesn't apply at the origin or the destination.
+- `route` and `batch` print Dijkstra's legs, and a query gets the same ones alone or in any batch.
+  Among equally early journeys, theirs need not have the fewest changes or the latest start.
+- If several of a period's journeys tie on both times and on changes, any one is listed, but the
+  same on every run.
+- A period whose END is before its START is refused, and so is one from a station to itself.
 - A rider who is already at the destination arrives at the query's time, with no legs.
 - The timetable doesn't repeat: nobody waits for the next day's trains.
 - Times go up to 99999:59:59. A transfer time has at most three decimals, and is rounded up to a
   whole second.
 - Rows may be in any order, except that if a trip has several connections that depart and arrive at
-  one and the same instant, they have to be listed in the order that the train runs them.
+  one and the same instant, they have to be listed in the order that the train runs them. If they
+  aren't, the trip is refused as broken, or if they make a circle, it's read as starting elsewhere.
+- A timetable is refused if one of a trip's connections doesn't leave from where the last one ended,
+  or leaves before that one arrived. A train that leaves the region and comes back, or that splits,
+  needs two trip names.
+- A circle that takes no time is accepted. If a train goes A, B, C, A, all at 08:00, and A has no
+  transfer time, a rider from C to B is told to change at A to the start of that same trip. That
+  counts as a journey for a period too.
+- A symbolic link can't lead out of a timetable's folder.
 - Every station has to be in stations.csv, once. There's no default transfer time.
 - Names are matched exactly, apart from spaces around a cell. Columns may be in any order and
   case. Extra ones are ignored, whatever their names, but one that's needed can't be there twice.
 - Empty lines are skipped, but a row of only commas or spaces is a mistake, and so is a space
   outside a cell's quotes.
-- A batch with a mistake in any row prints no answers.
+- A batch or a file of periods with a mistake in any row prints no answers, and no header.
 - `bench` asks for journeys between random stations, starting with the first half of the day's
   departures. The same `--seed` gives the same networks and queries.
