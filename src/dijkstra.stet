@@ -6,6 +6,7 @@
 // the trip on, and offers every later stop its arrival.
 import ./journey { Journey, Leg, Query }
 import ./labels { Labels }
+import ./period { Period, Timing }
 import ./station_graph { Edge, StationGraph }
 import ./timetable { StationId, Timetable }
 
@@ -27,25 +28,65 @@ pub fn Dijkstra.new(timetable: Timetable, take graph: StationGraph) -> Dijkstra 
 }
 
 pub fn Dijkstra.journey(edit self, timetable: Timetable, query: Query) -> Journey? {
-  @labels.start(query)
+  @start(query.origin, query.start)
+  @settle(timetable, query.destination)
+  @labels.journey(timetable, query, try @labels.arrival(timetable, query))
+}
+
+// When a period's worthwhile journeys leave and arrive, by departure.
+//
+// It searches from just after the period, and then from each train that leaves in it, latest first.
+// A rider can always wait for a later train, so each search keeps the labels of those before it,
+// and only goes where it does better.
+pub fn Dijkstra.timings(edit self, timetable: Timetable, period: Period) -> List<Timing> {
+  @start(period.origin, period.end + 1)
+  @settle(timetable, period.destination)
+
+  var timings = List<Timing>()
+  for (departs, edge) in reverse @graph.departures_between(
+    period.origin, period.start, period.end,
+  ) {
+    query = period.query_at(departs)
+    soonest = @labels.arrival(timetable, query)
+    @labels.ready[period.origin] = departs
+    @queue.clear()
+    @ride_next_trip(timetable, @graph.edges[edge], departs, @deadline(timetable, query.destination))
+    @settle(timetable, query.destination)
+
+    arrives = @labels.arrival(timetable, query) else continue
+    if arrives == soonest { continue }
+    if timings.last()?.departs == departs { _ = timings.pop() }
+    timings.push(Timing { departs, arrives })
+  }
+
+  timings.reverse()
+  timings
+}
+
+inline fn Dijkstra.start(edit self, origin: StationId, time: u32) {
+  @labels.start(origin, time)
   @ridden.fill(not_ridden)
   @queue.clear()
-  @queue.push(queue_entry(query.start, query.origin), (a, b) => a < b)
+  @queue.push(queue_entry(time, origin), (a, b) => a < b)
+}
 
-  transfer = timetable.stations[query.destination].transfer
+// Settles the stations in the queue, and those that they lead to, for as long as that can help.
+inline fn Dijkstra.settle(edit self, timetable: Timetable, destination: StationId) {
   while @queue.pop((a, b) => a < b) is some(entry) {
     (ready, station) = (u32(entry >> 32), StationId.wrap(entry))
     if ready > @labels.ready[station] { continue }  // It was queued again with a better time.
 
-    // Nothing that happens from this time on can improve the arrival.
-    deadline = Int(@labels.ready[query.destination]) - transfer
+    deadline = @deadline(timetable, destination)
     if ready >= deadline { break }
     for i in 0..@graph.edges_from[station].size {
       @ride_next_trip(timetable, @graph.edges_from[station][i], ready, deadline)
     }
   }
+}
 
-  @labels.journey(timetable, query, try @labels.arrival(timetable, query))
+// Nothing that happens from this time on can improve the arrival.
+inline fn Dijkstra.deadline(self, timetable: Timetable, destination: StationId) -> Int {
+  Int(@labels.ready[destination]) - timetable.stations[destination].transfer
 }
 
 inline fn Dijkstra.ride_next_trip(

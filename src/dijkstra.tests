@@ -1,5 +1,6 @@
 import sim
 import ./model { random_world }
+import ./period_model { random_case, worthwhile }
 import ./samples { Call, query, timetable_of }
 import ./times { Seconds }
 
@@ -35,4 +36,14 @@ test "it doesn't set off the wrong way to meet a train that calls at the origin"
   right_way: List<Call> = [(0, 20, 20), (1, 25, 25), (2, 30, 30)]
   expect search([0, 0, 0], [wrong_way, right_way], query(1, 0, 2))
     == Journey { legs: [Leg { first: 2, last: 2 }], arrives: 30 }
+}
+
+test "over a period, it finds the model's departures and arrivals" (size: u8) {
+  (world, periods) = random_case(size)
+  timetable = world.timetable()
+  var dijkstra = Dijkstra(timetable, StationGraph(timetable))
+  for period in periods {
+    expect dijkstra.timings(timetable, period)
+      == worthwhile(world, period).map(outcome => outcome.timing())
+  }
 }

@@ -1,7 +1,7 @@
 // What a search knows about each station: how soon a rider can leave it, and how they got there.
 import ./journey { Journey, Leg, Query }
 import ./times { Seconds }
-import ./timetable { Timetable }
+import ./timetable { StationId, Timetable }
 
 // Later than any time plus any transfer time.
 pub const unreached: u32 = 0xffff_ffff
@@ -25,9 +25,9 @@ pub fn Labels.fits(self, timetable: Timetable) -> Bool {
   @ready.size == timetable.stations.size and @via.size == timetable.stations.size
 }
 
-pub fn Labels.start(edit self, query: Query) {
+pub fn Labels.start(edit self, origin: StationId, time: u32) {
   @ready.fill(unreached)
-  @ready[query.origin] = query.start
+  @ready[origin] = time
 }
 
 pub fn Labels.arrival(self, timetable: Timetable, query: Query) -> Seconds? {

@@ -98,7 +98,7 @@ fn scan_everything(timetable: Timetable, query: Query, edit scan: Scan) -> Secon
 }
 
 fn Scan.start(edit self, query: Query) {
-  @labels.start(query)
+  @labels.start(query.origin, query.start)
   @boarded.fill(not_boarded)
 }
 

@@ -1,0 +1,81 @@
+// A slow model of the service over a period, written from the rules for planners.
+import sim
+import ./model { World, random_railway, random_world }
+import ./period { Period, Timing }
+import ./times { Seconds, max_seconds }
+import ./timetable { StationId }
+
+// What a planner is told about a journey, apart from its legs.
+pub data Outcome { departs: Seconds, arrives: Seconds, changes: Int }
+
+pub fn Outcome.timing(self) -> Timing { Timing { departs: @departs, arrives: @arrives } }
+
+// The worthwhile journeys that leave in the period, by departure.
+pub fn worthwhile(world: World, period: Period) -> List<Outcome> {
+  all = every_outcome(world, period.origin, period.destination)
+  all
+    .filter(outcome => period.start <= outcome.departs <= period.end)
+    .filter(outcome => not all.any(other => beats(other, outcome)))
+    .sorted_by(outcome => outcome.departs)
+}
+
+fn beats(other: Outcome, outcome: Outcome) -> Bool {
+  (other.departs > outcome.departs and other.arrives <= outcome.arrives)
+    or (other.departs == outcome.departs and other.arrives < outcome.arrives)
+}
+
+// Every pair of times at which a rider can leave and arrive, all day, with the fewest changes. It
+// adds one leg at a time to all the journeys so far, and passes over none for being slow.
+fn every_outcome(world: World, origin: StationId, destination: StationId) -> List<Outcome> {
+  var seen = Set<(Seconds, StationId, Seconds)>(), outcomes = List<Outcome>(), changes = 0
+  var latest = rides_from(world, origin, 0)
+  while not latest.is_empty() {
+    var longer = List<(Seconds, StationId, Seconds)>()
+    for (departs, station, arrives) in latest {
+      if seen.has((departs, station, arrives)) { continue }
+      seen.add((departs, station, arrives))
+      if station == destination { outcomes.push(Outcome { departs, arrives, changes }) }
+      for (_, to, at) in rides_from(world, station, arrives + world.transfers[station]) {
+        longer.push((departs, to, at))
+      }
+    }
+
+    latest = longer
+    changes += 1
+  }
+
+  outcomes
+}
+
+// Each ride on one train from a station, as (departs, to, arrives).
+fn rides_from(world: World, from: StationId, ready: Int) -> List<(Seconds, StationId, Seconds)> {
+  var rides = List<(Seconds, StationId, Seconds)>()
+  for calls in world.trips {
+    for i, (station, _, departs) in calls {
+      if station != from or departs < ready { continue }
+      for (to, arrives, _) in calls[i + 1..] { rides.push((departs, to, arrives)) }
+    }
+  }
+
+  rides
+}
+
+// A tangle or a railway, and some periods on it. They may be an instant long, or outlast the
+// trains.
+pub fn random_case(size: u8) -> (World, List<Period>) {
+  spread = 1 + Int(size) % 6
+  world = if Sim.below(4) == 0 { random_railway(spread) } else { random_world(spread) }
+  count = world.transfers.size
+  periods = List.filled_by(12, _ => {
+    origin = Sim.below(count)
+    start = Sim.below(2) * Sim.below(6 * spread)
+    Period {
+      origin: StationId(origin),
+      start: Seconds(start),
+      end: Seconds(sim.one_of([start, start + Sim.below(6 * spread), max_seconds])),
+      destination: StationId((origin + 1 + Sim.below(count - 1)) % count),
+    }
+  })
+
+  (world, periods)
+}
