@@ -1,7 +1,7 @@
 // What a planner asks about the service over a period.
-import ./journey { Query }
+import ./journey { Journey, Query }
 import ./times { Seconds }
-import ./timetable { StationId }
+import ./timetable { StationId, Timetable }
 
 // Asks for the worthwhile journeys that leave from `start` to `end`, both included.
 pub data Period { origin: StationId, start: Seconds, end: Seconds, destination: StationId }
@@ -13,3 +13,8 @@ pub fn Period.query_at(self, start: Seconds) -> Query {
 
 // When a journey leaves and arrives.
 pub data Timing { departs: Seconds, arrives: Seconds }
+
+// A journey leaves when its first leg departs.
+pub fn timing_of(timetable: Timetable, journey: Journey) -> Timing {
+  Timing { departs: timetable.connections[journey.legs[0].first].departs, arrives: journey.arrives }
+}

@@ -1,14 +1,20 @@
 // A slow model of the service over a period, written from the rules for planners.
 import sim
+import ./journey { Journey }
 import ./model { World, random_railway, random_world }
 import ./period { Period, Timing }
 import ./times { Seconds, max_seconds }
-import ./timetable { StationId }
+import ./timetable { StationId, Timetable }
 
 // What a planner is told about a journey, apart from its legs.
 pub data Outcome { departs: Seconds, arrives: Seconds, changes: Int }
 
 pub fn Outcome.timing(self) -> Timing { Timing { departs: @departs, arrives: @arrives } }
+
+pub fn outcome_of(timetable: Timetable, journey: Journey) -> Outcome {
+  departs = timetable.connections[journey.legs[0].first].departs
+  Outcome { departs, arrives: journey.arrives, changes: journey.legs.size - 1 }
+}
 
 // The worthwhile journeys that leave in the period, by departure.
 pub fn worthwhile(world: World, period: Period) -> List<Outcome> {

@@ -1,6 +1,6 @@
 import ./journey { follows_rules }
 import ./links { links_of }
-import ./period_model { Outcome, random_case, worthwhile }
+import ./period_model { outcome_of, random_case, worthwhile }
 import ./samples { Call, timetable_of }
 import ./times { max_seconds }
 
@@ -16,11 +16,7 @@ test "the scan lists the model's journeys, with legs that follow the rules" (siz
       expect follows_rules(timetable, period.query_at(period.start), journey)
     }
 
-    expect worthwhile(world, period) == found.map(journey => Outcome {
-      departs: timetable.connections[journey.legs[0].first].departs,
-      arrives: journey.arrives,
-      changes: journey.legs.size - 1,
-    })
+    expect found.map(journey => outcome_of(timetable, journey)) == worthwhile(world, period)
   }
 }
 

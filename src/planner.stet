@@ -1,6 +1,7 @@
 // Answers a query by both methods, and lets no answer out unless they agree and follow the rules.
 import ./dijkstra { Dijkstra }
 import ./journey { Journey, Query, follows_rules, is_journey, is_unbeaten }
+import ./period { Period, Timing }
 import ./scan { Scan }
 import ./station_graph { StationGraph }
 import ./timetable { Timetable }
@@ -37,6 +38,10 @@ pub fn Planner.by_scan(edit self, query: Query) -> Journey? { @scan.journey(@tim
 
 pub fn Planner.by_dijkstra(edit self, query: Query) -> Journey? {
   @dijkstra.journey(@timetable, query)
+}
+
+pub fn Planner.timings_by_dijkstra(edit self, period: Period) -> List<Timing> {
+  @dijkstra.timings(@timetable, period)
 }
 
 fn are_consistent(timetable: Timetable, query: Query, one: Journey?, other: Journey?) -> Bool {

@@ -1,0 +1,48 @@
+import ./journey { Leg }
+import ./period_model { outcome_of, random_case, worthwhile }
+import ./samples { Call, timetable_of }
+import ./times { max_seconds }
+
+test "the planner lists the model's journeys, whatever it was asked before" (size: u8) {
+  (world, periods) = random_case(size)
+  timetable = world.timetable()
+  unused = PeriodPlanner(timetable)
+  var planner = copy unused
+  for period in periods {
+    listed = planner.answer(period)
+    expect listed.map(journey => outcome_of(timetable, journey)) == worthwhile(world, period)
+
+    var fresh = copy unused
+    expect fresh.answer(period) == listed
+  }
+}
+
+fn direct(connection: u32, arrives: Seconds) -> Journey {
+  Journey { legs: [Leg { first: connection, last: connection }], arrives }
+}
+
+test "lists are inconsistent if they differ, or if a journey breaks a rule" {
+  timetable = timetable_of([0, 0], [[(0, 1, 1), (1, 5, 5)], [(0, 2, 2), (1, 6, 6)]])
+  period = Period { origin: 0, start: 0, end: 9, destination: 1 }
+  (first, second) = (Timing { departs: 1, arrives: 5 }, Timing { departs: 2, arrives: 6 })
+  expect are_consistent(timetable, period, [direct(0, 5), direct(1, 6)], [first, second])
+  expect not are_consistent(timetable, period, [direct(0, 5), direct(1, 6)], [first])
+  expect not are_consistent(timetable, period, [direct(0, 5)], [first, second])
+  expect not are_consistent(timetable, period, [direct(0, 5)], [Timing { ..first, departs: 2 }])
+  expect not are_consistent(timetable, period, [direct(0, 5)], [Timing { ..first, arrives: 6 }])
+  expect not are_consistent(timetable, period, [direct(0, 6)], [Timing { ..first, arrives: 6 }])
+}
+
+test "a period may end at the latest time, with the longest transfers" {
+  last: Seconds = max_seconds
+  trips: List<List<Call>> = [
+    [(0, 0, 0), (1, 0, 0)],
+    [(1, last, last), (2, last, last)],
+    [(2, last, last), (3, last, last)],
+  ]
+  var planner = PeriodPlanner(timetable_of([last, last, last, last], trips))
+  all_day = Period { origin: 0, start: 0, end: last, destination: 2 }
+  expect planner.answer(all_day).map(journey => journey.arrives) == [last]
+  expect planner.answer(Period { ..all_day, destination: 3 }) == []
+  expect planner.answer(Period { ..all_day, origin: 1, start: last }) == [direct(1, last)]
+}
