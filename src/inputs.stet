@@ -3,6 +3,7 @@ part inputs_meaning
 
 import csv
 import ./journey { Query }
+import ./period { Period }
 import ./times { Seconds, time_text }
 import ./timetable { BrokenTrip, Connection, Station, StationId, Timetable, TripId }
 
@@ -184,6 +185,26 @@ pub fn read_query(index: StationIndex, from: Str, time: Str, to: Str) -> Query {
   claim if succeeds { times.time_in(time) == result.start }
 
   Query { origin: index.find(from), start: read_time("time", time), destination: index.find(to) }
+}
+
+pub fn read_period(
+  index: StationIndex,
+  from: Str,
+  start_text: Str,
+  end_text: Str,
+  to: Str,
+) -> Period {
+  (origin, start) = (index.find(from), read_time("start", start_text))
+  (end, destination) = (read_time("end", end_text), index.find(to))
+  if end < start {
+    fail InputError { message: "end is before start (after midnight, write 24:10)" }
+  }
+
+  if origin == destination {
+    fail InputError { message: "from and to are the same station" }
+  }
+
+  Period { origin, start, end, destination }
 }
 
 fn read_time(what: Str, text: Str) -> Seconds {

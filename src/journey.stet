@@ -14,6 +14,8 @@ pub data Leg { first: ConnectionId, last: ConnectionId }
 // A journey has no legs if its origin is its destination.
 pub data Journey { legs: List<Leg>, arrives: Seconds }
 
+pub fn Journey.changes(self) -> Int { @legs.size - 1 }
+
 // A leg stays on one trip and goes forward along it. It needs no transfer time on the way.
 pub spec fn is_ride(timetable: Timetable, leg: Leg) -> Bool {
   leg.first <= leg.last < timetable.connections.size

@@ -7,12 +7,15 @@ import ./batch { Answers, Batch }
 import ./bench
 import ./inputs { InputError }
 import ./loading
+import ./period { Period }
+import ./period_planner { PeriodPlanner }
+import ./period_report
 import ./quick_rows { QuickIndex }
 import ./synthetic
 import ./timetable { Timetable }
 
 // Answers can only be printed as `Answers`, whose claim says that they're right.
-claim never uses Stdout except [print_piece, print_timings, cli.read, cli.report]
+claim never uses Stdout except [print_piece, print_period, print_timings, cli.read, cli.report]
 
 // Finds the earliest arrival between two stations, by a connection scan and by a time-dependent
 // Dijkstra. A TIMETABLE is a folder with stations.csv (station, transfer_minutes) and
@@ -20,6 +23,8 @@ claim never uses Stdout except [print_piece, print_timings, cli.read, cli.report
 type Command =
   | route(timetable: cli.File, from: Text, time: Text, to: Text)  // answer one query
   | batch(timetable: cli.File, queries: cli.File)  // answer each row of a CSV file (from, time, to)
+  // list the worthwhile journeys that leave from START to END
+  | period(timetable: cli.File, from: Text, start: Text, end: Text, to: Text)
   | bench(timetables: List<cli.File>, BenchOptions)  // time both methods as the network grows
 
 data BenchOptions {
@@ -57,6 +62,12 @@ fn print_piece(answers: Answers) {
   claim if succeeds { io.printed() == answers.text }
 
   io.with_stdout(add => add(answers.text))
+}
+
+fn print_period(take timetable: Timetable, period: Period) {
+  var planner = PeriodPlanner(timetable)
+  journeys = planner.answer(period)
+  io.with_stdout(add => add(period_report.listing(planner.planner.timetable, period, journeys)))
 }
 
 fn measure(name: Str, take timetable: Timetable, options: BenchOptions) -> bench.Measurement {
@@ -98,6 +109,10 @@ fn run(command: Command) {
       (timetable, index) = load(folder.path())
       queries = loading.queries(file.path(), index)
       print_answers(Batch(timetable, queries))
+    }
+    :period(folder, from, start, end, to) => {
+      (timetable, index) = load(folder.path())
+      print_period(timetable, inputs.read_period(index.plain, from, start, end, to))
     }
     :bench(folders, options) => print_timings(folders, options)
   }

@@ -14,6 +14,8 @@ pub fn Period.query_at(self, start: Seconds) -> Query {
 // When a journey leaves and arrives.
 pub data Timing { departs: Seconds, arrives: Seconds }
 
+pub fn Timing.length(self) -> Seconds { Seconds(@arrives - @departs) }
+
 // A journey leaves when its first leg departs.
 pub fn timing_of(timetable: Timetable, journey: Journey) -> Timing {
   Timing { departs: timetable.connections[journey.legs[0].first].departs, arrives: journey.arrives }

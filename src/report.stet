@@ -37,7 +37,7 @@ fn Phrases.new(texts: [Text]) -> Phrases {
 
 const printable = ascii_set_where(c => c is ' '..='~')
 
-fn safe_name(name: Str) -> Text {
+pub fn safe_name(name: Str) -> Text {
   claim if printf.replace_control_chars(name) returns replaced { result == replaced }
 
   if name.skip(0, printable) == name.size { name } else { printf.replace_control_chars(name) }
@@ -109,7 +109,7 @@ pub simd fn Report.write(
   claim page.entries == old page.entries + [Entry { query, answer }]
 
   page.entries = proof_only(page.entries + [Entry { query, answer }])
-  room = 2 * @stations.longest + @trips.longest + @minimums.longest + 2 * most_other_bytes + stride
+  room = @room()
   make_room(edit page.bytes, page.size + room)
   var at = @put_query(edit page.bytes, page.size, timetable, query)
   journey = answer else {
@@ -120,21 +120,51 @@ pub simd fn Report.write(
   at = put(edit page.bytes, at, ": arrives ")
   at = put_time(edit page.bytes, at, journey.arrives)
   at = put(edit page.bytes, at, " by both methods\n")
+  page.size = @put_legs(edit page.bytes, at, room, timetable, journey.legs)
+}
 
-  spec heading = page.bytes[..at]
-  for i, leg in journey.legs {
-    invariant at <= page.bytes.size
-    invariant page.bytes[..at] == heading + legs_text(timetable, journey.legs[..i])
+// Adds just the lines for the legs and the changes.
+pub fn Report.add_legs(self, edit text: List<u8>, timetable: Timetable, legs: [Leg]) {
+  proved require @is_for(timetable)
+  claim text == old text + legs_text(timetable, legs)
 
-    make_room(edit page.bytes, at + room)
+  end = @put_legs(edit text, text.size, @room(), timetable, legs)
+  text.truncate(end)
+}
+
+// Enough bytes for a heading, or for a change and a leg.
+inline fn Report.room(self) -> Size {
+  2 * @stations.longest + @trips.longest + @minimums.longest + 2 * most_other_bytes + stride
+}
+
+// Writes at `start`, and makes room as it goes. Returns where its text ends.
+inline fn Report.put_legs(
+  self,
+  edit bytes: List<u8>,
+  start: Size,
+  room: Size,
+  timetable: Timetable,
+  legs: [Leg],
+) -> Size {
+  proved require @is_for(timetable), start <= bytes.size
+  claim result <= bytes.size
+    and bytes[..result] == (old bytes)[..start] + legs_text(timetable, legs)
+
+  spec heading = bytes[..start]
+  var at = start
+  for i, leg in legs {
+    invariant at <= bytes.size
+    invariant bytes[..at] == heading + legs_text(timetable, legs[..i])
+
+    make_room(edit bytes, at + room)
     if i > 0 {
-      at = @put_change(edit page.bytes, at, timetable, journey.legs[i - 1], leg)
+      at = @put_change(edit bytes, at, timetable, legs[i - 1], leg)
     }
 
-    at = @put_leg(edit page.bytes, at, timetable, leg)
+    at = @put_leg(edit bytes, at, timetable, leg)
   }
 
-  page.size = at
+  at
 }
 
 inline fn make_room(edit bytes: List<u8>, size: Size) {

@@ -1,0 +1,44 @@
+// Writes the service over a period for a planner to read.
+import ./figures { figures_of }
+import ./journey { Journey }
+import ./period { Period, timing_of }
+import ./report { Report, safe_name }
+import ./times { duration_text, time_text }
+import ./timetable { StationId, Timetable }
+
+// A heading, each journey with its legs, and then the figures.
+pub fn listing(timetable: Timetable, period: Period, journeys: [Journey]) -> List<u8> {
+  pair = "{name_of(timetable, period.origin)} to {name_of(timetable, period.destination)}"
+  leaving = "{time_text(period.start)} to {time_text(period.end)}"
+  var text = List<u8>()
+  text.extend("{pair}, leaving {leaving}: {counted(journeys.size, "journey")} by both methods\n")
+
+  report = Report(timetable)
+  for journey in journeys {
+    text.extend(journey_heading(timetable, journey))
+    report.add_legs(edit text, timetable, journey.legs)
+  }
+
+  if figures_of(timetable, period, journeys) is some(figures) {
+    text.extend("fastest {duration_text(figures.fastest)}, ")
+    text.extend("slowest {duration_text(figures.slowest)}, ")
+    text.extend("longest gap {duration_text(figures.longest_gap)}\n")
+  }
+
+  text
+}
+
+fn journey_heading(timetable: Timetable, journey: Journey) -> Text {
+  timing = timing_of(timetable, journey)
+  "{time_text(timing.departs)} to {time_text(timing.arrives)}, "
+    + "{duration_text(timing.length())}, {counted(journey.changes(), "change")}\n"
+}
+
+// `with_noun` would put commas in a count of 1,000 or more, and here commas part a line's fields.
+fn counted(count: Int, noun: Str) -> Text {
+  if count == 1 { "1 {noun}" } else { "{count} {noun}s" }
+}
+
+fn name_of(timetable: Timetable, station: StationId) -> Text {
+  safe_name(timetable.stations[station].name)
+}
