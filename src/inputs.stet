@@ -10,6 +10,7 @@ import ./timetable { BrokenTrip, Connection, Station, StationId, Timetable, Trip
 const station_columns: [Str; 2] = ["station", "transfer_minutes"]
 pub const connection_columns: [Str; 5] = ["from", "departs", "to", "arrives", "trip"]
 pub const query_columns: [Str; 3] = ["from", "time", "to"]
+const period_columns: [Str; 4] = ["from", "start", "end", "to"]
 
 // A mistake in what a planner wrote.
 pub data InputError { message: Text }
@@ -185,6 +186,15 @@ pub fn read_query(index: StationIndex, from: Str, time: Str, to: Str) -> Query {
   claim if succeeds { times.time_in(time) == result.start }
 
   Query { origin: index.find(from), start: read_time("time", time), destination: index.find(to) }
+}
+
+pub fn read_periods(index: StationIndex, text: Str) -> List<Period> {
+  var periods = List<Period>()
+  for_each_row(text, period_columns, (_, cells) => {
+    periods.push(read_period(index, cells[0], cells[1], cells[2], cells[3]))
+  })
+
+  periods
 }
 
 pub fn read_period(

@@ -4,6 +4,7 @@ import cores
 import io
 import ./inputs { ConnectionRows, InputError, Layout }
 import ./journey { Query }
+import ./period { Period }
 import ./quick_rows { Block, QuickIndex, most_block_bytes, spare_bytes }
 import ./timetable { Station, Timetable }
 
@@ -51,6 +52,11 @@ pub fn queries(
       all.extend(more)
     },
   ) else parse_file(path, text => inputs.read_queries(index.plain, text))
+}
+
+// Periods take far longer to answer than to read, so even a large file of them is read whole.
+pub fn periods(path: Path, index: QuickIndex) -> List<Period> {
+  parse_file(path, text => inputs.read_periods(index.plain, text))
 }
 
 fn parse_file<T: Owned>(path: Path, parse: fn(Str) -> T fails InputError) -> T {

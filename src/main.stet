@@ -2,6 +2,7 @@
 import cli
 import cores
 import io
+import parallel
 import system
 import ./batch { Answers, Batch }
 import ./bench
@@ -15,7 +16,14 @@ import ./synthetic
 import ./timetable { Timetable }
 
 // Answers can only be printed as `Answers`, whose claim says that they're right.
-claim never uses Stdout except [print_piece, print_period, print_timings, cli.read, cli.report]
+claim never uses Stdout except [
+  print_piece,
+  print_period,
+  print_periods,
+  print_timings,
+  cli.read,
+  cli.report,
+]
 
 // Finds the earliest arrival between two stations, by a connection scan and by a time-dependent
 // Dijkstra. A TIMETABLE is a folder with stations.csv (station, transfer_minutes) and
@@ -25,6 +33,8 @@ type Command =
   | batch(timetable: cli.File, queries: cli.File)  // answer each row of a CSV file (from, time, to)
   // list the worthwhile journeys that leave from START to END
   | period(timetable: cli.File, from: Text, start: Text, end: Text, to: Text)
+  // sum up each row of a CSV file (from, start, end, to), as CSV
+  | periods(timetable: cli.File, queries: cli.File)
   | bench(timetables: List<cli.File>, BenchOptions)  // time both methods as the network grows
 
 data BenchOptions {
@@ -70,6 +80,19 @@ fn print_period(take timetable: Timetable, period: Period) {
   io.with_stdout(add => add(period_report.listing(planner.planner.timetable, period, journeys)))
 }
 
+fn print_periods(take timetable: Timetable, periods: [Period]) {
+  shared = PeriodPlanner(timetable)
+  rows = parallel.map(periods, period => {
+    var planner = copy shared
+    period_report.csv_row(shared.planner.timetable, period, planner.answer(period))
+  })
+
+  io.with_stdout(add => {
+    add(period_report.csv_header)
+    for row in rows { add(row) }
+  })
+}
+
 fn measure(name: Str, take timetable: Timetable, options: BenchOptions) -> bench.Measurement {
   if timetable.stations.size < 2 or timetable.connections.is_empty() {
     fail InputError { message: "{name}: it takes two stations and a connection to time anything" }
@@ -113,6 +136,10 @@ fn run(command: Command) {
     :period(folder, from, start, end, to) => {
       (timetable, index) = load(folder.path())
       print_period(timetable, inputs.read_period(index.plain, from, start, end, to))
+    }
+    :periods(folder, file) => {
+      (timetable, index) = load(folder.path())
+      print_periods(timetable, loading.periods(file.path(), index))
     }
     :bench(folders, options) => print_timings(folders, options)
   }

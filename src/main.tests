@@ -3,7 +3,9 @@ import sim
 import server/scenarios { CommandResult, run_command, start_command, write_file }
 import ./journey { Query }
 import ./model { World, random_queries, random_railway, random_world }
-import ./times { Seconds, time_text }
+import ./period { Period }
+import ./period_model { Outcome, random_case, worthwhile }
+import ./times { Seconds, duration_text, time_text }
 
 const demo_stations: [u8] = embed "../demo/stations.csv"
 const demo_connections: [u8] = embed "../demo/connections.csv"
@@ -315,5 +317,134 @@ test "a mistake in a period is refused" with scenarios {
     expect run_command("period demo Ashby 7:00 9:00 Oz") == refused("unknown station \"Oz\"")
     expect run_command("period demo Ashby 7:00 noon Carlow")
       == refused("end must be a time such as 08:05, 08:05:30 or 25:10")
+  })
+}
+
+const periods_header = "from,start,end,to,journeys,fastest,slowest,longest_gap,most_changes"
+
+test "periods has a row for each query, and quotes the names that need it" with scenarios {
+  with_demo(() => {
+    write_timetable(
+      ["A,2", `"Bay, East",3`, `"The ""Quay""",2`],
+      [
+        `A,07:10,"Bay, East",07:30,p`,
+        `"Bay, East",07:33,"The ""Quay""",07:50:30,q`,
+        `A,07:40,"Bay, East",08:00,r`,
+        `"Bay, East",08:01,"The ""Quay""",08:15,r`,
+      ],
+    )
+    rows = [
+      "To,note,From,End,Start",
+      `"The ""Quay""",peak,A,9:00,7:00`,
+      `"Bay, East",,A,07:40,07:40`,
+      "",
+      `A,back,"Bay, East",09:00,07:00`,
+      `"The ""Quay""",,"Bay, East",08:05,07:30`,
+    ]
+    write_file("q.csv", rows.join("\n") + "\n")
+    expect run_command("periods demo q.csv") == printed([
+      periods_header,
+      `A,07:00,09:00,"The ""Quay""",2,00:35,00:40:30,01:20,1`,
+      `A,07:40,07:40,"Bay, East",1,00:20,00:20,00:00,0`,
+      `"Bay, East",07:00,09:00,A,0,,,,`,
+      `"Bay, East",07:30,08:05,"The ""Quay""",2,00:14,00:17:30,00:28,0`,
+    ])
+
+    write_file("q.csv", "from,start,end,to\n")
+    expect run_command("periods demo q.csv") == printed([periods_header])
+  })
+}
+
+test "a name with a line break stays in its row" with scenarios {
+  with_demo(() => {
+    write_timetable(["A,0", "\"B\nC\",0"], ["A,1:00,\"B\nC\",2:00,t"])
+    write_file("q.csv", "from,start,end,to\nA,1:00,1:00,\"B\nC\"\n")
+    expect run_command("periods demo q.csv")
+      == printed([periods_header, "A,01:00,01:00,B\u{fffd}C,1,01:00,01:00,00:00,0"])
+  })
+}
+
+test "a file of periods with a mistake gives its line, and prints nothing" with scenarios {
+  (row, message) = each(
+    ("Carlow,07:00,09:00,Carlow", "from and to are the same station"),
+    ("Ashby,07:00:01,07:00,Carlow", "end is before start (after midnight, write 24:10)"),
+    ("Oz,07:00,09:00,Carlow", "unknown station \"Oz\""),
+    ("Ashby,7,09:00,Carlow", "start must be a time such as 08:05, 08:05:30 or 25:10"),
+    ("Ashby,07:00,,Carlow", "end is empty"),
+  )
+  with_demo(() => {
+    write_file("q.csv", "from,start,end,to\nAshby,07:00,09:00,Dunmore\n{row}\n")
+    expect run_command("periods demo q.csv") == refused("q.csv: line 3: {message}")
+  })
+}
+
+test "a batch's file isn't a file of periods" with scenarios {
+  with_demo(() => {
+    write_file("q.csv", demo_queries)
+    expect run_command("periods demo q.csv") == refused("q.csv: the header has no column \"start\"")
+  })
+}
+
+// The fastest, the slowest and the longest gap of at least one journey.
+fn model_lengths(period: Period, outcomes: [Outcome]) -> [Seconds; 3] {
+  var fastest: Seconds = times.max_seconds, slowest: Seconds = 0, gap: Seconds = 0
+  var previous = period.start
+  for outcome in outcomes {
+    fastest = min(fastest, outcome.arrives - outcome.departs)
+    slowest = max(slowest, outcome.arrives - outcome.departs)
+    gap = max(gap, outcome.departs - previous)
+    previous = outcome.departs
+  }
+
+  [fastest, slowest, max(gap, period.end - previous)]
+}
+
+fn expect_listing(world: World, period: Period, outcomes: [Outcome]) {
+  (start, end) = (time_text(period.start), time_text(period.end))
+  result = run_command("period demo S{period.origin} {start} {end} S{period.destination}")
+  blocks = result.stdout.replace("\n  ", "|").lines().map(line => copy line)
+  expect result.exit_code == 0 and blocks.size == outcomes.size + 1 + min(outcomes.size, 1)
+  expect blocks[0]
+    == "S{period.origin} to S{period.destination}, leaving {start} to {end}: "
+      + "{outcomes.size.with_noun("journey")} by both methods"
+
+  for i, outcome in outcomes {
+    lines = blocks[i + 1].split('|').list()
+    expect lines[0]
+      == "{time_text(outcome.departs)} to {time_text(outcome.arrives)}, "
+        + "{duration_text(outcome.arrives - outcome.departs)}, {outcome.changes.with_noun("change")}"
+    legs = lines.filter_map(read_leg)
+    expect legs.size == outcome.changes + 1 and legs[0].departs == outcome.departs
+    expect ride(world, period.query_at(period.start), legs) == outcome.arrives
+  }
+
+  if outcomes.is_empty() { return }
+  lengths = model_lengths(period, outcomes).map(length => duration_text(length))
+  expect blocks.last() == "fastest {lengths[0]}, slowest {lengths[1]}, longest gap {lengths[2]}"
+}
+
+test "period lists the model's journeys, and periods has their figures" (size: u8) with scenarios {
+  (world, periods) = random_case(size)
+  with_demo(() => {
+    write_world(world)
+    var queries = "from,start,end,to\n", expected = "{periods_header}\n"
+    for period in periods {
+      outcomes = worthwhile(world, period)
+      expect_listing(world, period, outcomes)
+
+      asked =
+        "S{period.origin},{time_text(period.start)},{time_text(period.end)},S{period.destination}"
+      figures = if outcomes.map(outcome => outcome.changes).max() is some(changes) {
+        model_lengths(period, outcomes).map(length => time_text(length)).join(",") + ",{changes}"
+      } else {
+        ",,,"
+      }
+
+      queries.add("{asked}\n")
+      expected.add("{asked},{outcomes.size},{figures}\n")
+    }
+
+    write_file("q.csv", queries)
+    expect run_command("periods demo q.csv") == CommandResult { stdout: expected }
   })
 }

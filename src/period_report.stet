@@ -1,5 +1,5 @@
-// Writes the service over a period for a planner to read.
-import ./figures { figures_of }
+// Writes the service over a period for a planner to read, or for a spreadsheet.
+import ./figures { Figures, figures_of }
 import ./journey { Journey }
 import ./period { Period, timing_of }
 import ./report { Report, safe_name }
@@ -37,6 +37,22 @@ fn journey_heading(timetable: Timetable, journey: Journey) -> Text {
 // `with_noun` would put commas in a count of 1,000 or more, and here commas part a line's fields.
 fn counted(count: Int, noun: Str) -> Text {
   if count == 1 { "1 {noun}" } else { "{count} {noun}s" }
+}
+
+pub const csv_header = "from,start,end,to,journeys,fastest,slowest,longest_gap,most_changes\n"
+
+pub fn csv_row(timetable: Timetable, period: Period, journeys: [Journey]) -> Text {
+  from = csv_cell(name_of(timetable, period.origin))
+  to = csv_cell(name_of(timetable, period.destination))
+  known = "{from},{time_text(period.start)},{time_text(period.end)},{to},{journeys.size}"
+  Figures { fastest, slowest, longest_gap, most_changes } =
+    figures_of(timetable, period, journeys) else return "{known},,,,\n"
+  "{known},{time_text(fastest)},{time_text(slowest)},{time_text(longest_gap)},{most_changes}\n"
+}
+
+// A name that's shown has no line breaks, so only these two need quotes.
+fn csv_cell(name: Str) -> Text {
+  if name.has(',') or name.has('"') { "\"" + name.replace("\"", "\"\"") + "\"" } else { name }
 }
 
 fn name_of(timetable: Timetable, station: StationId) -> Text {
