@@ -38,6 +38,16 @@ awk 'BEGIN {
 "$PROGRAM" batch chain twice.csv > together
 cat out out | cmp - together
 
+# Each of the first line's 100 trains starts a journey along the whole chain.
+"$PROGRAM" period chain S0 0:00 99999:59:59 S20000 > out
+[ "$(grep -c ', 999 h 50 min, 1999 changes$' out)" = 100 ]
+[ "$(grep -c ' -> ' out)" = 200000 ]
+
+printf 'from,start,end,to\nS0,0:00,16:30,S20000\nS20000,0:00,99999:00,S0\n' > periods.csv
+"$PROGRAM" periods chain periods.csv | tail -n +2 > out
+printf 'S0,00:00,16:30,S20000,100,999:50,999:50,00:10,1999\nS20000,00:00,99999:00,S0,0,,,,\n' \
+  | cmp - out
+
 "$PROGRAM" bench chain --stations 25000 --queries 20 > out
 grep -Eq '^chain +20,001 +2,000,000 +[0-9]+/20 +[0-9.]+ us +[0-9.]+ us' out
 grep -Eq '^generated +25,000 +[0-9,]+ +[0-9]+/20 +[0-9.]+ us +[0-9.]+ us' out
