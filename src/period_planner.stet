@@ -1,22 +1,31 @@
 // Answers a period by both methods. No list gets out unless they agree and it follows the rules.
-import ./journey { Journey, follows_rules }
+import ./journey { Journey, follows_rules, is_answer, is_journey }
 import ./labels { unreached }
-import ./links { Link, links_of }
-import ./period { Period, Timing, timing_of }
-import ./period_scan
+import ./links { Link, are_links, links_of }
+import ./period {
+  Period, Timing, is_as_good, is_option, is_option_within, is_served, is_service, is_worthwhile,
+  leaves, timing_of,
+}
+import ./period_scan { is_cover }
 import ./planner { Planner }
 import ./times { Seconds }
 import ./timetable { Timetable }
 
 // A copy has its own working memory, and shares the rest.
 pub type PeriodPlanner { pub readonly planner: Planner, links: Frozen<List<Link>> }
+  claim are_links(@planner.timetable, @links)
 
 pub fn PeriodPlanner.new(take timetable: Timetable) -> PeriodPlanner {
+  claim identical(result.planner.timetable.value, timetable)
+
   PeriodPlanner { links: Frozen.of(links_of(timetable)), planner: Planner(timetable) }
 }
 
 // Returns the scan's legs, since Dijkstra doesn't count changes.
 pub fn PeriodPlanner.answer(edit self, period: Period) -> List<Journey> {
+  claim identical(@planner.timetable, old @planner.timetable)
+  claim is_service(@planner.timetable, period, result)
+
   later = if Seconds.of(period.end + 1) is some(start) {
     @planner.answer(period.query_at(start))
   } else {
@@ -30,7 +39,53 @@ pub fn PeriodPlanner.answer(edit self, period: Period) -> List<Journey> {
     panic("the two methods disagree, or one of them broke a rule")
   }
 
+  proof covers_are_services(@planner.timetable, period, later, deadline, scanned)
   scanned
+}
+
+// Whatever arrives from the deadline on is matched by `later`, and the scan stands for the rest.
+proof fn covers_are_services(
+  timetable: Timetable,
+  period: Period,
+  later: Journey?,
+  deadline: u32,
+  listed: [Journey],
+) {
+  require if Seconds.of(period.end + 1) is some(start) {
+    is_answer(timetable, period.query_at(start), later)
+  } else {
+    later is none
+  }
+
+  require deadline == if later is some(journey) { u32(journey.arrives) } else { unreached }
+  require is_cover(timetable, period, deadline, listed)
+  require every journey in listed {
+    is_journey(timetable, period.query_at(period.start), journey)
+  }
+
+  claim is_service(timetable, period, listed)
+
+  prove every other: Journey {
+    if is_option(timetable, period, other) and leaves(timetable, other) > period.end {
+      other.arrives >= deadline
+    }
+  } by {
+    if is_option(timetable, period, other) and leaves(timetable, other) > period.end {
+      prove is_journey(timetable, period.query_at(Seconds(period.end + 1)), other)
+    }
+  }
+
+  prove if later is some(journey) {
+    is_option(timetable, period, journey) and leaves(timetable, journey) > period.end
+  }
+
+  prove every journey in listed { is_option_within(timetable, period, journey) }
+  prove every journey in listed { is_worthwhile(timetable, period, journey) }
+  prove every journey: Journey {
+    if is_option_within(timetable, period, journey) {
+      is_served(timetable, period, listed, journey)
+    }
+  }
 }
 
 fn are_consistent(
