@@ -189,8 +189,15 @@ pub fn read_query(index: StationIndex, from: Str, time: Str, to: Str) -> Query {
 }
 
 pub fn read_periods(index: StationIndex, text: Str) -> List<Period> {
+  claim if succeeds {
+    are_period_rows(index, layout_of(text, period_columns), rows_of(text), result)
+  }
+
   var periods = List<Period>()
-  for_each_row(text, period_columns, (_, cells) => {
+  for_each_row(text, period_columns, (at, cells) => {
+    invariant 0 <= at <= rows_of(text).size
+    invariant are_period_rows(index, layout_of(text, period_columns), rows_of(text)[..at], periods)
+
     periods.push(read_period(index, cells[0], cells[1], cells[2], cells[3]))
   })
 
@@ -204,6 +211,14 @@ pub fn read_period(
   end_text: Str,
   to: Str,
 ) -> Period {
+  claim if succeeds {
+    index.is_named(result.origin, from) and index.is_named(result.destination, to)
+  }
+
+  claim if succeeds {
+    times.time_in(start_text) == result.start and times.time_in(end_text) == result.end
+  }
+
   (origin, start) = (index.find(from), read_time("start", start_text))
   (end, destination) = (read_time("end", end_text), index.find(to))
   if end < start {

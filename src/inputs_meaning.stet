@@ -50,6 +50,21 @@ pub spec fn are_query_rows(
     and every at, query in queries { is_query_row(index, layout, rows[at], query) }
 }
 
+// There's a period for each row, in order.
+spec fn are_period_rows(
+  index: StationIndex,
+  layout: Layout,
+  rows: [List<List<u8>>],
+  periods: [Period],
+) -> Bool {
+  rows.size == periods.size and every at, period in periods {
+    index.is_named(period.origin, layout.cell(rows[at], 0))
+      and times.time_in(layout.cell(rows[at], 1)) == period.start
+      and times.time_in(layout.cell(rows[at], 2)) == period.end
+      and index.is_named(period.destination, layout.cell(rows[at], 3))
+  }
+}
+
 pub spec fn is_connection_row(
   index: StationIndex,
   layout: Layout,

@@ -15,7 +15,8 @@ import ./quick_rows { QuickIndex }
 import ./synthetic
 import ./timetable { Timetable }
 
-// Answers can only be printed as `Answers`, whose claim says that they're right.
+// Answers can only be printed as `Answers`, whose claim says that they're right. A period's text
+// can only be written for a list that's proved right.
 claim never uses Stdout except [
   print_piece,
   print_period,

@@ -1,13 +1,15 @@
 // Writes the service over a period for a planner to read, or for a spreadsheet.
 import ./figures { Figures, figures_of }
 import ./journey { Journey }
-import ./period { Period, timing_of }
+import ./period { Period, is_service, timing_of }
 import ./report { Report, safe_name }
 import ./times { duration_text, time_text }
 import ./timetable { StationId, Timetable }
 
 // A heading, each journey with its legs, and then the figures.
 pub fn listing(timetable: Timetable, period: Period, journeys: [Journey]) -> List<u8> {
+  proved require is_service(timetable, period, journeys)
+
   pair = "{name_of(timetable, period.origin)} to {name_of(timetable, period.destination)}"
   leaving = "{time_text(period.start)} to {time_text(period.end)}"
   var text = List<u8>()
@@ -42,6 +44,8 @@ fn counted(count: Int, noun: Str) -> Text {
 pub const csv_header = "from,start,end,to,journeys,fastest,slowest,longest_gap,most_changes\n"
 
 pub fn csv_row(timetable: Timetable, period: Period, journeys: [Journey]) -> Text {
+  proved require is_service(timetable, period, journeys)
+
   from = csv_cell(name_of(timetable, period.origin))
   to = csv_cell(name_of(timetable, period.destination))
   known = "{from},{time_text(period.start)},{time_text(period.end)},{to},{journeys.size}"
