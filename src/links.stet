@@ -55,30 +55,20 @@ pub fn links_of(timetable: Timetable) -> List<Link> {
 
 // For each key, its positions in a list of keys, in order.
 type Groups { keys: List<u32>, positions: List<List<u32>> }
-  claim are_grouped(@keys, @keys.size, @positions)
-
-// The groups have the positions of the first `count` keys.
-spec fn are_grouped(keys: [u32], count: Int, positions: [List<u32>]) -> Bool {
-  0 <= count <= keys.size
-    and (every key, group in positions {
-      (every at in group { at < count and keys[at] == key }) and every j in 0..group.size {
-        every i in 0..j { group[i] < group[j] }
-      }
-    })
-    and every at in 0..count {
-      keys[at] < positions.size and any found in positions[keys[at]] { found == at }
+  claim every key, group in @positions {
+    (every at in group { at < @keys.size and @keys[at] == key }) and every j in 0..group.size {
+      every i in 0..j { group[i] < group[j] }
     }
-}
+  }
+  claim every at, key in @keys {
+    key < @positions.size and any found in @positions[key] { found == at }
+  }
 
 fn Groups.new(take keys: List<u32>, key_count: Size) -> Groups {
   claim result.keys == keys
 
   var positions = List<List<u32>>.filled(key_count, [])
-  for at, key in keys {
-    invariant are_grouped(keys, at, positions)
-
-    positions[key].push(u32(at))
-  }
+  for at, key in keys { positions[key].push(u32(at)) }
 
   Groups { keys, positions }
 }

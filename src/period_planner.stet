@@ -2,10 +2,7 @@
 import ./journey { Journey, follows_rules, is_answer, is_journey }
 import ./labels { unreached }
 import ./links { Link, are_links, links_of }
-import ./period {
-  Period, Timing, is_as_good, is_option, is_option_within, is_served, is_service, is_worthwhile,
-  leaves, timing_of,
-}
+import ./period { Period, Timing, is_option, is_service, leaves, timing_of }
 import ./period_scan { is_cover }
 import ./planner { Planner }
 import ./times { Seconds }
@@ -65,25 +62,10 @@ proof fn covers_are_services(
 
   claim is_service(timetable, period, listed)
 
+  // Nothing that leaves after the period arrives before the deadline, so it beats nothing listed.
   prove every other: Journey {
     if is_option(timetable, period, other) and leaves(timetable, other) > period.end {
       other.arrives >= deadline
-    }
-  } by {
-    if is_option(timetable, period, other) and leaves(timetable, other) > period.end {
-      prove is_journey(timetable, period.query_at(Seconds(period.end + 1)), other)
-    }
-  }
-
-  prove if later is some(journey) {
-    is_option(timetable, period, journey) and leaves(timetable, journey) > period.end
-  }
-
-  prove every journey in listed { is_option_within(timetable, period, journey) }
-  prove every journey in listed { is_worthwhile(timetable, period, journey) }
-  prove every journey: Journey {
-    if is_option_within(timetable, period, journey) {
-      is_served(timetable, period, listed, journey)
     }
   }
 }

@@ -5,7 +5,7 @@
 // fewer legs and still make the same train.
 part period_scan_proof
 
-import ./journey { Journey, Leg, Query, is_change, is_journey, is_ride }
+import ./journey { Journey, Leg, Query, is_journey, is_ride }
 import ./labels { unreached }
 import ./links { Link, are_links, is_link }
 import ./period { Period, is_as_good, is_option_within, leaves }
@@ -141,7 +141,6 @@ fn scan(
   var window = Window { destination, first, prospects: List.filled(end - first, no_prospect) }
   var has_looked_ahead = false
   for at in reverse first..end {
-    invariant window.destination == destination and window.first == first and window.end() == end
     invariant if has_looked_ahead {
       first < at < end
         and timetable.connections[at - 1].departs == timetable.connections[at].departs
@@ -196,11 +195,8 @@ fn Window.settle_instant(edit self, timetable: Timetable, links: [Link], first: 
   claim every at in first..end { is_settled(timetable, links, self, at) }
 
   loop {
-    invariant differ_within(old self, self, first, end)
-
     var has_changed = false
     for at in reverse first..end {
-      invariant differ_within(old self, self, first, end)
       invariant has_changed or every i in at..end { is_settled(timetable, links, self, i) }
 
       if @relax(timetable, links, at) { has_changed = true }

@@ -60,8 +60,6 @@ proof fn staying_counts(timetable: Timetable, links: [Link], window: Window, at:
   claim window.at(at).aboard.is_no_worse(window.at(later).aboard)
   decreases later - at
 
-  prove is_link(timetable, at, links[at]) and is_settled(timetable, links, window, at)
-
   if at < later {
     staying_counts(timetable, links, window, links[at].stay, later)
   }
@@ -72,8 +70,6 @@ proof fn waiting_counts(timetable: Timetable, links: [Link], window: Window, at:
   require timetable.connections[at].from == timetable.connections[later].from
   claim window.at(at).waiting.is_no_worse(window.at(later).aboard)
   decreases later - at
-
-  prove is_link(timetable, at, links[at]) and is_settled(timetable, links, window, at)
 
   if at < later {
     waiting_counts(timetable, links, window, links[at].wait, later)
@@ -104,12 +100,10 @@ proof fn covers_the_rest(
   prove is_ride(timetable, leg) and is_link(timetable, leg.last, links[leg.last])
   if k + 1 < journey.legs.size {
     next = journey.legs[k + 1]
-    prove is_change(timetable, leg, next) and is_ride(timetable, next)
     covers_the_rest(timetable, links, window, start, deadline, query, journey, k + 1)
     waiting_counts(timetable, links, window, links[leg.last].change, next.first)
   }
 
-  prove is_settled(timetable, links, window, leg.last)
   staying_counts(timetable, links, window, leg.first, leg.last)
 }
 
@@ -186,15 +180,7 @@ proof fn best_starts_cover(
     }
   } by {
     if is_option_within(timetable, period, other) and other.arrives < deadline {
-      boarding = other.legs[0].first
-      prove window.first <= boarding < end and timetable.connections[boarding].from == period.origin
       covers_the_rest(timetable, links, window, first_train, deadline, period.query_at(0), other, 0)
-      prove any best in starts { window.displaces(timetable, best, boarding) }
-      prove every i, best in starts {
-        if window.displaces(timetable, best, boarding) {
-          stands_for(timetable, listed[starts.size - 1 - i], other)
-        }
-      }
     }
   }
 }

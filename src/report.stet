@@ -153,7 +153,6 @@ inline fn Report.put_legs(
   spec heading = bytes[..start]
   var at = start
   for i, leg in legs {
-    invariant at <= bytes.size
     invariant bytes[..at] == heading + legs_text(timetable, legs[..i])
 
     make_room(edit bytes, at + room)
