@@ -2,7 +2,8 @@
 
 Finds the earliest arrival between two stations, with a minimum transfer time at each station. It
 answers every query twice, by a connection scan and by a time-dependent Dijkstra, and prints the
-journey's legs. It also times the two methods on networks of growing size.
+journey's legs. It also shows the service over a period, and times the two methods on networks of
+growing size.
 
     stet build -o tmp/rail
 
@@ -28,10 +29,45 @@ A timetable is a folder with two CSV files, as in demo/. Each file begins with a
 | stations.csv | `station`, `transfer_minutes` (such as `4` or `1.5`) |
 | connections.csv | `from`, `departs`, `to`, `arrives`, `trip` |
 | a batch of queries | `from`, `time`, `to` |
+| a file of periods | `from`, `start`, `end`, `to` |
 
 Times are `HH:MM` or `HH:MM:SS`. After midnight they count on, as in `24:10`. The exit code is 0
 for an answer, even "unreachable", 2 for a mistake in the command or a file, and 101 if the output
 couldn't be written or a check failed.
+
+## The service over a period
+
+    $ tmp/rail period demo Ashby 07:00 09:00 Dunmore
+    Ashby to Dunmore, leaving 07:00 to 09:00: 2 journeys by both methods
+    08:15 to 08:55, 40 min, 0 changes
+      08:15 Ashby -> 08:55 Dunmore on Express 3
+    09:00 to 10:10, 1 h 10 min, 0 changes
+      09:00 Ashby -> 10:10 Dunmore on Local 5
+    fastest 40 min, slowest 1 h 10 min, longest gap 1 h 15 min
+
+That lists the worthwhile journeys that leave from 07:00 to 09:00, both included. A journey is
+worthwhile unless another leaves later and arrives no later, or leaves with it and arrives sooner.
+The other counts even if it leaves after the period. Of those that leave and arrive together, one
+with the fewest changes is listed. The gaps run from the period's start to the first departure,
+between departures, and from the last to the period's end.
+
+`periods` gives the same figures for each row of a file, as CSV. With no journeys, the last four
+cells are empty.
+
+    $ tmp/rail periods demo demo/periods.csv
+    from,start,end,to,journeys,fastest,slowest,longest_gap,most_changes
+    Ashby,07:00,09:00,Dunmore,2,00:40,01:10,01:15,0
+    Ashby,07:00,09:00,Fenwick,1,01:22,01:22,01:00,1
+    Fenwick,07:00,09:00,Ashby,0,,,,
+
+- The scan goes backward, once for the whole period, and counts legs (src/period_scan.stet). Its
+  legs are the ones printed.
+- Dijkstra searches from each of the origin's trains, latest first, and keeps its labels from one to
+  the next (src/dijkstra.stet).
+
+On four cores, 2,000 three-hour rows on the regional timetable below take about 0.8 s and 20 MB.
+With as many stations and connections, but no two trips that make the same stops, they take up to
+about 5 s. The time depends on the trains, and not on how many hours a period has.
 
 ## Long batches
 
@@ -76,9 +112,10 @@ size, so time your own timetables too:
 
 ## What's proved, and what isn't
 
-**Proved,** for `route` and for a batch of any length. A proof doesn't say that there will be an
-answer: apart from the plain scan's search for an arrival, code could still stop with a panic, and
-only tests say it won't.
+A proof doesn't say that there will be an answer: apart from the plain scan's search for an arrival,
+code could still stop with a panic or never finish, and only tests say it won't.
+
+**Proved,** for `route` and for a batch of any length:
 - No journey that follows the rules in src/journey.stet arrives sooner than the answer, and the
   answer is only "unreachable" if there's no such journey. This is proved of both scans, and
   Dijkstra's journey is only printed if it arrives when the scan said. So whatever a long batch's
@@ -106,6 +143,16 @@ The plain scan answers `route` and a batch of fewer than 256 queries. Of it, thi
 - The scan for an arrival always ends, can't panic, and never allocates or frees memory. Listing
   the legs afterward does allocate.
 
+**Proved,** for `period` and `periods`, which read a timetable as above:
+- No journey beats one that's listed, even if it leaves after the period, and none with the same two
+  times has fewer changes. They leave in the period, in order, and no two leave together.
+- Nothing is missed. For any journey that leaves in the period, one that's listed, or one that
+  leaves after the period, leaves no earlier and arrives no later.
+- The fastest, the slowest, the longest gap and the most changes are those of that list. Writing
+  them and the headings as text is only tested.
+- If a file of periods is accepted, it gives one for each row, in order, with the stations and times
+  that its cells name.
+
 **Checked on every query.** If a check fails, the program stops with 101. It's proved that the
 check of a journey matches the rules, and that no journey that breaks them is written.
 - Both methods give the same arrival, or both find none.
@@ -113,7 +160,8 @@ check of a journey matches the rules, and that no journey that breaks them is wr
 - Each leg stays on one trip, and doesn't arrive before it departs.
 - Each later leg starts where the last one ended, at least that station's transfer time after it.
 
-The plain scan's own legs get the same check. A long batch's scan only finds arrivals.
+The plain scan's own legs get the same check. A long batch's scan only finds arrivals. For a period,
+both methods have to give the same departures and arrivals, and each listed journey gets that check.
 
 **Only tested**
 - That those checks always pass: that no scan's arrival is too early, and that Dijkstra finds a
@@ -123,6 +171,10 @@ The plain scan's own legs get the same check. A long batch's scan only finds arr
 - That a long batch gets the same legs as its queries would one by one. They're compared on random
   timetables, and on two regional ones with 100,000 queries each. On shuttles, circles and hubs,
   their speed is compared too.
+- That a period's checks always pass, and that `period` and `periods` print the list and the figures
+  that were found, with a row for each query. Both methods and both commands are compared with a
+  slow model that tries every journey of the day. On a regional timetable, 2,000 rows are timed, and
+  compared with a batch that asks for every minute of each.
 - Which heading stands for what, since the claims share those lists with the code.
 - Cutting a large file into blocks of whole lines and collecting them all (src/loading.stet), and
   passing what was read on to the batch (src/main.stet).
