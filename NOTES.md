@@ -1,7 +1,11 @@
 # Notes
 
 ## Open questions
-None.
+1. Should `--change-time` ever shorten a change? Its ticket says to allow MINUTES "at every station",
+   and that "exactly that long is enough". But SPEC.md and rule 3 give every change at least its
+   station's transfer time. So where the station's time is the longer, it still applies, and is the
+   minimum that's shown: `--change-time 3` doesn't catch a train after 4 minutes at a station that
+   needs 5.
 
 ## Rules that must always hold
 1. Both methods give me the same earliest arrival, or both say that I can't get there.
@@ -21,11 +25,17 @@ None.
    leaves after the period, leaves no earlier and arrives no later.
 10. Both methods agree on a period's list, and a row's figures are those of the journeys that
     `period` lists for it.
+11. With `--change-time`, every change that I'm shown gives me the time that I asked for, as well as
+    the station's. The rules above then hold of the journeys that I could make: both methods agree,
+    none of those beats one that I'm shown, and one with too short a change beats nothing.
+12. Without `--change-time`, only the stations' transfer times apply, and the option costs no time.
 
 ## Other rules
 - A change that takes exactly the transfer time is allowed. A connection or a transfer may take no
   time at all.
-- The transfer time doesn't apply at the origin or the destination.
+- The transfer time doesn't apply at the origin or the destination, and nor does `--change-time`.
+- `--change-time` is written and rounded like a transfer time, but with no spaces around it. If it's
+  given twice, the last one counts.
 - `route` and `batch` print Dijkstra's legs, and a query gets the same ones alone or in any batch.
   Among equally early journeys, theirs need not have the fewest changes or the latest start.
 - If several of a period's journeys tie on both times and on changes, any one is listed, but the
