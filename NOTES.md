@@ -35,7 +35,7 @@
   time at all.
 - The transfer time doesn't apply at the origin or the destination, and nor does `--change-time`.
 - `--change-time` is written and rounded like a transfer time, but with no spaces around it. If it's
-  given twice, the last one counts.
+  given twice, both have to be valid, and the last one counts.
 - `route` and `batch` print Dijkstra's legs, and a query gets the same ones alone or in any batch.
   Among equally early journeys, theirs need not have the fewest changes or the latest start.
 - If several of a period's journeys tie on both times and on changes, any one is listed, but the

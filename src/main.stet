@@ -6,6 +6,7 @@ import parallel
 import system
 import ./batch { Answers, Batch }
 import ./bench
+import ./change_time { ChangeTime }
 import ./inputs { InputError }
 import ./loading
 import ./period { Period }
@@ -30,13 +31,20 @@ claim never uses Stdout except [
 // Dijkstra. A TIMETABLE is a folder with stations.csv (station, transfer_minutes) and
 // connections.csv (from, departs, to, arrives, trip). Times are HH:MM or HH:MM:SS.
 type Command =
-  | route(timetable: cli.File, from: Text, time: Text, to: Text)  // answer one query
-  | batch(timetable: cli.File, queries: cli.File)  // answer each row of a CSV file (from, time, to)
+  | route(timetable: cli.File, from: Text, time: Text, to: Text, Rider)  // answer one query
+  // answer each row of a CSV file (from, time, to)
+  | batch(timetable: cli.File, queries: cli.File, Rider)
   // list the worthwhile journeys that leave from START to END
-  | period(timetable: cli.File, from: Text, start: Text, end: Text, to: Text)
+  | period(timetable: cli.File, from: Text, start: Text, end: Text, to: Text, Rider)
   // sum up each row of a CSV file (from, start, end, to), as CSV
-  | periods(timetable: cli.File, queries: cli.File)
+  | periods(timetable: cli.File, queries: cli.File, Rider)
   | bench(timetables: List<cli.File>, BenchOptions)  // time both methods as the network grows
+
+// The option is a list so that each use of it is checked. The last one counts.
+data Rider {
+  // allow MINUTES for each change, or the station's time if it's longer
+  change_times: List<ChangeTime>,
+}
 
 data BenchOptions {
   stations: List<synthetic.StationCount>,  // time a generated network of N stations
@@ -47,13 +55,15 @@ data BenchOptions {
 type QueryCount = u32 where 1 <= it
 
 Command is cli.Cli
+Rider is cli.Cli { change_times as "--change-time MINUTES" }
 BenchOptions is cli.Cli
 
 // What `bench` times if it's given no timetables and no sizes.
 const usual_sizes: List<synthetic.StationCount> = [25, 100, 400, 1600, 6400]
 
-fn load(folder: Path) -> (Timetable, QuickIndex) {
-  stations = loading.stations(folder)
+fn load(folder: Path, change_time: ChangeTime? = none) -> (Timetable, QuickIndex) {
+  var stations = loading.stations(folder)
+  if change_time is some(asked) { stations = asked.applied_to(stations) }
   index = QuickIndex(stations)
   (loading.timetable(folder, stations, index), index)
 }
@@ -124,30 +134,42 @@ fn print_timings(folders: [cli.File], options: BenchOptions) {
 
 fn run(command: Command) {
   match command {
-    :route(folder, from, time, to) => {
-      (timetable, index) = load(folder.path())
+    :route(folder, from, time, to, rider) => {
+      (timetable, index) = load(folder.path(), rider.change_times.last())
       query = inputs.read_query(index.plain, from, time, to)
       print_answers(Batch(timetable, [query]))
     }
-    :batch(folder, file) => {
-      (timetable, index) = load(folder.path())
+    :batch(folder, file, rider) => {
+      (timetable, index) = load(folder.path(), rider.change_times.last())
       queries = loading.queries(file.path(), index)
       print_answers(Batch(timetable, queries))
     }
-    :period(folder, from, start, end, to) => {
-      (timetable, index) = load(folder.path())
+    :period(folder, from, start, end, to, rider) => {
+      (timetable, index) = load(folder.path(), rider.change_times.last())
       print_period(timetable, inputs.read_period(index.plain, from, start, end, to))
     }
-    :periods(folder, file) => {
-      (timetable, index) = load(folder.path())
+    :periods(folder, file, rider) => {
+      (timetable, index) = load(folder.path(), rider.change_times.last())
       print_periods(timetable, loading.periods(file.path(), index))
     }
     :bench(folders, options) => print_timings(folders, options)
   }
 }
 
+// If MINUTES is forgotten, the option takes the next operand, and cli only says that one is
+// missing.
+fn blame_change_time(take e: cli.Error) -> cli.Error {
+  words = Env.args()
+  has_no_minutes = any at in 1..words.size {
+    words[at - 1] == "--change-time" and ChangeTime.read(words[at]) is none
+  }
+
+  if e.reason is not :too_few or not has_no_minutes { return e }
+  cli.invalid("rail", "--change-time needs a value after it: MINUTES")
+}
+
 fn main() -> u8 {
-  command = cli.read<Command>("rail") catch e { return cli.report(e) }
+  command = cli.read<Command>("rail") catch e { return cli.report(blame_change_time(e)) }
   run(command) catch failure {
     return match failure {
       InputError(e) => io.report(2, "rail: {system.unquoted_line(e.message)}")
