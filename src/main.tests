@@ -76,12 +76,19 @@ test "a batch answers its queries in order" with scenarios {
   })
 }
 
+// A time below a minute, in minutes.
+fn minutes_text(seconds: Seconds) -> Text { "0.{Int(seconds * 1000 / 60).zero_pad(3)}" }
+
+// Runs a command for the world's rider.
+fn run_in(world: World, command: Str) -> CommandResult {
+  seconds = world.change_time else return run_command(command)
+  run_command("{command} --change-time {minutes_text(seconds)}")
+}
+
 // The trips' rows are interleaved: every trip's first connection, then every second, and so on.
 fn write_world(world: World) {
   var stations = "station,transfer_minutes\n", connections = "from,departs,to,arrives,trip\n"
-  for id, seconds in world.transfers {
-    stations.add("S{id},0.{Int(seconds * 1000 / 60).zero_pad(3)}\n")
-  }
+  for id, seconds in world.transfers { stations.add("S{id},{minutes_text(seconds)}\n") }
 
   most_calls = world.trips.map(calls => calls.size).max() else 0
   for hop in 0..most_calls {
@@ -96,8 +103,7 @@ fn write_world(world: World) {
   write_file("demo/connections.csv", connections)
 }
 
-test "a batch prints the model's arrivals" (size: u8) with scenarios {
-  world = random_world(1 + Int(size) % 12)
+fn expect_short_batch(world: World) {
   start = Seconds(Sim.below(10))
   var queries = "from,time,to\n", expected = List<Text>()
   for id, arrival in world.earliest_arrivals(0, start) {
@@ -109,10 +115,19 @@ test "a batch prints the model's arrivals" (size: u8) with scenarios {
   with_demo(() => {
     write_world(world)
     write_file("q.csv", queries)
-    result = run_command("batch demo q.csv")
+    result = run_in(world, "batch demo q.csv")
     headings = result.stdout.lines().filter(line => not line.starts_with(" "))
     expect result.exit_code == 0 and headings.join("\n") == expected.join("\n")
   })
+}
+
+test "a batch prints the model's arrivals" (size: u8) with scenarios {
+  expect_short_batch(random_world(1 + Int(size) % 12))
+}
+
+test "so does a batch with a change time" (size: u8) with scenarios {
+  spread = 1 + Int(size) % 12
+  expect_short_batch(random_world(spread).with_random_change_time(spread))
 }
 
 // A line such as "  08:00 S1 -> 08:20 S2 on T3", read back.
@@ -134,8 +149,8 @@ fn read_leg(line: Str) -> PrintedLeg? {
 fn ride(world: World, asked: Query, legs: [PrintedLeg]) -> Seconds? {
   var station = Int(asked.origin), arrived = asked.start
   for i, leg in legs {
-    transfer = if i == 0 { 0 } else { world.transfers[station] }
-    if leg.from != station or leg.departs < arrived + transfer { return none }
+    if leg.from != station or leg.departs < arrived { return none }
+    if i > 0 and not world.can_change(station, arrived, leg.departs) { return none }
     calls = world.trips[leg.trip]
     boarded = try calls.find_where(call => call.0 == leg.from and call.2 == leg.departs)
     if not calls[boarded + 1..].any(call => call.0 == leg.to and call.1 == leg.arrives) {
@@ -148,16 +163,13 @@ fn ride(world: World, asked: Query, legs: [PrintedLeg]) -> Seconds? {
   if station == asked.destination { arrived } else { none }
 }
 
-test "a long batch prints the model's arrivals, with legs that its trains run" (size: u8)
-    with scenarios {
-  spread = 1 + Int(size) % 12
-  world = if size % 3 == 0 { random_world(spread) } else { random_railway(spread) }
+fn expect_long_batch(world: World, spread: Int) {
   queries = random_queries(world.timetable(), 256 + Sim.below(20), 10 * spread)
   rows = queries.map(asked => "S{asked.origin},{time_text(asked.start)},S{asked.destination}\n")
   with_demo(() => {
     write_world(world)
     write_file("q.csv", "from,time,to\n" + rows.join(""))
-    result = run_command("batch demo q.csv")
+    result = run_in(world, "batch demo q.csv")
     answers = result.stdout.replace("\n  ", "|").lines().map(line => copy line)
     expect result.exit_code == 0 and answers.size == queries.size
 
@@ -170,6 +182,19 @@ test "a long batch prints the model's arrivals, with legs that its trains run" (
       expect ride(world, asked, lines.filter_map(read_leg)) == arrival
     }
   })
+}
+
+test "a long batch prints the model's arrivals, with legs that its trains run" (size: u8)
+    with scenarios {
+  spread = 1 + Int(size) % 12
+  world = if size % 3 == 0 { random_world(spread) } else { random_railway(spread) }
+  expect_long_batch(world, spread)
+}
+
+test "so does a long batch with a change time" (size: u8) with scenarios {
+  spread = 1 + Int(size) % 12
+  world = if Sim.below(3) == 0 { random_world(spread) } else { random_railway(spread) }
+  expect_long_batch(world.with_random_change_time(spread), spread)
 }
 
 test "a batch with a mistake prints no answers" with scenarios {
@@ -401,7 +426,7 @@ fn model_lengths(period: Period, outcomes: [Outcome]) -> [Seconds; 3] {
 
 fn expect_listing(world: World, period: Period, outcomes: [Outcome]) {
   (start, end) = (time_text(period.start), time_text(period.end))
-  result = run_command("period demo S{period.origin} {start} {end} S{period.destination}")
+  result = run_in(world, "period demo S{period.origin} {start} {end} S{period.destination}")
   blocks = result.stdout.replace("\n  ", "|").lines().map(line => copy line)
   expect result.exit_code == 0 and blocks.size == outcomes.size + 1 + min(outcomes.size, 1)
   expect blocks[0]
@@ -423,8 +448,7 @@ fn expect_listing(world: World, period: Period, outcomes: [Outcome]) {
   expect blocks.last() == "fastest {lengths[0]}, slowest {lengths[1]}, longest gap {lengths[2]}"
 }
 
-test "period lists the model's journeys, and periods has their figures" (size: u8) with scenarios {
-  (world, periods) = random_case(size)
+fn expect_periods(world: World, periods: [Period]) {
   with_demo(() => {
     write_world(world)
     var queries = "from,start,end,to\n", expected = "{periods_header}\n"
@@ -445,8 +469,18 @@ test "period lists the model's journeys, and periods has their figures" (size: u
     }
 
     write_file("q.csv", queries)
-    expect run_command("periods demo q.csv") == CommandResult { stdout: expected }
+    expect run_in(world, "periods demo q.csv") == CommandResult { stdout: expected }
   })
+}
+
+test "period lists the model's journeys, and periods has their figures" (size: u8) with scenarios {
+  (world, periods) = random_case(size)
+  expect_periods(world, periods)
+}
+
+test "so do they with a change time" (size: u8) with scenarios {
+  (world, periods) = random_case(size)
+  expect_periods(world.with_random_change_time(1 + Int(size) % 6), periods)
 }
 
 test "a change's line gives the time that the rider asked for, or the station's if that's longer"

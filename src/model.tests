@@ -5,8 +5,19 @@ import ./samples { Call, query, timetable_of }
 import ./times { Seconds }
 import ./timetable { StationId, Timetable }
 
-// Each trip's calls are in the order in which its train makes them.
-pub data World { transfers: List<Seconds>, trips: List<List<Call>> }
+// Each trip's calls are in the order in which its train makes them. Only a command can be given the
+// rider's change time, so it isn't in the world's timetable.
+pub data World { transfers: List<Seconds>, trips: List<List<Call>>, change_time: Seconds? = none }
+
+// A change has to be long enough for the station, and for the rider.
+pub fn World.can_change(self, station: Int, arrived: Seconds, departs: Seconds) -> Bool {
+  departs >= arrived + @transfers[station] and departs >= arrived + (@change_time else 0)
+}
+
+// The same trains, for a rider whose change time may be above or below any station's.
+pub fn World.with_random_change_time(self, spread: Int) -> World {
+  World { ..self, change_time: Seconds(Sim.below(4 * spread)) }
+}
 
 // Tries every ride from every call to every later one, until no arrival improves. It doesn't use
 // the program's timetable, so it checks the sorting too.
@@ -18,7 +29,7 @@ pub fn World.earliest_arrivals(self, origin: StationId, start: Seconds) -> List<
     for calls in @trips {
       for i, (station, _, departs) in calls {
         arrived = before[station] else continue
-        if departs < arrived + (if station == origin { 0 } else { @transfers[station] }) {
+        if departs < arrived or (station != origin and not @can_change(station, arrived, departs)) {
           continue
         }
 

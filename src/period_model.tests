@@ -34,16 +34,14 @@ fn beats(other: Outcome, outcome: Outcome) -> Bool {
 // adds one leg at a time to all the journeys so far, and passes over none for being slow.
 fn every_outcome(world: World, origin: StationId, destination: StationId) -> List<Outcome> {
   var seen = Set<(Seconds, StationId, Seconds)>(), outcomes = List<Outcome>(), changes = 0
-  var latest = rides_from(world, origin, 0)
+  var latest = rides_from(world, origin, none)
   while not latest.is_empty() {
     var longer = List<(Seconds, StationId, Seconds)>()
     for (departs, station, arrives) in latest {
       if seen.has((departs, station, arrives)) { continue }
       seen.add((departs, station, arrives))
       if station == destination { outcomes.push(Outcome { departs, arrives, changes }) }
-      for (_, to, at) in rides_from(world, station, arrives + world.transfers[station]) {
-        longer.push((departs, to, at))
-      }
+      for (_, to, at) in rides_from(world, station, arrives) { longer.push((departs, to, at)) }
     }
 
     latest = longer
@@ -53,12 +51,18 @@ fn every_outcome(world: World, origin: StationId, destination: StationId) -> Lis
   outcomes
 }
 
-// Each ride on one train from a station, as (departs, to, arrives).
-fn rides_from(world: World, from: StationId, ready: Int) -> List<(Seconds, StationId, Seconds)> {
+// Each ride on one train from a station, as (departs, to, arrives). It's a change, if the rider
+// arrived there by train.
+fn rides_from(
+  world: World,
+  from: StationId,
+  arrived: Seconds?,
+) -> List<(Seconds, StationId, Seconds)> {
   var rides = List<(Seconds, StationId, Seconds)>()
   for calls in world.trips {
     for i, (station, _, departs) in calls {
-      if station != from or departs < ready { continue }
+      if station != from { continue }
+      if arrived is some(time) and not world.can_change(station, time, departs) { continue }
       for (to, arrives, _) in calls[i + 1..] { rides.push((departs, to, arrives)) }
     }
   }
