@@ -53,11 +53,10 @@ test "it leaves instant changes to the plain scan" {
   expect scan_all(timetable_of([0, 0], [[(0, 5, 5), (1, 5, 5)]]), [query(0, 0, 1)]) is none
 }
 
-test "it leaves a timetable that needs too many rows to the plain scan" {
-  (station_count, fits) = each((65_534, true), (65_535, false), (65_536, false))
+test "it takes a timetable that needs more rows than 16 bits can number" {
+  station_count = each(65_534, 65_535, 65_536)
   timetable = timetable_of(List.filled(station_count, 0), [[(0, 5, 5), (1, 6, 6)]])
-  found = scan_all(timetable, [query(0, 0, 1)])
-  expect if fits { found == [6] } else { found is none }
+  expect scan_all(timetable, [query(0, 0, 1)]) == [6]
 }
 
 test "a pass is full at 512 searches, and queries that share the last one stay in it" {

@@ -2,8 +2,8 @@
 part of wide_scan
 
 // The stations' rows come first. Next is a row that stays empty, and then rows that are lent to
-// connections while they're needed.
-type RowId = u16
+// connections while they're needed. With a long change time, that may be all of them at once.
+type RowId = u32
 
 // The row `target` becomes the union of the other two.
 data Step { target: RowId, one: RowId, other: RowId }

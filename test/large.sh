@@ -48,6 +48,22 @@ printf 'from,start,end,to\nS0,0:00,16:30,S20000\nS20000,0:00,99999:00,S0\n' > pe
 printf 'S0,00:00,16:30,S20000,100,999:50,999:50,00:10,1999\nS20000,00:00,99999:00,S0,0,,,,\n' \
   | cmp - out
 
+# A rider who needs just over 10 minutes misses two trains at every junction, and so falls a train
+# behind on each line. Only the first 100 lines are in reach.
+"$PROGRAM" route chain S0 0:00 S1000 --change-time 10.001 > out
+[ "$(head -n 1 out)" = 'S0 at 00:00 to S1000: arrives 66:20 by both methods' ]
+[ "$(grep -c '20 min to change (minimum 10 min 1 s)' out)" = 99 ]
+"$PROGRAM" batch chain twice.csv --change-time 10.001 > out
+[ "$(grep -c arrives out)" = 10 ]
+
+# With the longest change time, nobody changes. With exactly 10 minutes, nobody is held up.
+"$PROGRAM" batch chain twice.csv --change-time 5999999.983 > out
+[ "$(grep -c unreachable out)" = 400 ]
+"$PROGRAM" period chain S0 0:00 99999:59:59 S20000 --change-time 10 > out
+[ "$(grep -c ', 999 h 50 min, 1999 changes$' out)" = 100 ]
+"$PROGRAM" periods chain periods.csv --change-time 10.001 | tail -n +2 > out
+printf 'S0,00:00,16:30,S20000,0,,,,\nS20000,00:00,99999:00,S0,0,,,,\n' | cmp - out
+
 "$PROGRAM" bench chain --stations 25000 --queries 20 > out
 grep -Eq '^chain +20,001 +2,000,000 +[0-9]+/20 +[0-9.]+ us +[0-9.]+ us' out
 grep -Eq '^generated +25,000 +[0-9,]+ +[0-9]+/20 +[0-9.]+ us +[0-9.]+ us' out

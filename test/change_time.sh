@@ -1,0 +1,33 @@
+#!/bin/bash
+# With a change time, 100,000 queries through the built program, $PROGRAM, take about as long as
+# without. The checksums are of what the plain methods print if stations.csv is edited by hand.
+set -eu
+
+# Answers the queries in the folder $1 into `out`, and prints the CPU time, in milliseconds.
+cpu_ms() {
+  local TIMEFORMAT='%3U %3S' user system
+  { time "$PROGRAM" batch "$1" "$1/queries.csv" "${@:2}" > out; } 2> took \
+    || { cat took >&2; return 1; }
+  read -r user system < took
+  echo $((10#${user//[.,]/} + 10#${system//[.,]/}))
+}
+
+check() {
+  without=$(cpu_ms "$1")
+  with=$(cpu_ms "$1" --change-time "$2")
+  [ "$(cksum < out)" = "$3" ]
+  if ((with > 3 * without + 500)); then
+    echo "$1: $with ms with --change-time $2, and $without ms without"
+    exit 1
+  fi
+}
+
+mkdir regular tangled
+awk -v dir=regular -f "$(dirname "$0")/regional.awk"
+awk -v dir=tangled -v tangled=1 -f "$(dirname "$0")/regional.awk"
+check regular 10 '2428981049 40766628'
+check tangled 10 '1082948598 44625822'
+
+# With these, the scan has to remember most of the day's connections at once.
+check regular 1200 '3041479495 7039416'
+check tangled 600 '865163413 9148024'
