@@ -21,6 +21,8 @@ pub fn timetable(
   index: QuickIndex,
   block_bytes: Size = usual_block_bytes,
 ) -> Timetable {
+  claim if succeeds { result.stations == stations }
+
   path: Path = "{folder}/connections.csv"
   rows = fold_blocks(
     path,

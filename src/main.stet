@@ -6,7 +6,7 @@ import parallel
 import system
 import ./batch { Answers, Batch }
 import ./bench
-import ./change_time { ChangeTime }
+import ./change_time { ChangeTime, are_for_rider }
 import ./inputs { InputError }
 import ./loading
 import ./period { Period }
@@ -132,7 +132,37 @@ fn print_timings(folders: [cli.File], options: BenchOptions) {
   io.with_stdout(add => add(bench.table_text(rows)))
 }
 
+// How many seconds the command line asks to have for each change.
+spec fn Command.seconds_to_change(self) -> Int {
+  match self {
+    :route(_, _, _, _, rider)
+      | :batch(_, _, rider)
+      | :period(_, _, _, _, _, rider)
+      | :periods(_, _, rider) => rider.change_times.last()?.seconds else 0
+    :bench(_, _) => 0
+  }
+}
+
 fn run(command: Command) {
+  // Every answer is for the stations that were read, and the change time that was asked for.
+  claim before print_answers(batch) {
+    any loading.stations(_) returned usual {
+      are_for_rider(batch.timetable.stations, usual, command.seconds_to_change())
+    }
+  }
+
+  claim before print_period(timetable, _) {
+    any loading.stations(_) returned usual {
+      are_for_rider(timetable.stations, usual, command.seconds_to_change())
+    }
+  }
+
+  claim before print_periods(timetable, _) {
+    any loading.stations(_) returned usual {
+      are_for_rider(timetable.stations, usual, command.seconds_to_change())
+    }
+  }
+
   match command {
     :route(folder, from, time, to, rider) => {
       (timetable, index) = load(folder.path(), rider.change_times.last())
