@@ -69,6 +69,27 @@ On four cores, 2,000 three-hour rows on the regional timetable below take about 
 With as many stations and connections, but no two trips that make the same stops, they take up to
 about 5 s. The time depends on the trains, and not on how many hours a period has.
 
+## Riders who can't hurry
+
+`route`, `batch`, `period` and `periods` take `--change-time MINUTES`, for a rider who needs longer
+to change trains, such as one with a wheelchair, a pram or heavy luggage.
+
+    $ tmp/rail route demo Ashby 07:50 Fenwick --change-time 10
+    Ashby at 07:50 to Fenwick: arrives 09:22 by both methods
+      08:00 Ashby -> 08:20 Brook Junction on Local 1
+            34 min to change (minimum 10 min)
+      08:54 Brook Junction -> 09:22 Fenwick on Branch 13
+
+- Each change needs MINUTES, or the station's own transfer time if that's longer, so the option
+  never shortens one. A change's line gives the longer of the two as its minimum.
+- Exactly that long is enough. None is needed to stay on a train, or at the origin or destination.
+- MINUTES is written like a transfer time, such as `10` or `7.5`, and is rounded up to a second.
+- It applies to every row of a file. A period's journeys and figures are this rider's, so a journey
+  with too short a change beats nothing.
+
+A long batch is about as fast with it as without. Only a change time of hours slows a busy
+timetable: with 480,000 connections, four hours took twice as long, and a whole day five times.
+
 ## Long batches
 
 A batch of 256 queries or more is answered by faster forms of the same two methods, and prints
@@ -88,8 +109,7 @@ the plain ones.
 Some timetables are left to the plain methods, which would take 3 to 8 s for that many queries:
 - Dijkstra is, if there are more than 1,024 junctions, or 65,534 arrivals after which a change can
   be useful, or if its tables would be too large or take too long to build.
-- Both are, if a connection that takes no time reaches a station with no transfer time, or if the
-  stations and the connections under way at one time come to more than about 65,000.
+- Both are, if a connection that takes no time reaches a station with no transfer time.
 
 ## Timing the methods
 
@@ -153,6 +173,14 @@ The plain scan answers `route` and a batch of fewer than 256 queries. Of it, thi
 - If a file of periods is accepted, it gives one for each row, in order, with the stations and times
   that its cells name.
 
+**Proved,** for `--change-time`:
+- All four commands answer from the stations that were read, each with its own transfer time or the
+  rider's, whichever is longer. Without the option, each has its own.
+- The journeys that this allows are just the usual ones in which every change has the rider's time.
+  So all that's said here of journeys and transfer times holds for that rider.
+- MINUTES is read as a transfer time is, and is never rounded down. Finding it on the command line
+  is only tested.
+
 **Checked on every query.** If a check fails, the program stops with 101. It's proved that the
 check of a journey matches the rules, and that no journey that breaks them is written.
 - Both methods give the same arrival, or both find none.
@@ -175,6 +203,9 @@ both methods have to give the same departures and arrivals, and each listed jour
   that were found, with a row for each query. Both methods and both commands are compared with a
   slow model that tries every journey of the day. On a regional timetable, 2,000 rows are timed, and
   compared with a batch that asks for every minute of each.
+- That those checks pass with a change time too. `batch`, `period` and `periods` are compared with
+  the slow models, for random change times. On the regional timetables, long batches are timed with
+  and without one, and compared with the answers for a stations.csv that's edited by hand.
 - Which heading stands for what, since the claims share those lists with the code.
 - Cutting a large file into blocks of whole lines and collecting them all (src/loading.stet), and
   passing what was read on to the batch (src/main.stet).
