@@ -132,30 +132,38 @@ size, so time your own timetables too:
 
 ## What's proved, and what isn't
 
-A proof doesn't say that there will be an answer: apart from the plain scan's search for an arrival,
-code could still stop with a panic or never finish, and only tests say it won't.
+A journey has to follow these rules (src/journey.stet):
+- It goes from the origin, no earlier than asked, to the destination.
+- Each leg stays on one trip, and doesn't arrive before it departs.
+- Each later leg starts where the last one ended, at least that station's transfer time after it.
 
-**Proved,** for `route` and for a batch of any length:
-- No journey that follows the rules in src/journey.stet arrives sooner than the answer, and the
-  answer is only "unreachable" if there's no such journey. This is proved of both scans, and
-  Dijkstra's journey is only printed if it arrives when the scan said. So whatever a long batch's
-  Dijkstra passes over, it can't have been an earlier journey.
-- The text that's printed for a piece of a batch has one such answer for each of its queries, in
-  order. It shows the stations, times and trips of the journey that was checked, as
-  src/report_text.stet lays them out. The pieces cover every query once. Printing them all, one
-  after another, is only tested.
-- A timetable has exactly the connections that were read, in order of departure and then of
-  arrival, with ties in the order that they were listed.
-- Its trips are unbroken, so a leg is a ride that a train really makes, with no jump to another
-  station and no going back in time.
+All the proofs below have two limits:
+- They don't say that there will be an answer. Unless it says otherwise below, only tests show that
+  the program doesn't panic or run forever.
+- Reading rows is proved, and so is answering from a timetable, but the steps between are only
+  tested: opening the files, cutting a large one into blocks and collecting them all, and passing
+  the connections and queries on to each command.
+
+**Proved,** for reading a timetable and queries:
 - If a header is accepted, each column that's needed is found under its own heading, and no other
   column has that heading.
-- If the plain or the quick reader accepts some rows, it gives one connection or query for each, in
-  order, with the stations, times and trip that its cells name. Both are held to the csv library's
-  definition of rows and cells, and joining two blocks' connections loses none. For the quick
-  reader, that's given a block of valid UTF-8.
-- The stations are those of stations.csv, no two have the same name, and no transfer time is rounded
-  down.
+- If rows are accepted, each gives one connection, query or period, in order, with the stations,
+  times and trip that its cells name. That holds of the quicker reader for large files too, given
+  valid UTF-8, and joining two blocks' connections loses none.
+- Each row of stations.csv gives one station, no two have the same name, and no transfer time is
+  rounded down.
+- Sorting the connections loses, repeats and changes none. They're in order of departure and then of
+  arrival, with ties in the order that they were listed.
+- A timetable's trips are unbroken, so a leg is a ride that a train really makes, with no jump to
+  another station and no going back in time.
+
+**Proved,** for `route` and for a batch of any length:
+- No journey arrives sooner than the answer, and the answer is only "unreachable" if there's no
+  journey. This is proved of both scans. The legs are Dijkstra's, and are only printed if they arrive
+  when the scan said.
+- An answer's text shows the stations, times and trips of that journey.
+- Answers are printed in groups. Each query is in just one group, and each group's text answers its
+  queries in order. That all the groups are printed, in order, is only tested.
 
 The plain scan answers `route` and a batch of fewer than 256 queries. Of it, this is proved too:
 - It skips early connections and stops once it can't do better, but gives the same arrival as a scan
@@ -163,50 +171,42 @@ The plain scan answers `route` and a batch of fewer than 256 queries. Of it, thi
 - The scan for an arrival always ends, can't panic, and never allocates or frees memory. Listing
   the legs afterward does allocate.
 
-**Proved,** for `period` and `periods`, which read a timetable as above:
+**Proved,** for `period` and `periods`:
 - No journey beats one that's listed, even if it leaves after the period, and none with the same two
-  times has fewer changes. They leave in the period, in order, and no two leave together.
+  times has fewer changes. Those listed leave in the period, in order, and no two leave together.
 - Nothing is missed. For any journey that leaves in the period, one that's listed, or one that
   leaves after the period, leaves no earlier and arrives no later.
-- The fastest, the slowest, the longest gap and the most changes are those of that list. Writing
-  them and the headings as text is only tested.
-- If a file of periods is accepted, it gives one for each row, in order, with the stations and times
-  that its cells name.
+- The fastest, the slowest, the longest gap and the most changes are those of that list. Printing
+  the list and these figures, with a row for each query, is only tested.
 
 **Proved,** for `--change-time`:
-- All four commands answer from the stations that were read, each with its own transfer time or the
-  rider's, whichever is longer. Without the option, each has its own.
-- The journeys that this allows are just the usual ones in which every change has the rider's time.
-  So all that's said here of journeys and transfer times holds for that rider.
+- In all four commands, each station's transfer time is its own or the rider's, whichever is longer.
+  Without the option, it's the station's own.
+- This rules out the journeys that have a change shorter than the rider's time, and no others. So
+  all that's said here of journeys holds for those that this rider can make.
 - MINUTES is read as a transfer time is, and is never rounded down. Finding it on the command line
   is only tested.
 
-**Checked on every query.** If a check fails, the program stops with 101. It's proved that the
-check of a journey matches the rules, and that no journey that breaks them is written.
-- Both methods give the same arrival, or both find none.
-- The printed journey goes from the origin, no earlier than asked, to the destination.
-- Each leg stays on one trip, and doesn't arrive before it departs.
-- Each later leg starts where the last one ended, at least that station's transfer time after it.
-
-The plain scan's own legs get the same check. A long batch's scan only finds arrivals. For a period,
-both methods have to give the same departures and arrivals, and each listed journey gets that check.
+**Checked on every query.** If a check fails, the program stops with 101.
+- Both methods give the same arrival, or both find none. For a period, they give the same departures
+  and arrivals.
+- Each journey follows the rules above. It's proved that this check matches the rules, and that no
+  journey that breaks them is printed. The plain scan's own legs are checked too, while a long
+  batch's scan only finds arrivals.
 
 **Only tested**
 - That those checks always pass: that no scan's arrival is too early, and that Dijkstra finds a
-  journey for it. In a long batch, that rests on its pruning and on src/changes.stet, where a
-  mistake could stop the program but not print a late answer. The methods are compared with a slow
-  model on random timetables that have ties, loops, overtaking and connections that take no time.
+  journey for it. A mistake in a long batch's shortcuts could stop the program, but not print a late
+  answer. The methods are compared with a slow model on random timetables that have ties, loops,
+  overtaking and connections that take no time.
 - That a long batch gets the same legs as its queries would one by one. They're compared on random
   timetables, and on two regional ones with 100,000 queries each. On shuttles, circles and hubs,
   their speed is compared too.
-- That a period's checks always pass, and that `period` and `periods` print the list and the figures
-  that were found, with a row for each query. Both methods and both commands are compared with a
-  slow model that tries every journey of the day. On a regional timetable, 2,000 rows are timed, and
-  compared with a batch that asks for every minute of each.
+- That a period's checks always pass. Both methods and both commands are compared with a slow model
+  that tries every journey of the day. On a regional timetable, 2,000 rows are timed, and compared
+  with a batch that asks for every minute of each.
 - That those checks pass with a change time too. `batch`, `period` and `periods` are compared with
   the slow models, for random change times. On the regional timetables, long batches are timed with
   and without one, and compared with the answers for a stations.csv that's edited by hand.
-- Which heading stands for what, since the claims share those lists with the code.
-- Cutting a large file into blocks of whole lines and collecting them all (src/loading.stet), and
-  passing what was read on to the batch (src/main.stet).
+- That each heading is given its right meaning, so that `from` and `to` aren't swapped, for example.
 - That good files are accepted, the messages for bad ones, and the timings.
