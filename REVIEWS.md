@@ -93,3 +93,101 @@ NOTES.md or README.md already names the first five.
   piped into itself, and a full disk. The cases in examples.jsonl and ticket.jsonl.
 - Timings with and without a change time on regional timetables, grids, a hub and metros. A chain of
   20,000 hops at one instant. `bench` from 2 to 25,000 stations, and from 1 to 100,000 queries.
+
+## 2027-01-07, at f149c54
+
+A second review of the same code. One more bug, in speed, and no wrong answer or panic. The bug above
+is still there: 0.13 s without `--change-time 10`, and 4.4 s with it.
+
+### Bug: periods can take over a minute if trains vary their stops
+
+**Input.** Lines that share a trunk of eight stations, with trains that each pass `skip` percent of
+the other stops, and 2,000 three-hour rows from the trunk, all on the first day. Save this as
+trunk.awk, in a scratch folder:
+
+```awk
+function r(n) { x = x * 48271 % 2147483647; return x % n }
+function T(t) { return sprintf("%02d:%02d", t / 60, t % 60) }
+BEGIN {
+  x = 1; S = "t/stations.csv"; C = "t/connections.csv"; Q = "t/periods.csv"
+  n = 8 + lines * 2 * arm
+  print "station,transfer_minutes" > S; print "from,departs,to,arrives,trip" > C
+  for (s = 0; s < n; s++) { print "S" s ",3" > S; run[s] = 1 + r(4) }
+  last = 2 * arm + 7
+  for (l = 0; l < lines; l++) {
+    for (i = 0; i <= last; i++)
+      p[i] = i < arm ? 8 + 2 * arm * l + i : i < arm + 8 ? i - arm : 2 * arm * l + i
+    for (day = 0; day < days; day++) for (back = 0; back < 2; back++)
+      for (t0 = 300 + l % every; t0 < 1400; t0 += every) {
+        trip++; t = left = day * 1440 + t0; from = p[back * last]
+        for (i = 1; i <= last; i++) {
+          to = p[back ? last - i : i]; t += run[to]
+          if (i < last && to >= 8 && r(100) < skip) continue
+          print "S" from "," T(left) ",S" to "," T(t) ",T" trip > C; from = to; left = ++t
+        }
+      }
+  }
+  print "from,start,end,to" > Q
+  for (i = 0; i < 2000; i++) {
+    t = 360 + r(720); print "S0," T(t) "," T(t + 180) ",S" 8 + r(n - 8) > Q
+  }
+}
+```
+
+    mkdir t
+    awk -v lines=20 -v arm=24 -v every=20 -v skip=10 -v days=7 -f trunk.awk     # case 1
+    time rail periods t t/periods.csv > /dev/null
+    awk -v lines=20 -v arm=24 -v every=20 -v skip=10 -v days=28 -f trunk.awk    # case 2
+    time rail period t S0 0:00 672:00 S500 > /dev/null
+    awk -v lines=55 -v arm=9 -v every=22 -v skip=20 -v days=1 -f trunk.awk      # case 3
+    time rail periods t t/periods.csv > /dev/null
+
+**Right.** Each takes seconds. In case 1, deleting the last six days' trains changes no byte of the
+output, and it then takes 4.5 s. For case 3's size, the period ticket (b9a7546) asks for "under ten
+seconds", and README.md says "up to about 5 s".
+
+**Seen,** on four cores:
+
+| Case | Timetable | Connections | Time | With `skip=0` |
+|-|-|-|-|-|
+| 1 | a week, 968 stations | 776,379 | **83 s** | 0.5 s |
+| 2 | four weeks, 968 stations | 3,105,022 | **66 to 76 s** | 1.1 s |
+| 3 | a day, 998 stations | 119,972 | **11 to 12 s** | 0.5 s |
+
+Case 1 takes 26 s even with `skip=2`. Case 2 is a single period, which takes 0.06 s over a day, 2.9 s
+over a week and 14 s over two. With whole-day rows, case 3 takes 42 s.
+
+How much this matters is for the owner to say. SPEC.md speaks of one day's connections, though times
+may run to 99999:59:59. Case 3 is one day, but has a very busy trunk, of 5,500 trains. With 2,200, it
+meets the ticket.
+
+### For the owner to decide
+
+The eight above still stand, as the code hasn't changed.
+
+9. A trip's name with a no-break space at its end, as pasting can leave, is another trip that prints
+   alike. With `A,08:00,B,08:20,Local 1` and such a `B,08:21,C,08:40,Local 1`, and 5 minutes to change
+   at B, A to C is "unreachable", with no warning.
+10. Batches that are left to the plain methods can be slower than README.md's "3 to 8 s" at the
+    regional size too. On 968 stations and 111,000 connections, with one stop in ten passed as
+    above, 100,000 queries took 11 to 12 s. With none passed, they took 0.03 s.
+11. A file that isn't UTF-8, as when Excel saves `Zürich`, is refused with no line number, even if
+    the byte is in a column that's ignored.
+12. If connections.csv is overwritten in place during a run, the answers can match neither version,
+    with exit 0. That happened in 6 of 3,000 runs. Replacing it by a rename was always safe.
+13. `bench` accepts 10,000,000 stations, but 1,000,000 already took 3.3 GB, and none of its ten
+    queries was reachable. The largest size wasn't run, as it wouldn't fit in memory here.
+
+### What was tried
+
+- About 8,800 random timetables of 12 to 400 stations, with long stretches of shared track, shuttles,
+  circles, hops that take no time, and trips that last for days. Each had a long batch, which printed
+  the same as the plain methods, and 100 periods. No check failed.
+- Both sides of the long batch's limits: 65,534 useful arrivals, 65,535 trips on a line, 32, 64 and
+  1,024 junctions, and 64 ways out of a station.
+- Timings on trunks, stars, grids and rings, to and from a hub, with timetables of up to a year.
+- 9,000 runs while connections.csv was being replaced, truncated or overwritten. Output appended to
+  its own input, a file joined to itself, the wrong kind of file, and a closed standard output.
+- Odd folders (`.`, `..`, links, names that aren't UTF-8), and names in other scripts or that look
+  like options, times or headings. Lone CRs, UTF-16, and line numbers after blank and multi-line rows.
+- That `bench` times whole passes over its queries, so its figures are means, as it says.
