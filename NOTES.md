@@ -1,11 +1,7 @@
 # Notes
 
 ## Open questions
-1. Should `--change-time` ever shorten a change? Its ticket says to allow MINUTES "at every station",
-   and that "exactly that long is enough". But SPEC.md and rule 3 give every change at least its
-   station's transfer time. So where the station's time is the longer, it still applies, and is the
-   minimum that's shown: `--change-time 3` doesn't catch a train after 4 minutes at a station that
-   needs 5.
+None.
 
 ## Rules that must always hold
 1. Both methods give me the same earliest arrival, or both say that I can't get there.

@@ -635,3 +635,17 @@ test "bench doesn't take a change time" with scenarios {
       == refused("unknown option --change-time (see --help)")
   })
 }
+
+const four_stations: [Str; 4] = ["A,2", "B,5", "C,2", "D,2"]
+
+test "a change time never shortens a change" with scenarios {
+  with_demo(() => {
+    write_timetable(four_stations, ["A,08:00,B,08:20,x", "B,08:24,C,08:40,y", "B,08:54,C,09:10,z"])
+    expect run_command("route demo A 07:00 C --change-time 3") == printed([
+      "A at 07:00 to C: arrives 09:10 by both methods",
+      "  08:00 A -> 08:20 B on x",
+      "        34 min to change (minimum 5 min)",
+      "  08:54 B -> 09:10 C on z",
+    ])
+  })
+}
