@@ -1,5 +1,7 @@
 // Random CSV files, which are mostly well formed, for testing the quick readers.
+import csv
 import sim
+import unicode
 import ./timetable { Station }
 
 // Some differ only at the end of what the quick index compares, or beyond it.
@@ -56,8 +58,31 @@ fn any_time(hour: Int) -> Text {
 }
 
 fn cell_of(text: Str) -> Text {
-  padded = sim.one_of(["", "", "", " ", "\t "]) + text + sim.one_of(["", "", "", " "])
-  if needs_quotes(text) { "\"{padded}\"" } else { padded }
+  quoted(sim.one_of(["", "", "", " ", "\t "]) + text + sim.one_of(["", "", "", " "]))
+}
+
+fn quoted(text: Str) -> Text {
+  if needs_quotes(text) { "\"{text}\"" } else { text }
+}
+
+// The same table, with up to two of Unicode's space separators at each end of every cell.
+pub fn with_spaces(text: Str) -> Text {
+  rows = csv.rows(text, ',') catch _ { panic("a sample is well formed") }
+  rows.map(row => row.map(cell => quoted(any_spaces() + cell + any_spaces())).join(",")).join("\n")
+}
+
+const space_separators = {
+  ranges = unicode.category_ranges("Zs") else panic("Zs is a category")
+  var found = List<Text>()
+  for at in 0..ranges.size by 2 {
+    for code in ranges[at]..=ranges[at + 1] { found.push("{Char(u32(code))}") }
+  }
+
+  found
+}
+
+fn any_spaces() -> Text {
+  List.filled_by(Sim.below(3), _ => sim.one_of(space_separators)).join("")
 }
 
 // Changes, adds or removes one byte, or cuts off the end.

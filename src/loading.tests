@@ -1,6 +1,6 @@
 import sim
 import system { FakeDisk }
-import ./csv_samples { damage, random_csv, sample_stations }
+import ./csv_samples { damage, random_csv, sample_stations, with_spaces }
 import ./timetable { Connection }
 
 with Fs, Disk, FileInfo, FileControl = FakeDisk.new()
@@ -39,6 +39,31 @@ test "a timetable is read or refused in the same way, however it's cut" (size: u
 test "queries are read or refused in the same way, however they're cut" (size: u8) {
   write_sample("day/q.csv", inputs.query_columns, size % 10)
   expect queries_by(24 + Sim.below(200)) == queries_by(whole)
+}
+
+// Whatever `load` makes of a file, it makes the same of it with spaces around the cells.
+fn expect_spaces_ignored<T: Equal + Owned, E>(path: Path, text: Str, load: fn() -> T fails E) {
+  io.make_folders("day")
+  io.save(path, text)
+  without = load()
+  io.save(path, with_spaces(text))
+  expect load() == without
+}
+
+test "spaces of any kind around cells and headings make no difference to any file" (size: u8) {
+  (has_quotes, block_bytes) = (Sim.below(2) == 0, sim.one_of([whole, 100 + Sim.below(300)]))
+  connections = random_csv(inputs.connection_columns, size % 10, has_quotes)
+  expect_spaces_ignored("day/connections.csv", connections, () => timetable_by(block_bytes))
+
+  batch = random_csv(inputs.query_columns, size % 10, has_quotes)
+  expect_spaces_ignored("day/q.csv", batch, () => queries_by(block_bytes))
+
+  listed = "station,transfer_minutes\nVoilà,2\n\"Elm,\u{a0}North\",1.5"
+  expect_spaces_ignored("day/stations.csv", listed, () => stations("day"))
+
+  index = QuickIndex(sample_stations())
+  asked = "from,start,end,to\nÉlan Bridge,7:00,09:00:30,A"
+  expect_spaces_ignored("day/q.csv", asked, () => periods("day/q.csv", index))
 }
 
 fn count_by_blocks(text: Str) -> Int? {
