@@ -25,6 +25,7 @@ None.
     the station's. The rules above then hold of the journeys that I could make: both methods agree,
     none of those beats one that I'm shown, and one with too short a change beats nothing.
 12. Without `--change-time`, only the stations' transfer times apply, and the option costs no time.
+13. Spaces of any kind around a cell never change my answer.
 
 ## Other rules
 - A change that takes exactly the transfer time is allowed. A connection or a transfer may take no
@@ -52,10 +53,12 @@ None.
   counts as a journey for a period too.
 - A symbolic link can't lead out of a timetable's folder.
 - Every station has to be in stations.csv, once. There's no default transfer time.
-- Names are matched exactly, apart from spaces around a cell. Columns may be in any order and
-  case. Extra ones are ignored, whatever their names, but one that's needed can't be there twice.
-- Empty lines are skipped, but a row of only commas or spaces is a mistake, and so is a space
-  outside a cell's quotes.
+- Tabs, form feeds and line breaks around a cell count as spaces. A zero-width space (U+200B) isn't
+  one of Unicode's space separators, so it's part of a name.
+- Columns may be in any order and case. Extra ones are ignored, whatever their names, but one that's
+  needed can't be there twice.
+- Empty lines are skipped, but a row of only commas or spaces is a mistake, and so is a space of
+  any kind outside a cell's quotes.
 - A batch or a file of periods with a mistake in any row prints no answers, and no header.
 - `bench` asks for journeys between random stations, starting with the first half of the day's
   departures. The same `--seed` gives the same networks and queries.

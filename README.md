@@ -35,6 +35,10 @@ Times are `HH:MM` or `HH:MM:SS`. After midnight they count on, as in `24:10`. Th
 for an answer, even "unreachable", 2 for a mistake in the command or a file, and 101 if the output
 couldn't be written or a check failed.
 
+Spaces around a cell or a heading don't count. That goes for all of Unicode's space separators (Zs),
+such as the no-break space that pasting can leave. Inside a name, and on the command line, matching
+is exact, so `Local 1` with a no-break space in the middle is another trip.
+
 ## The service over a period
 
     $ tmp/rail period demo Ashby 07:00 09:00 Dunmore
@@ -150,6 +154,8 @@ All the proofs below have two limits:
 - If rows are accepted, each gives one connection, query or period, in order, with the stations,
   times and trip that its cells name. That holds of the quicker reader for large files too, given
   valid UTF-8, and joining two blocks' connections loses none.
+- Adding a space at either end of a cell's text makes no difference to how it's read. That the
+  spaces are just Unicode's separators, tabs, form feeds and line breaks is only tested.
 - Each row of stations.csv gives one station, no two have the same name, and no transfer time is
   rounded down.
 - Sorting the connections loses, repeats and changes none. They're in order of departure and then of

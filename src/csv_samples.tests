@@ -58,7 +58,11 @@ fn any_time(hour: Int) -> Text {
 }
 
 fn cell_of(text: Str) -> Text {
-  quoted(sim.one_of(["", "", "", " ", "\t "]) + text + sim.one_of(["", "", "", " "]))
+  quoted(
+    sim.one_of(["", "", "", " ", "\t ", "\u{3000}"])
+      + text
+      + sim.one_of(["", "", "", " ", "\u{a0} "])
+  )
 }
 
 fn quoted(text: Str) -> Text {

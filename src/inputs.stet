@@ -4,6 +4,7 @@ part inputs_meaning
 import csv
 import ./journey { Query }
 import ./period { Period }
+import ./spaces
 import ./times { Seconds, time_text }
 import ./timetable { BrokenTrip, Connection, Station, StationId, Timetable, TripId }
 
@@ -269,7 +270,7 @@ pub fn layout_of(text: Str, columns: [Str]) -> Layout {
   // A named reader would refuse two columns with one name, even if neither is wanted.
   var reader = csv.reader(text, ',')
   _ = reader.next()
-  headings = reader.row.map(cell => cell.trim().lower_ascii())
+  headings = reader.row.map(cell => spaces.trim(cell).lower_ascii())
   Layout { columns: columns.map(column => position_of(column, headings)), width: headings.size }
 }
 
@@ -325,7 +326,7 @@ fn wanted_cells<n>(row: [Text], layout: Layout, columns: [Str; n]) -> [Str; n] {
 
   var cells = columns
   for i, position in layout.columns {
-    cells[i] = row[position].trim()
+    cells[i] = spaces.trim(row[position])
     if cells[i].is_empty() { fail InputError { message: "{columns[i]} is empty" } }
   }
 

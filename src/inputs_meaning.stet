@@ -4,7 +4,7 @@ part of inputs
 // A file's first row, apart from case and the spaces around its cells.
 spec fn headings_of(text: [u8]) -> [List<u8>] {
   header = csv.table_of(csv.without_bom(text, true), ',').first() else return []
-  header.map(cell => cell.trim().lower_ascii())
+  header.map(cell => spaces.trimmed(cell).lower_ascii())
 }
 
 // The rows after the header, as the csv library defines them.
@@ -15,7 +15,7 @@ spec fn rows_of(text: [u8]) -> [List<List<u8>>] {
 pub spec fn Layout.cell(self, row: [List<u8>], column: Int) -> [u8] {
   position = @columns.get(column) else return []
   cell = row.get(position) else return []
-  cell.trim()
+  spaces.trimmed(cell)
 }
 
 // There's a station for each row, in order.

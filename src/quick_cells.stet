@@ -103,19 +103,11 @@ inline fn add_ends(edit ends: List<u16>, first: Size, at: Size, separators: u64)
   end
 }
 
-// Leaves out the spaces around it, as `trim` does.
+// Leaves out the spaces around it, and so any carriage return at the end of its line.
 inline fn cell_at(block: Block, ends: [u16], at: Size) -> Cell {
   proved require are_ends(block.text(), ends, ends.size, block.size)
-  claim block.text_of(result) == cell_text(block.text(), ends, at).trim()
+  claim block.text_of(result) == spaces.trimmed(cell_text(block.text(), ends, at))
 
-  var start: Size = ends[at], end: Size = ends[at + 1] - 1
-  while start < end and is_trimmed(block.bytes[end - 1]) { end -= 1 }
-  while start < end and is_trimmed(block.bytes[start]) { start += 1 }
-
-  proof trimming_leaves(block.bytes, ends[at], cell_end(block.text(), ends, at), start, end)
+  (start, end) = spaces.trimmed_range(block.bytes, ends[at], ends[at + 1] - 1)
   Cell { start, end }
 }
-
-const trimmed = ascii_set(" \t\n\r\u{c}")
-
-inline fn is_trimmed(byte: u8) -> Bool { byte <= ' ' and trimmed.has(byte) }

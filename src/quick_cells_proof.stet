@@ -114,16 +114,3 @@ spec fn cell_text(text: [u8], ends: [u16], at: Int) -> [u8] {
   (start, end) = (ends.get(at) else 0, cell_end(text, ends, at))
   if start <= end <= text.size { text[start..end] } else { [] }
 }
-
-spec fn is_space(byte: u8) -> Bool { byte is ' ' | '\t' | '\n' | '\r' | 12 }
-
-spec fn are_spaces(bytes: [u8], start: Int, end: Int) -> Bool {
-  0 <= start and end <= bytes.size and every at in start..end { is_space(bytes[at]) }
-}
-
-proof fn trimming_leaves(bytes: [u8], first: Int, last: Int, start: Int, end: Int) {
-  require 0 <= first <= start <= end <= last <= bytes.size
-  require are_spaces(bytes, first, start), are_spaces(bytes, end, last)
-  require start == end or not (is_space(bytes[start]) or is_space(bytes[end - 1]))
-  claim bytes[first..last].trim() == bytes[start..end]
-}

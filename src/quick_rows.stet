@@ -9,6 +9,7 @@ import ./inputs {
   is_query_row,
 }
 import ./journey { Query }
+import ./spaces
 import ./times { Seconds }
 import ./timetable { Connection, Station, StationId, TripId }
 
