@@ -1,0 +1,55 @@
+#!/bin/bash
+# However its trains vary their stops, and however many days it has, a timetable's periods take the
+# built program, $PROGRAM, at most a few times as long as with regular stops.
+set -eu
+
+# Sets the variable $1 to a number from $2 to $3.
+seed=1
+draw() {
+  seed=$((seed * 48271 % 2147483647))
+  printf -v "$1" %d $(($2 + seed % ($3 - $2 + 1)))
+}
+
+# Writes the timetable with $1 percent of stops passed, answers periods.csv, and prints the CPU time
+# that it took, in milliseconds.
+cpu_ms() {
+  awk -v dir=day -v lines="$lines" -v arm="$arm" -v every="$every" -v skip="$1" -v days="$days" \
+    -f "$(dirname "$0")/trunk.awk"
+  local TIMEFORMAT='%3U %3S' user system
+  { time "$PROGRAM" periods day periods.csv --change-time "$minutes" > out; } 2> took \
+    || { cat took >&2; return 1; }
+  read -r user system < took
+  echo $((10#${user//[.,]/} + 10#${system//[.,]/}))
+}
+
+mkdir day
+failed=0
+for _ in {1..6}; do
+  draw lines 10 50
+  draw arm 5 16
+  draw every 15 30
+  draw skip 2 50
+  draw days 1 4
+  draw minutes 0 15
+
+  # A row goes from the trunk or a branch to a branch, for up to twelve hours of any day.
+  branches=$((2 * lines * arm))
+  echo from,start,end,to > periods.csv
+  for row in {1..200}; do
+    if ((row % 2)); then draw from 0 7; else draw from 8 $((7 + branches / 2)); fi
+    draw to $((8 + branches / 2)) $((7 + branches))
+    draw start 0 $((24 * days - 1))
+    draw hours 0 12
+    echo "S$from,$start:00,$((start + hours)):30,S$to" >> periods.csv
+  done
+
+  regular=$(cpu_ms 0)
+  varied=$(cpu_ms "$skip")
+  if ((varied > 5 * regular + 500)); then
+    echo "lines=$lines arm=$arm every=$every skip=$skip days=$days:" \
+      "$varied ms, and $regular ms with regular stops"
+    failed=1
+  fi
+done
+
+exit $failed
