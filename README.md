@@ -67,11 +67,13 @@ cells are empty.
 - The scan goes backward, once for the whole period, and counts legs (src/period_scan.stet). Its
   legs are the ones printed.
 - Dijkstra searches from each of the origin's trains, latest first, and keeps its labels from one to
-  the next (src/dijkstra.stet).
+  the next (src/dijkstra.stet). At a busy station, it only tries the trains that have newly come
+  within reach. It's given the scan's arrival from just after the period, as the one to beat.
 
 On four cores, 2,000 three-hour rows on the regional timetable below take about 0.8 s and 20 MB.
-With as many stations and connections, but no two trips that make the same stops, they take up to
-about 5 s. The time depends on the trains, and not on how many hours a period has.
+The time depends on the trains, and not on how many hours a period has. Where trains vary their
+stops, as on the busy trunks that test/trunk.awk writes, 2,000 rows take about 1 s on a day of
+120,000 connections, and 3 s on a week of 780,000. One period over four such weeks takes about 3 s.
 
 ## Riders who can't hurry
 
@@ -210,7 +212,8 @@ The plain scan answers `route` and a batch of fewer than 256 queries. Of it, thi
   their speed is compared too.
 - That a period's checks always pass. Both methods and both commands are compared with a slow model
   that tries every journey of the day. On a regional timetable, 2,000 rows are timed, and compared
-  with a batch that asks for every minute of each.
+  with a batch that asks for every minute of each. On trunks whose trains vary their stops, the time
+  is compared with that for regular stops.
 - That those checks pass with a change time too. `batch`, `period` and `periods` are compared with
   the slow models, for random change times. On the regional timetables, long batches are timed with
   and without one, and compared with the answers for a stations.csv that's edited by hand.

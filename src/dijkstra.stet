@@ -4,13 +4,18 @@
 // A station's earliest arrival isn't all that matters there: a train that comes in later may go on
 // before anyone could change to it. So a search doesn't step to the next station and stop. It rides
 // the trip on, and offers every later stop its arrival.
+import ./departures { Departures }
 import ./journey { Journey, Leg, Query }
-import ./labels { Labels }
+import ./labels { Labels, unreached }
 import ./period { Period, Timing }
 import ./station_graph { Edge, StationGraph }
+import ./times { Seconds }
 import ./timetable { StationId, Timetable }
 
 const not_ridden: u32 = 0xffff_ffff
+
+// It's quicker to try this many edges than to look up which of them have a train.
+const few_edges = 8
 
 // The graph and the working memory, which are made once for a timetable and used for every query.
 pub type Dijkstra {
@@ -29,7 +34,10 @@ pub fn Dijkstra.new(timetable: Timetable, take graph: StationGraph) -> Dijkstra 
 
 pub fn Dijkstra.journey(edit self, timetable: Timetable, query: Query) -> Journey? {
   @start(query.origin, query.start)
-  @settle(timetable, query.destination)
+  while @next_station(timetable, query.destination) is some(station) {
+    @ride_every_line(timetable, station, @deadline(timetable, query.destination))
+  }
+
   @labels.journey(timetable, query, try @labels.arrival(timetable, query))
 }
 
@@ -37,21 +45,32 @@ pub fn Dijkstra.journey(edit self, timetable: Timetable, query: Query) -> Journe
 //
 // It searches from just after the period, and then from each train that leaves in it, latest first.
 // A rider can always wait for a later train, so each search keeps the labels of those before it,
-// and only goes where it does better.
-pub fn Dijkstra.timings(edit self, timetable: Timetable, period: Period) -> List<Timing> {
+// and only goes where it does better. `to_beat` is the arrival of some journey that leaves after
+// the period. Without it, the first search would ride trains that run days later.
+pub fn Dijkstra.timings(
+  edit self,
+  timetable: Timetable,
+  departures: Departures,
+  period: Period,
+  to_beat: Seconds?,
+) -> List<Timing> {
+  var settled = List.filled(timetable.stations.size, unreached)
   @start(period.origin, period.end + 1)
-  @settle(timetable, period.destination)
+  if to_beat is some(arrives) {
+    @labels.ready[period.destination] = arrives + timetable.stations[period.destination].transfer
+  }
+
+  @settle_again(timetable, departures, period.destination, edit settled)
 
   var timings = List<Timing>()
-  for (departs, edge) in reverse @graph.departures_between(
-    period.origin, period.start, period.end,
-  ) {
+  for departure in reverse departures.between(period.origin, period.start, period.end + 1) {
+    (departs, edge) = (departure.time, departure.edge)
     query = period.query_at(departs)
     soonest = @labels.arrival(timetable, query)
     @labels.ready[period.origin] = departs
     @queue.clear()
     @ride_next_trip(timetable, @graph.edges[edge], departs, @deadline(timetable, query.destination))
-    @settle(timetable, query.destination)
+    @settle_again(timetable, departures, period.destination, edit settled)
 
     arrives = @labels.arrival(timetable, query) else continue
     if arrives == soonest { continue }
@@ -70,17 +89,58 @@ inline fn Dijkstra.start(edit self, origin: StationId, time: u32) {
   @queue.push(queue_entry(time, origin), (a, b) => a < b)
 }
 
-// Settles the stations in the queue, and those that they lead to, for as long as that can help.
-inline fn Dijkstra.settle(edit self, timetable: Timetable, destination: StationId) {
+// The next station to settle, or none if those that are left can't help.
+inline fn Dijkstra.next_station(
+  edit self,
+  timetable: Timetable,
+  destination: StationId,
+) -> StationId? {
   while @queue.pop((a, b) => a < b) is some(entry) {
     (ready, station) = (u32(entry >> 32), StationId.wrap(entry))
     if ready > @labels.ready[station] { continue }  // It was queued again with a better time.
+    return if ready < @deadline(timetable, destination) { station } else { none }
+  }
 
-    deadline = @deadline(timetable, destination)
-    if ready >= deadline { break }
-    for i in 0..@graph.edges_from[station].size {
-      @ride_next_trip(timetable, @graph.edges_from[station][i], ready, deadline)
+  none
+}
+
+// Settles the stations in the queue, and those that they lead to. `settled` has each one's ready
+// time when it was last settled. The trains that leave from then on have been tried already.
+inline fn Dijkstra.settle_again(
+  edit self,
+  timetable: Timetable,
+  departures: Departures,
+  destination: StationId,
+  edit settled: [u32],
+) {
+  while @next_station(timetable, destination) is some(station) {
+    (ready, deadline) = (@labels.ready[station], @deadline(timetable, destination))
+    until = min(Int(replace(edit settled[station], ready)), deadline)
+    edge_count = @graph.edges_from[station].size
+    if edge_count > few_edges {
+      untried = departures.between(station, ready, until)
+      if untried.size < edge_count {
+        for departure in untried {
+          @ride_next_trip(timetable, @graph.edges[departure.edge], ready, deadline)
+        }
+
+        continue
+      }
     }
+
+    @ride_every_line(timetable, station, deadline)
+  }
+}
+
+inline fn Dijkstra.ride_every_line(
+  edit self,
+  timetable: Timetable,
+  station: StationId,
+  deadline: Int,
+) {
+  ready = @labels.ready[station]
+  for i in 0..@graph.edges_from[station].size {
+    @ride_next_trip(timetable, @graph.edges_from[station][i], ready, deadline)
   }
 }
 

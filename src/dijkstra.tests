@@ -1,6 +1,6 @@
 import sim
-import ./model { random_world }
-import ./period_model { random_case, worthwhile }
+import ./model { World, random_trunk, random_world }
+import ./period_model { random_case, random_periods, worthwhile }
 import ./samples { Call, query, timetable_of }
 import ./times { Seconds }
 
@@ -38,12 +38,29 @@ test "it doesn't set off the wrong way to meet a train that calls at the origin"
     == Journey { legs: [Leg { first: 2, last: 2 }], arrives: 30 }
 }
 
+fn expect_timings(world: World, periods: [Period]) {
+  timetable = world.timetable()
+  graph = StationGraph(timetable)
+  departures = Departures(timetable, graph)
+  var dijkstra = Dijkstra(timetable, graph)
+  for period in periods {
+    // The arrival to beat may be the best after the period, or a worse one, or none.
+    expected = worthwhile(world, period).map(outcome => outcome.timing())
+    after = Seconds.of(period.end + 1).map(start => world.earliest_arrivals(period.origin, start))
+    best = if after is some(arrivals) { arrivals[period.destination] } else { none }
+    for to_beat in [best, best.map(time => Seconds(time + 3)), none] {
+      expect dijkstra.timings(timetable, departures, period, to_beat) == expected
+    }
+  }
+}
+
 test "over a period, it finds the model's departures and arrivals" (size: u8) {
   (world, periods) = random_case(size)
-  timetable = world.timetable()
-  var dijkstra = Dijkstra(timetable, StationGraph(timetable))
-  for period in periods {
-    expect dijkstra.timings(timetable, period)
-      == worthwhile(world, period).map(outcome => outcome.timing())
-  }
+  expect_timings(world, periods)
+}
+
+test "it finds them where trains vary their stops, so that stations have many edges" (size: u8) {
+  spread = 1 + Int(size) % 6
+  world = random_trunk(spread)
+  expect_timings(world, random_periods(world, spread))
 }

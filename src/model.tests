@@ -125,6 +125,16 @@ pub fn random_railway(spread: Int) -> World {
   World { transfers, trips }.without_instant_changes()
 }
 
+// Many trains run one way along a track, and each serves only a few of its stations.
+pub fn random_trunk(spread: Int) -> World {
+  track = List.filled_by(7, i => StationId(i))
+  trips = List.filled_by(30 + Sim.below(20), _ => {
+    random_trip(track.filter(_ => Sim.below(5) < 2), Seconds(Sim.below(10 * spread)), spread)
+  })
+
+  World { transfers: track.map(_ => Seconds(Sim.below(spread + 1))), trips }
+}
+
 fn random_trip(path: [StationId], start: Seconds, spread: Int) -> List<Call> {
   var calls = List<Call>(), time = start
   for station in path {

@@ -70,13 +70,17 @@ fn rides_from(
   rides
 }
 
-// A tangle or a railway, and some periods on it. They may be an instant long, or outlast the
-// trains.
+// A tangle or a railway, and some periods on it.
 pub fn random_case(size: u8) -> (World, List<Period>) {
   spread = 1 + Int(size) % 6
   world = if Sim.below(4) == 0 { random_railway(spread) } else { random_world(spread) }
+  (world, random_periods(world, spread))
+}
+
+// They may be an instant long, or outlast the trains.
+pub fn random_periods(world: World, spread: Int) -> List<Period> {
   count = world.transfers.size
-  periods = List.filled_by(12, _ => {
+  List.filled_by(12, _ => {
     origin = Sim.below(count)
     start = Sim.below(2) * Sim.below(6 * spread)
     Period {
@@ -86,6 +90,4 @@ pub fn random_case(size: u8) -> (World, List<Period>) {
       destination: StationId((origin + 1 + Sim.below(count - 1)) % count),
     }
   })
-
-  (world, periods)
 }

@@ -1,21 +1,32 @@
 // Answers a period by both methods. No list gets out unless they agree and it follows the rules.
+import ./departures { Departures }
 import ./journey { Journey, follows_rules, is_answer, is_journey }
 import ./labels { unreached }
 import ./links { Link, are_links, links_of }
 import ./period { Period, Timing, is_option, is_service, leaves, timing_of }
 import ./period_scan { is_cover }
 import ./planner { Planner }
+import ./station_graph { StationGraph }
 import ./times { Seconds }
 import ./timetable { Timetable }
 
 // A copy has its own working memory, and shares the rest.
-pub type PeriodPlanner { pub readonly planner: Planner, links: Frozen<List<Link>> }
+pub type PeriodPlanner {
+  pub readonly planner: Planner,
+  links: Frozen<List<Link>>,
+  departures: Frozen<Departures>,
+}
   claim are_links(@planner.timetable, @links)
 
 pub fn PeriodPlanner.new(take timetable: Timetable) -> PeriodPlanner {
   claim identical(result.planner.timetable.value, timetable)
 
-  PeriodPlanner { links: Frozen.of(links_of(timetable)), planner: Planner(timetable) }
+  graph = StationGraph(timetable)
+  PeriodPlanner {
+    links: Frozen.of(links_of(timetable)),
+    departures: Frozen.of(Departures(timetable, graph)),
+    planner: Planner.sharing(Frozen.of(timetable), graph),
+  }
 }
 
 // Returns the scan's legs, since Dijkstra doesn't count changes.
@@ -24,14 +35,14 @@ pub fn PeriodPlanner.answer(edit self, period: Period) -> List<Journey> {
   claim is_service(@planner.timetable, period, result)
 
   later = if Seconds.of(period.end + 1) is some(start) {
-    @planner.answer(period.query_at(start))
+    @planner.answer_by_scan(period.query_at(start))
   } else {
     none
   }
 
   deadline = if later is some(journey) { u32(journey.arrives) } else { unreached }
   scanned = period_scan.journeys(@planner.timetable, @links, period, deadline)
-  searched = @planner.timings_by_dijkstra(period)
+  searched = @planner.timings_by_dijkstra(@departures, period, later?.arrives)
   if not are_consistent(@planner.timetable, period, scanned, searched) {
     panic("the two methods disagree, or one of them broke a rule")
   }

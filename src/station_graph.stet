@@ -76,26 +76,6 @@ pub inline fn StationGraph.departure_times(self, edge: Edge) -> [Seconds] {
   @departures[first..first + edge.trip_count]
 }
 
-// When trains leave a station, from `start` to `end`, each with the id of its edge. Earliest first.
-pub fn StationGraph.departures_between(
-  self,
-  station: StationId,
-  start: Seconds,
-  end: Seconds,
-) -> List<(Seconds, u32)> {
-  var found = List<(Seconds, u32)>()
-  for edge in @edges_from[station] {
-    first = @next_trip(edge, start) else continue
-    for departs in @departure_times(edge)[first..] {
-      if departs > end { break }
-      found.push((departs, edge.id))
-    }
-  }
-
-  found.sort_by_int(((departs, _)) => departs)
-  found
-}
-
 // When one of the line's trips arrives, from the end of this edge to the end of the line.
 pub inline fn StationGraph.onward_arrivals(self, edge: Edge, trip: Size) -> [Seconds] {
   first = @arrival_index(edge, trip)
