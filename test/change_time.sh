@@ -31,3 +31,11 @@ check tangled 10 '1082948598 44625822'
 # With these, the scan has to remember most of the day's connections at once.
 check regular 1200 '3041479495 7039416'
 check tangled 600 '865163413 9148024'
+
+# Here the train behind comes within reach at almost any stop, for these change times.
+mkdir grid
+awk -v dir=grid -v seed=1 -v stride=11 -v every=20 -v behind=9 -v vary=60 \
+  -f "$(dirname "$0")/grid.awk"
+check grid 10 '839272844 22086184'
+check grid 15 '3233922169 21764855'
+check grid 30 '1779751920 21406744'
