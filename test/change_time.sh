@@ -2,19 +2,11 @@
 # With a change time, 100,000 queries through the built program, $PROGRAM, take about as long as
 # without. The checksums are of what the plain methods print if stations.csv is edited by hand.
 set -eu
-
-# Answers the queries in the folder $1 into `out`, and prints the CPU time, in milliseconds.
-cpu_ms() {
-  local TIMEFORMAT='%3U %3S' user system
-  { time "$PROGRAM" batch "$1" "$1/queries.csv" "${@:2}" > out; } 2> took \
-    || { cat took >&2; return 1; }
-  read -r user system < took
-  echo $((10#${user//[.,]/} + 10#${system//[.,]/}))
-}
+. "$(dirname "$0")/helpers.bash"
 
 check() {
-  without=$(cpu_ms "$1")
-  with=$(cpu_ms "$1" --change-time "$2")
+  without=$(cpu_ms batch "$1" "$1/queries.csv")
+  with=$(cpu_ms batch "$1" "$1/queries.csv" --change-time "$2")
   [ "$(cksum < out)" = "$3" ]
   if ((with > 3 * without + 500)); then
     echo "$1: $with ms with --change-time $2, and $without ms without"

@@ -2,24 +2,13 @@
 # However its trains vary their stops, and however many days it has, a timetable's periods take the
 # built program, $PROGRAM, at most a few times as long as with regular stops.
 set -eu
+. "$(dirname "$0")/helpers.bash"
 
-# Sets the variable $1 to a number from $2 to $3.
-seed=1
-draw() {
-  seed=$((seed * 48271 % 2147483647))
-  printf -v "$1" %d $(($2 + seed % ($3 - $2 + 1)))
-}
-
-# Writes the timetable with $1 percent of stops passed, answers periods.csv, and prints the CPU time
-# that it took, in milliseconds.
-cpu_ms() {
+# Times periods.csv on the timetable whose trains pass $1 percent of their stops.
+periods_ms() {
   awk -v dir=day -v lines="$lines" -v arm="$arm" -v every="$every" -v skip="$1" -v days="$days" \
     -f "$(dirname "$0")/trunk.awk"
-  local TIMEFORMAT='%3U %3S' user system
-  { time "$PROGRAM" periods day periods.csv --change-time "$minutes" > out; } 2> took \
-    || { cat took >&2; return 1; }
-  read -r user system < took
-  echo $((10#${user//[.,]/} + 10#${system//[.,]/}))
+  cpu_ms periods day periods.csv --change-time "$minutes"
 }
 
 mkdir day
@@ -43,8 +32,8 @@ for _ in {1..6}; do
     echo "S$from,$start:00,$((start + hours)):30,S$to" >> periods.csv
   done
 
-  regular=$(cpu_ms 0)
-  varied=$(cpu_ms "$skip")
+  regular=$(periods_ms 0)
+  varied=$(periods_ms "$skip")
   if ((varied > 5 * regular + 500)); then
     echo "lines=$lines arm=$arm every=$every skip=$skip days=$days:" \
       "$varied ms, and $regular ms with regular stops"
