@@ -1,0 +1,30 @@
+#!/bin/bash
+# Where two services share long lines, a long batch through the built program, $PROGRAM, takes about
+# as long with any change time up to an hour as with none.
+set -eu
+. "$(dirname "$0")/helpers.bash"
+
+mkdir day
+failed=0
+for seed in {1..4}; do
+  draw stride 10 16
+  draw every 20 40
+  draw behind 6 $((every - 6))
+  draw vary 30 70
+  awk -v dir=day -v seed="$seed" -v stride="$stride" -v every="$every" -v behind="$behind" \
+    -v vary="$vary" -f "$(dirname "$0")/grid.awk"
+  without=$(cpu_ms batch day day/queries.csv)
+
+  # The hardest are those that just miss a train, or just make it. The last may be any.
+  draw any 0 59
+  for minutes in "$behind" $((every - behind)) "$any.5"; do
+    with=$(cpu_ms batch day day/queries.csv --change-time "$minutes")
+    if ((with > 3 * without + 500)); then
+      echo "seed=$seed stride=$stride every=$every behind=$behind vary=$vary:" \
+        "$with ms with --change-time $minutes, and $without ms without"
+      failed=1
+    fi
+  done
+done
+
+exit $failed
