@@ -93,8 +93,11 @@ to change trains, such as one with a wheelchair, a pram or heavy luggage.
 - It applies to every row of a file. A period's journeys and figures are this rider's, so a journey
   with too short a change beats nothing.
 
-A long batch is about as fast with it as without. Only a change time of hours slows a busy
-timetable: with 480,000 connections, four hours took twice as long, and a whole day five times.
+A long batch is about as fast with it as without. On the grid of 400,000 connections that
+test/grid.awk writes, that holds for any change time up to an hour. A change time of hours slows a
+busy timetable: with 480,000 connections, four hours took twice as long, and a whole day five times.
+A change time also moves the places where a change is useful, so it can take a timetable that's near
+one of the limits below over it.
 
 ## Long batches
 
@@ -216,6 +219,7 @@ The plain scan answers `route` and a batch of fewer than 256 queries. Of it, thi
   is compared with that for regular stops.
 - That those checks pass with a change time too. `batch`, `period` and `periods` are compared with
   the slow models, for random change times. On the regional timetables, long batches are timed with
-  and without one, and compared with the answers for a stations.csv that's edited by hand.
+  and without one, and compared with the answers for a stations.csv that's edited by hand. They're
+  timed on grids of long lines too.
 - That each heading is given its right meaning, so that `from` and `to` aren't swapped, for example.
 - That good files are accepted, the messages for bad ones, and the timings.

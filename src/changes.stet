@@ -9,21 +9,23 @@ import ./timetable { Timetable }
 // At a station with more edges out than this, every arrival counts, without trying each change.
 const most_edges_to_try = 64
 
-// How many stops back to look for a station that's as good a place to change.
-const most_stops_back = 8
+// For each change that's tried, how many stops back to look for a place that's as good. Most need
+// one or none, and the rest are saved up in `stops_left`. So the few looks that have to go back to
+// the start of a long shared track can, and still no timetable makes the work quadratic.
+const stops_per_change = 8
 
 // Returns a flag for each of the graph's arrivals. The timetable mustn't have instant changes, or a
 // station needn't be ready before those that are reached from it.
 pub fn find_useful(timetable: Timetable, graph: StationGraph) -> List<Bool> {
-  var is_useful = List.filled(graph.arrivals.size, false)
+  var is_useful = List.filled(graph.arrivals.size, false), stops_left = 0
   for edge in graph.edges {
     edges_out = graph.edges_from[edge.to][..]
     transfer = timetable.stations[edge.to].transfer
     for trip in 0..edge.trip_count {
       at = graph.arrival_index(edge, trip)
       rider = Rider { timetable, graph, edge, trip, ready: graph.arrivals[at] + transfer }
-      is_useful[at] =
-        edges_out.size > most_edges_to_try or edges_out.any(outward => rider.may_gain(outward))
+      is_useful[at] = edges_out.size > most_edges_to_try
+        or edges_out.any(outward => rider.may_gain(outward, edit stops_left))
     }
   }
 
@@ -40,7 +42,8 @@ data Rider {
   ready: u32,
 }
 
-inline fn Rider.may_gain(self, outward: Edge) -> Bool {
+inline fn Rider.may_gain(self, outward: Edge, edit stops_left: Int) -> Bool {
+  stops_left += stops_per_change
   if outward.id == @edge.id + 1 and not outward.is_first() {
     // Staying aboard is as good, unless they can catch up with the trip ahead.
     return @trip > 0 and @graph.departure_times(outward)[@trip - 1] >= @ready
@@ -48,13 +51,13 @@ inline fn Rider.may_gain(self, outward: Edge) -> Bool {
 
   if @only_turns_back(outward) { return false }
   next = @graph.next_trip(outward, @ready) else return false
-  not @could_change_sooner(outward, next)
+  not @could_change_sooner(outward, next, edit stops_left)
 }
 
 // Whether this line goes back the way that the rider came, until it ends, or gets to where they
 // boarded, or to a stop where they'd have been ready sooner.
 inline fn Rider.only_turns_back(self, outward: Edge) -> Bool {
-  for back in 0..most_stops_back {
+  for back in 0..stops_per_change {
     (came, goes) = (@graph.edges[@edge.id - back], @graph.edges[outward.id + back])
     if goes.to != came.from { return false }
     if came.is_first() or goes.hops_left == 1 or @ready_before(came) < @ready { return true }
@@ -65,8 +68,9 @@ inline fn Rider.only_turns_back(self, outward: Edge) -> Bool {
 
 // Whether the trip `next` followed the rider's along the same track, so that they could have
 // boarded it in place of their own, or changed to it at a stop where they'd have been ready sooner.
-fn Rider.could_change_sooner(self, outward: Edge, next: Size) -> Bool {
-  for back in 0..min(most_stops_back, outward.hop_count - outward.hops_left) {
+fn Rider.could_change_sooner(self, outward: Edge, next: Size, edit stops_left: Int) -> Bool {
+  for back in 0..min(stops_left, outward.hop_count - outward.hops_left) {
+    stops_left -= 1
     (came, follows) = (@graph.edges[@edge.id - back], @graph.edges[outward.id - 1 - back])
     departs = @graph.departure_times(follows)[next]
     if follows.from != came.from or departs < @graph.departure_times(came)[@trip] { return false }

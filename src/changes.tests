@@ -1,6 +1,6 @@
 import sim
 import ./dijkstra { Dijkstra }
-import ./model { random_queries, random_railway }
+import ./model { World, random_corridor, random_queries, random_railway }
 import ./samples { Call, timetable_of }
 import ./times { Seconds }
 import ./timetable { ConnectionId, StationId }
@@ -21,15 +21,24 @@ fn useful_connections(timetable: Timetable) -> List<ConnectionId> {
   ids
 }
 
-test "Dijkstra only changes trips where that's found to be useful" (size: u8) {
-  spread = 1 + Int(size) % 6
-  timetable = random_railway(spread).timetable()
+fn expect_only_useful_changes(world: World, spread: Int) {
+  timetable = world.timetable()
   useful = useful_connections(timetable)
   var dijkstra = Dijkstra(timetable, StationGraph(timetable))
   for asked in random_queries(timetable, 60, 12 * spread) {
     journey = dijkstra.journey(timetable, asked) else continue
     for i in 1..journey.legs.size { expect useful.has(journey.legs[i - 1].last) }
   }
+}
+
+test "Dijkstra only changes trips where that's found to be useful" (size: u8) {
+  spread = 1 + Int(size) % 6
+  expect_only_useful_changes(random_railway(spread), spread)
+}
+
+test "that holds along a long shared track too" (size: u8) {
+  spread = 1 + Int(size) % 6
+  expect_only_useful_changes(random_corridor(spread), spread)
 }
 
 test "a line that runs both ways has no junctions, until another meets it" {
@@ -58,4 +67,17 @@ test "a stop on a shared track is a junction only if the change can't be made be
   second: List<Call> = [(4, 13, 13), (1, 23, 23), (2, 33, 33), (5, 43, 43)]
   expect junctions_of([1, 3, 1, 1, 1, 1], [first, second]) == [1]
   expect junctions_of([1, 4, 1, 1, 1, 1], [first, second]) == [2]
+}
+
+test "a train that has followed all the way makes no junction, however late it comes within reach" {
+  // The second leaves each stop too soon for a change, until it's held at the first one's last.
+  last = each(3, 9, 200)
+  first = List<Call>.filled_by(last + 1, i => (u32(i), Seconds(10 * i), Seconds(10 * i)))
+  second = List<Call>.filled_by(last + 2, i => {
+    (u32(i), Seconds(10 * i + 2), Seconds(10 * i + if i == last { 5 } else { 2 }))
+  })
+
+  transfers = List<Seconds>.filled(last + 2, 5)
+  expect junctions_of(transfers, [first, second]) == []
+  expect junctions_of(transfers, [first, copy second[1..]]) == [u32(last)]
 }

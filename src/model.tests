@@ -135,6 +135,19 @@ pub fn random_trunk(spread: Int) -> World {
   World { transfers: track.map(_ => Seconds(Sim.below(spread + 1))), trips }
 }
 
+// A few trains follow each other along most of one long track, and may overtake. A change takes
+// about as long as the gaps between them.
+pub fn random_corridor(spread: Int) -> World {
+  track = List.filled_by(15 + Sim.below(15), i => StationId(i))
+  trips = List.filled_by(2 + Sim.below(5), _ => {
+    path = track[Sim.below(2) * Sim.below(4)..track.size - Sim.below(4)]
+    random_trip(path, Seconds(Sim.below(12 * spread)), spread)
+  })
+
+  least = 1 + Sim.below(6 * spread)
+  World { transfers: track.map(_ => Seconds(least + Sim.below(2) * Sim.below(spread))), trips }
+}
+
 fn random_trip(path: [StationId], start: Seconds, spread: Int) -> List<Call> {
   var calls = List<Call>(), time = start
   for station in path {
