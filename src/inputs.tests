@@ -97,9 +97,10 @@ test "a mistake in a connection is reported with its line" {
     == "line 2: it arrives before it departs (after midnight, write 24:10)"
 }
 
-test "a broken trip is reported by its name" {
+test "a broken trip is reported by its name and its lines" {
   expect row_error("Ash,9:00,Ash,9:10,T\nAsh,8:00,\"Elm, North\",8:10,T")
-    == "trip \"T\" leaves Ash at 09:00, but its previous connection reaches Elm, North at 08:10"
+    == "line 2: trip \"T\" leaves Ash at 09:00, but its previous connection, on line 3, "
+      + "reaches Elm, North at 08:10"
 }
 
 test "damaged connections are read or refused, and never panic" (position: u8, new_byte: u8?) {

@@ -709,3 +709,41 @@ test "a cell with only a no-break space is empty" with scenarios {
       == refused("demo/connections.csv: line 2: trip is empty")
   })
 }
+
+test "a trip that's broken at midnight is refused with both lines, and how to write it"
+    with scenarios {
+  with_demo(() => {
+    write_timetable(four_stations, ["A,23:40,B,23:59,x", "B,00:01,C,00:20,x"])
+    expect run_command("route demo A 23:00 C") == refused(
+      "demo/connections.csv: line 2: trip \"x\" leaves A at 23:40, but its previous connection, "
+        + "on line 3, reaches C at 00:20 (after midnight, write 24:10)"
+    )
+  })
+}
+
+test "a broken trip's lines count empty lines, and line breaks inside quotes" with scenarios {
+  with_demo(() => {
+    write_timetable(four_stations, [])
+    write_file(
+      "demo/connections.csv",
+      "from,departs,to,arrives,trip,note\nA,07:00,D,07:30,w,\"two\nlines\"\n"
+        + "C,08:20,D,08:30,x,\n\nA,08:00,B,08:10,x,\n",
+    )
+    expect run_command("period demo A 07:00 09:00 D") == refused(
+      "demo/connections.csv: line 4: trip \"x\" leaves C at 08:20, but its previous connection, "
+        + "on line 6, reaches B at 08:10"
+    )
+  })
+}
+
+test "on a trip that still joins up, 00:05 is the start of the day" with scenarios {
+  with_demo(() => {
+    write_timetable(four_stations, ["A,23:40,B,23:50,x", "B,00:05,A,00:20,x"])
+    write_file("q.csv", "from,time,to\nB,23:55,A\nB,00:00,A\n")
+    expect run_command("batch demo q.csv") == printed([
+      "B at 23:55 to A: unreachable by both methods",
+      "B at 00:00 to A: arrives 00:20 by both methods",
+      "  00:05 B -> 00:20 A on x",
+    ])
+  })
+}
