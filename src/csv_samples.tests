@@ -89,6 +89,21 @@ fn any_spaces() -> Text {
   List.filled_by(Sim.below(3), _ => sim.one_of(space_separators)).join("")
 }
 
+// A file with a column for notes, and the line on which each of these rows begins. It may have empty
+// lines, and line breaks inside its notes.
+pub fn spread_out(header: Str, rows: [Text]) -> (Text, List<Int>) {
+  (ending, is_tidy) = (sim.one_of(["\n", "\r\n"]), Sim.below(3) == 0)
+  var text = sim.one_of(["", "\u{feff}"]) + "note,{header}", starts = List<Int>(), line = 1
+  for row in rows {
+    (gap, breaks) = if is_tidy { (0, 0) } else { (Sim.below(3), Sim.below(3)) }
+    text.add(ending.repeat(1 + gap) + quoted("é" + ending.repeat(breaks)) + ",{row}")
+    starts.push(line + 1 + gap)
+    line += 1 + gap + breaks
+  }
+
+  (text + sim.one_of(["", ending]), starts)
+}
+
 // Changes, adds or removes one byte, or cuts off the end.
 pub fn damage(edit bytes: List<u8>, least: Size) {
   if bytes.size <= least { return }

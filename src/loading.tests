@@ -1,6 +1,7 @@
 import sim
 import system { FakeDisk }
-import ./csv_samples { damage, random_csv, sample_stations, with_spaces }
+import ./csv_samples { damage, random_csv, sample_stations, spread_out, with_spaces }
+import ./times { Seconds, time_text }
 import ./timetable { Connection }
 
 with Fs, Disk, FileInfo, FileControl = FakeDisk.new()
@@ -64,6 +65,58 @@ test "spaces of any kind around cells and headings make no difference to any fil
   index = QuickIndex(sample_stations())
   asked = "from,start,end,to\nÉlan Bridge,7:00,09:00:30,A"
   expect_spaces_ignored("day/q.csv", asked, () => periods("day/q.csv", index))
+}
+
+// Saves these rows in a random order, unless they have to keep theirs. Returns each one's line.
+fn write_connections(rows: [Text], keeps_order: Bool) -> List<Int> {
+  var places = List.filled_by(rows.size, i => i)
+  if not keeps_order {
+    for i in 0..places.size { places.swap(i, Sim.below(i + 1)) }
+  }
+
+  (text, lines) = spread_out("from,departs,to,arrives,trip", places.map(at => copy rows[at]))
+  io.make_folders("day")
+  io.save("day/connections.csv", text)
+  List.filled_by(rows.size, at => lines[places.find(at) else panic("each row has a place")])
+}
+
+test "a broken trip's refusal gives the lines of its two rows, however it's cut" (size: u8) {
+  // Two trains shuttle side by side. If they take no time, many of their rows are alike.
+  (stops, count, step) = (["A", "Élan Bridge"], 1 + Int(size) % 6, sim.one_of([0, 60]))
+  var rows = List<Text>()
+  for trip in ["U", "T"] {
+    for hop in 0..count {
+      (departs, arrives) = (Seconds(hop * step), Seconds((hop + 1) * step))
+      rows.push(
+        "{stops[hop % 2]},{time_text(departs)},{stops[1 - hop % 2]},{time_text(arrives)},{trip}"
+      )
+    }
+  }
+
+  // Then T leaves from the wrong end, or from the right one before it has got there.
+  (end, arrives) = (stops[count % 2], Seconds(count * step))
+  wait = sim.one_of([-step / 2, 0, 1, 12 * 3600, 12 * 3600 + 1, 30 * 3600])
+  from = if wait < 0 { end } else { stops[1 - count % 2] }
+  departs = time_text(Seconds(arrives + wait))
+  rows.push("{from},{departs},{end},{time_text(Seconds(arrives + max(wait, 0)))},T")
+
+  lines = write_connections(rows, keeps_order: step == 0)
+  hint = if wait > 12 * 3600 { " (after midnight, write 24:10)" } else { "" }
+  expect timetable_by(sim.one_of([whole, 60 + Sim.below(100)])) == :refused(
+    "day/connections.csv: line {lines[2 * count]}: trip \"T\" leaves {from} at {departs}, but its "
+      + "previous connection, on line {lines[2 * count - 1]}, reaches {end} at {time_text(arrives)}"
+      + hint
+  )
+}
+
+test "any other mistake in a row is refused with the line where that row begins" (size: u8) {
+  var rows = List.filled_by(1 + Int(size) % 8, trip => "A,8:00,A,8:10,T{trip}")
+  at = Sim.below(rows.size)
+  rows[at] =
+    sim.one_of(["A,8:00,Oz,8:10,X", "A,8,A,8:10,X", "A,9:00,A,8:10,X", "A,8:00,A,8:10,", "A"])
+  lines = write_connections(rows, keeps_order: false)
+  expect timetable_by(sim.one_of([whole, 60 + Sim.below(100)])) is :refused(message)
+    and message.starts_with("day/connections.csv: line {lines[at]}: ")
 }
 
 fn count_by_blocks(text: Str) -> Int? {

@@ -67,3 +67,17 @@ printf 'S0,00:00,16:30,S20000,0,,,,\nS20000,00:00,99999:00,S0,0,,,,\n' | cmp - o
 "$PROGRAM" bench chain --stations 25000 --queries 20 > out
 grep -Eq '^chain +20,001 +2,000,000 +[0-9]+/20 +[0-9.]+ us +[0-9.]+ us' out
 grep -Eq '^generated +25,000 +[0-9,]+ +[0-9]+/20 +[0-9.]+ us +[0-9.]+ us' out
+
+# A broken trip is traced to its rows, even in a pipe, which can't be read twice.
+echo 'S1,99:00,S2,99:02,L0-0' >> chain/connections.csv
+mkdir piped
+cp chain/stations.csv piped
+mkfifo piped/connections.csv
+timeout 120 dd if=chain/connections.csv of=piped/connections.csv bs=64k 2> /dev/null &
+for folder in chain piped; do
+  code=0
+  "$PROGRAM" route $folder S0 0:00 S1 2> err || code=$?
+  [ "$code" = 2 ]
+  echo "rail: $folder/connections.csv: line 2000002: trip \"L0-0\" leaves S1 at 99:00, but its" \
+    "previous connection, on line 2, reaches S10 at 00:20 (after midnight, write 24:10)" | cmp - err
+done
