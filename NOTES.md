@@ -26,6 +26,8 @@ None.
     none of those beats one that I'm shown, and one with too short a change beats nothing.
 12. Without `--change-time`, only the stations' transfer times apply, and the option costs no time.
 13. Spaces of any kind around a cell never change my answer.
+14. A line that a refusal names is where that row begins, or that byte is, counting empty lines and
+    line breaks inside quotes.
 
 ## Other rules
 - A change that takes exactly the transfer time is allowed. A connection or a transfer may take no
@@ -48,6 +50,9 @@ None.
 - A timetable is refused if one of a trip's connections doesn't leave from where the last one ended,
   or leaves before that one arrived. A train that leaves the region and comes back, or that splits,
   needs two trip names.
+- A broken trip's refusal gives the lines of both connections, for the first break in order of time.
+  It only adds how to write times after midnight if the departure is more than 12 hours after the
+  arrival.
 - A circle that takes no time is accepted. If a train goes A, B, C, A, all at 08:00, and A has no
   transfer time, a rider from C to B is told to change at A to the start of that same trip. That
   counts as a journey for a period too.

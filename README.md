@@ -35,6 +35,11 @@ Times are `HH:MM` or `HH:MM:SS`. After midnight they count on, as in `24:10`. Th
 for an answer, even "unreachable", 2 for a mistake in the command or a file, and 101 if the output
 couldn't be written or a check failed.
 
+**`00:05` always means the start of the day.** If writing it for `24:05` breaks a trip, the refusal
+gives both rows' lines. But a trip that still joins up is accepted with no warning:
+`A,23:40,B,23:50,x` and `B,00:05,A,00:20,x` are read as a train that leaves B early in the morning,
+and comes back that night.
+
 Spaces around a cell or a heading don't count. That goes for all of Unicode's space separators (Zs),
 such as the no-break space that pasting can leave. Inside a name, and on the command line, matching
 is exact, so `Local 1` with a no-break space in the middle is another trip.
@@ -222,4 +227,4 @@ The plain scan answers `route` and a batch of fewer than 256 queries. Of it, thi
   and without one, and compared with the answers for a stations.csv that's edited by hand. They're
   timed on grids of long lines too.
 - That each heading is given its right meaning, so that `from` and `to` aren't swapped, for example.
-- That good files are accepted, the messages for bad ones, and the timings.
+- That good files are accepted, the messages for bad ones with their lines, and the timings.

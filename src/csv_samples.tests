@@ -89,8 +89,8 @@ fn any_spaces() -> Text {
   List.filled_by(Sim.below(3), _ => sim.one_of(space_separators)).join("")
 }
 
-// A file with a column for notes, and the line on which each of these rows begins. It may have empty
-// lines, and line breaks inside its notes.
+// A file with a column for notes, and the line on which each of these rows begins. It may have
+// empty lines, and line breaks inside its notes.
 pub fn spread_out(header: Str, rows: [Text]) -> (Text, List<Int>) {
   (ending, is_tidy) = (sim.one_of(["\n", "\r\n"]), Sim.below(3) == 0)
   var text = sim.one_of(["", "\u{feff}"]) + "note,{header}", starts = List<Int>(), line = 1

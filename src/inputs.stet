@@ -13,6 +13,11 @@ pub const connection_columns: [Str; 5] = ["from", "departs", "to", "arrives", "t
 pub const query_columns: [Str; 3] = ["from", "time", "to"]
 const period_columns: [Str; 4] = ["from", "start", "end", "to"]
 
+const midnight_hint = "(after midnight, write 24:10)"
+
+// A trip that breaks with a longer wait than this has probably started again from 00:00.
+const half_a_day = 12 * 3600
+
 // A mistake in what a planner wrote.
 pub data InputError { message: Text }
 
@@ -139,7 +144,7 @@ pub fn read_connections(index: StationIndex, text: Str) -> ConnectionRows {
     (from, departs) = (index.find(cells[0]), read_time("departs", cells[1]))
     (to, arrives) = (index.find(cells[2]), read_time("arrives", cells[3]))
     if arrives < departs {
-      fail InputError { message: "it arrives before it departs (after midnight, write 24:10)" }
+      fail InputError { message: "it arrives before it departs {midnight_hint}" }
     }
 
     trip = rows.trips.id_of(cells[4])
@@ -158,8 +163,16 @@ pub fn timetable_of(stations: [Station], take rows: ConnectionRows) -> Timetable
     every id, name in result.trip_names { rows.trips.is_named(id, name) }
   }
 
-  Timetable(copy stations, rows.trips.ids.keys(), take rows.connections) catch broken {
-    fail InputError { message: describe_break(stations, rows.trips.ids.keys(), broken) }
+  Timetable(copy stations, rows.trips.ids.keys(), take rows.connections)
+}
+
+// Reads the whole of connections.csv, and so can say on which lines a trip breaks.
+pub fn read_timetable(stations: [Station], index: StationIndex, text: Str) -> Timetable {
+  claim if succeeds { result.stations == stations }
+
+  rows = read_connections(index, text)
+  timetable_of(stations, rows) catch broken {
+    fail InputError { message: describe_break(stations, rows, row_lines(text), broken) }
   }
 }
 
@@ -223,7 +236,7 @@ pub fn read_period(
   (origin, start) = (index.find(from), read_time("start", start_text))
   (end, destination) = (read_time("end", end_text), index.find(to))
   if end < start {
-    fail InputError { message: "end is before start (after midnight, write 24:10)" }
+    fail InputError { message: "end is before start {midnight_hint}" }
   }
 
   if origin == destination {
@@ -237,11 +250,43 @@ fn read_time(what: Str, text: Str) -> Seconds {
   times.parse_time(text) else fail InputError { message: "{what} {times.time_hint}" }
 }
 
-fn describe_break(stations: [Station], trip_names: [Text], broken: BrokenTrip) -> Text {
+// `lines` has the line on which each of the rows begins.
+fn describe_break(
+  stations: [Station],
+  rows: ConnectionRows,
+  lines: [Size],
+  broken: BrokenTrip,
+) -> Text {
   BrokenTrip { previous, next } = broken
-  "trip \"{trip_names[next.trip]}\" leaves {stations[next.from].name} at {time_text(next.departs)}, "
-    + "but its previous connection reaches {stations[previous.to].name} "
-    + "at {time_text(previous.arrives)}"
+
+  // Rows can be alike, so these two are found side by side, in the order that the trip was checked.
+  var hops = List<(Connection, Size)>()
+  for at, connection in rows.connections {
+    if connection.trip == next.trip { hops.push((connection, lines[at])) }
+  }
+
+  hops.sort_by(((hop, _)) => (hop.departs, hop.arrives))
+  var at = 1
+  while (hops[at - 1].0, hops[at].0) != (previous, next) { at += 1 }
+
+  hint = if next.departs > previous.arrives + half_a_day { " {midnight_hint}" } else { "" }
+  "line {hops[at].1}: trip \"{rows.trips.ids.keys()[next.trip]}\" "
+    + "leaves {stations[next.from].name} at {time_text(next.departs)}, "
+    + "but its previous connection, on line {hops[at - 1].1}, "
+    + "reaches {stations[previous.to].name} at {time_text(previous.arrives)}{hint}"
+}
+
+// The line on which each row after the header begins.
+fn row_lines(text: Str) -> List<Size> {
+  var reader = csv.reader(text, ','), lines = List<Size>()
+  {
+    _ = reader.next()  // the header
+    while reader.next() { lines.push(reader.line) }
+  } catch _ {
+    panic("the text has been read once already")
+  }
+
+  lines
 }
 
 // How many cells a row has, and the positions of those that are wanted.

@@ -5,7 +5,7 @@ const header = "from,departs,to,arrives,trip\n"
 
 fn read(text: Str) -> Timetable {
   stations = read_stations(stations_text)
-  timetable_of(stations, read_connections(StationIndex(stations), text))
+  read_timetable(stations, StationIndex(stations), text)
 }
 
 fn stations_error(text: Str) -> Text {

@@ -6,7 +6,7 @@ import ./inputs { ConnectionRows, InputError, Layout }
 import ./journey { Query }
 import ./period { Period }
 import ./quick_rows { Block, QuickIndex, most_block_bytes, spare_bytes }
-import ./timetable { Station, Timetable }
+import ./timetable { BrokenTrip, Station, Timetable }
 
 // A block has the lines that start in this many bytes. There's room for the last to run over.
 const usual_block_bytes = most_block_bytes - 2048
@@ -24,7 +24,7 @@ pub fn timetable(
   claim if succeeds { result.stations == stations }
 
   path: Path = "{folder}/connections.csv"
-  rows = fold_blocks(
+  by_blocks = fold_blocks(
     path,
     inputs.connection_columns,
     block_bytes,
@@ -32,9 +32,14 @@ pub fn timetable(
     (header, layout, block) => quick_rows.read_connections(index, layout, block)
       else inputs.read_connections(index.plain, with_header(header, block)),
     (edit all, take more, block_count) => all.append(more, block_count),
-  ) else parse_file(path, text => inputs.read_connections(index.plain, text))
+  )
 
-  inputs.timetable_of(stations, rows) catch e { fail in_file(path, e) }
+  // The blocks don't know their lines, so a broken trip is left to be found again.
+  if take by_blocks is some(rows) {
+    { return inputs.timetable_of(stations, rows) } catch BrokenTrip(_) {}
+  }
+
+  parse_file(path, text => inputs.read_timetable(stations, index.plain, text))
 }
 
 pub fn queries(
@@ -63,11 +68,7 @@ pub fn periods(path: Path, index: QuickIndex) -> List<Period> {
 
 fn parse_file<T: Owned>(path: Path, parse: fn(Str) -> T fails InputError) -> T {
   text = io.read_text(path) catch e { fail InputError { message: "{e.unquoted()}" } }
-  parse(text) catch e { fail in_file(path, e) }
-}
-
-fn in_file(path: Path, mistake: InputError) -> InputError {
-  InputError { message: "{path.text()}: {mistake.message}" }
+  parse(text) catch e { fail InputError { message: "{path.text()}: {e.message}" } }
 }
 
 fn with_header(header: Str, block: Block) -> Text {
