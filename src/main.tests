@@ -747,3 +747,15 @@ test "on a trip that still joins up, 00:05 is the start of the day" with scenari
     ])
   })
 }
+
+test "a file that isn't UTF-8 is refused with the line" with scenarios {
+  with_demo(() => {
+    write_file("demo/stations.csv", concat([
+      "station,transfer_minutes\nA,2\nZ",
+      [0xfc],
+      "rich,2\n",
+    ]))
+    expect run_command("route demo A 07:00 A")
+      == refused("demo/stations.csv: line 3: it isn't UTF-8 text (save it as UTF-8)")
+  })
+}
