@@ -119,6 +119,57 @@ test "any other mistake in a row is refused with the line where that row begins"
     and message.starts_with("day/connections.csv: line {lines[at]}: ")
 }
 
+// A Latin-1 letter, a character that's cut short, an overlong one, a surrogate and UTF-16's mark.
+const invalid_bytes: List<List<u8>> = [
+  [0xfc],
+  [0xe2, 0x80],
+  [0xc0, 0x8a],
+  [0xed, 0xa0, 0x80],
+  [0xff, 0xfe],
+]
+
+// Puts such bytes anywhere in a good file, and perhaps at its end too.
+fn expect_invalid_line<T: Owned>(
+  path: Path,
+  header: Str,
+  row: Str,
+  load: fn() -> T fails InputError,
+) {
+  (text, _) = spread_out(header, List.filled_by(Sim.below(8), i => row.replace("#", "{i}")))
+  before = text.first_bytes(Sim.below(text.size + 1))
+  after = concat([text[before.size..], sim.one_of(invalid_bytes)[..Sim.below(2)]])
+  io.make_folders("day")
+  io.save(path, concat([before, sim.one_of(invalid_bytes), after]))
+
+  line = before.split('\n').count()
+  expect load() fails InputError {
+    message: "{path.text()}: line {line}: it isn't UTF-8 text (save it as UTF-8)",
+  }
+}
+
+test "any file that isn't UTF-8 is refused with the line of its first such byte" (_run: u8) {
+  (index, block_bytes) = (QuickIndex(sample_stations()), sim.one_of([whole, 40 + Sim.below(60)]))
+  expect_invalid_line("day/stations.csv", "station,transfer_minutes", "S#,2", () => stations("day"))
+  expect_invalid_line(
+    "day/connections.csv",
+    "from,departs,to,arrives,trip",
+    "A,8:00,A,8:10,T#",
+    () => { timetable("day", sample_stations(), index, block_bytes) },
+  )
+  expect_invalid_line(
+    "day/q.csv",
+    "from,time,to",
+    "A,#:00,A",
+    () => queries("day/q.csv", index, block_bytes),
+  )
+  expect_invalid_line(
+    "day/q.csv",
+    "from,start,end,to",
+    "A,#:00,9:00,Élan Bridge",
+    () => periods("day/q.csv", index),
+  )
+}
+
 fn count_by_blocks(text: Str) -> Int? {
   io.save("q.csv", text) catch _ { panic("the fake disk has room") }
   fold_blocks(
