@@ -22,7 +22,8 @@ growing size.
       08:21 Brook Junction -> 09:10 Dunmore on Local 1
     Fenwick at 08:00 to Ashby: unreachable by both methods
 
-A timetable is a folder with two CSV files, as in demo/. Each file begins with a header.
+A timetable is a folder with two CSV files, as in demo/. Each file is UTF-8 text, and begins with
+a header.
 
 | File | Columns |
 |-|-|

@@ -46,6 +46,16 @@ fn StationIndex.find(self, name: Str) -> StationId {
   @get(name) else fail InputError { message: "unknown station \"{name}\"" }
 }
 
+// A file's text, which has to be UTF-8 throughout.
+pub fn text_of(bytes: [u8]) -> Str {
+  claim if succeeds { result.bytes == bytes }
+
+  if bytes.utf8() is some(text) { return text }
+  at = bytes.find_invalid_utf8() else panic("some byte is invalid")
+  line = 1 + bytes[..at].count(byte => byte == '\n')
+  fail InputError { message: "line {line}: it isn't UTF-8 text (save it as UTF-8)" }
+}
+
 pub fn read_stations(text: Str) -> List<Station> {
   claim if succeeds {
     are_station_rows(layout_of(text, station_columns), rows_of(text), result)

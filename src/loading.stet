@@ -67,8 +67,8 @@ pub fn periods(path: Path, index: QuickIndex) -> List<Period> {
 }
 
 fn parse_file<T: Owned>(path: Path, parse: fn(Str) -> T fails InputError) -> T {
-  text = io.read_text(path) catch e { fail InputError { message: "{e.unquoted()}" } }
-  parse(text) catch e { fail InputError { message: "{path.text()}: {e.message}" } }
+  bytes = io.read(path) catch e { fail InputError { message: "{e.unquoted()}" } }
+  parse(inputs.text_of(bytes)) catch e { fail InputError { message: "{path.text()}: {e.message}" } }
 }
 
 fn with_header(header: Str, block: Block) -> Text {
