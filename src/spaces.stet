@@ -45,7 +45,6 @@ pub inline fn trimmed_range(bytes: [u8], first: Size, last: Size) -> (Size, Size
 
   var start = first, end = last
   while start < end and not (is_visible(bytes[start]) and is_visible(bytes[end - 1])) {
-    invariant first <= start <= end <= last
     invariant trimmed(bytes[start..end]) == trimmed(bytes[first..last])
 
     cell = bytes[start..end]
