@@ -1,7 +1,9 @@
 # Notes
 
 ## Open questions
-None.
+1. Should a space outside a cell's quotes be allowed, as in `"Elm, North" ,2`? Rule 13 could be read
+   that way. But an ordinary space there has always been refused, and the other kinds are to count
+   just as it does. So they're all refused there, with the line.
 
 ## Rules that must always hold
 1. Both methods give me the same earliest arrival, or both say that I can't get there.

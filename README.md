@@ -165,8 +165,9 @@ All the proofs below have two limits:
 - If rows are accepted, each gives one connection, query or period, in order, with the stations,
   times and trip that its cells name. That holds of the quicker reader for large files too, given
   valid UTF-8, and joining two blocks' connections loses none.
-- Adding a space at either end of a cell's text makes no difference to how it's read. That the
-  spaces are just Unicode's separators, tabs, form feeds and line breaks is only tested.
+- A cell is read without the spaces around it, so with one more at either end, it names the same
+  station, time or trip. That the file is still accepted is only tested, and so is which characters
+  count as spaces.
 - Each row of stations.csv gives one station, no two have the same name, and no transfer time is
   rounded down.
 - Sorting the connections loses, repeats and changes none. They're in order of departure and then of
