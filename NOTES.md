@@ -66,8 +66,8 @@
   needed can't be there twice.
 - Empty lines are skipped, but a row of only commas or spaces is a mistake, and so is a space of
   any kind outside a cell's quotes.
-- A file that isn't UTF-8 is refused with the line of its first such byte, even if that's in a column
-  that's ignored, or after another mistake.
+- A file that isn't UTF-8 is refused with the line of its first such byte, even if that's in a
+  column that's ignored, or after another mistake.
 - A batch or a file of periods with a mistake in any row prints no answers, and no header.
 - `bench` asks for journeys between random stations, starting with the first half of the day's
   departures. The same `--seed` gives the same networks and queries.
