@@ -5,7 +5,7 @@
 // the earliest event at every junction that one more ride leads to.
 part junction_rides
 
-import ./changes
+import ./junction_changes
 import ./order
 import ./station_graph { Edge, StationGraph }
 import ./timetable { StationId, Timetable }
@@ -35,7 +35,7 @@ type SpanBits = Int where 0 <= it < 32
 
 // A trip's call at a junction, which may have no event. `arrival` is its position among the station
 // graph's.
-pub data Call { junction: JunctionId, event: EventId, arrival: u32 }
+pub data JunctionCall { junction: JunctionId, event: EventId, arrival: u32 }
 
 // The first trip's calls after an edge, as positions in `calls`.
 type Onward { first: u32, count: u32, per_trip: u32 }
@@ -43,7 +43,7 @@ type Onward { first: u32, count: u32, per_trip: u32 }
 pub type JunctionGraph {
   pub readonly stations: List<StationId>,
   pub readonly junction_at: List<JunctionId?>,
-  calls: List<Call> = [],
+  calls: List<JunctionCall> = [],
   onward: List<Onward> = [],
   pub readonly event_junctions: List<JunctionId> = [],
   // Where each event's row starts. A junction's events share one until a train leaves.
@@ -60,7 +60,7 @@ pub type JunctionGraph {
 // Returns none if building it would take much more than `budget` steps, or if the network is too
 // large for it. The timetable mustn't have instant changes.
 pub fn JunctionGraph.of(timetable: Timetable, graph: StationGraph, budget: Int) -> JunctionGraph? {
-  is_useful = changes.find_useful(timetable, graph)
+  is_useful = junction_changes.find_useful(timetable, graph)
   stations = find_junctions(graph, is_useful)
   if stations.size > most_junctions or stations.size * timetable.stations.size > most_items {
     return none
@@ -81,11 +81,11 @@ pub fn JunctionGraph.of(timetable: Timetable, graph: StationGraph, budget: Int) 
 }
 
 // A trip's calls at junctions, from the end of this edge on.
-pub inline fn JunctionGraph.calls_after(self, edge: Edge, trip: Size) -> [Call] {
+pub inline fn JunctionGraph.calls_after(self, edge: Edge, trip: Size) -> [JunctionCall] {
   calls_in(@calls, @onward[edge.id], trip)
 }
 
-inline fn calls_in(calls: [Call], onward: Onward, trip: Size) -> [Call] {
+inline fn calls_in(calls: [JunctionCall], onward: Onward, trip: Size) -> [JunctionCall] {
   first = Int(onward.first) + trip * onward.per_trip
   calls[first..first + onward.count]
 }
@@ -124,7 +124,7 @@ fn JunctionGraph.add_calls(edit self, graph: StationGraph) {
     for trip in 0..start.trip_count {
       for (hop, junction) in stops {
         arrival = u32(graph.arrival_index(start, trip) + hop)
-        @calls.push(Call { junction, event: no_event, arrival })
+        @calls.push(JunctionCall { junction, event: no_event, arrival })
       }
     }
   }

@@ -23,9 +23,9 @@ const lookahead = 4
 // What a search knows about `lanes` junctions. If one has been reached, `earliest` is the event
 // there, and `via` is the event where that ride was boarded. Otherwise `via` is `no_event`, and
 // `earliest` is the first event that would be too late.
-data Labels { earliest: [EventId; lanes], via: [EventId; lanes] }
+data JunctionLabels { earliest: [EventId; lanes], via: [EventId; lanes] }
 
-const no_labels = Labels { earliest: [no_event; lanes], via: [no_event; lanes] }
+const no_labels = JunctionLabels { earliest: [no_event; lanes], via: [no_event; lanes] }
 
 // The legs of one journey after another. There are none if it's unreachable, or goes nowhere.
 pub type Journeys { legs: List<Leg>, starts: List<u32> }
@@ -35,11 +35,11 @@ pub inline fn Journeys.legs_of(self, query: Size) -> [Leg] {
 }
 
 // The graphs, and the working memory for a group of searches. Each search has a slot in it.
-type Searches {
+type SearchSlots {
   graph: read StationGraph,
   junctions: read JunctionGraph,
-  width: Size,  // how many Labels a slot has
-  labels: List<Labels>,
+  width: Size,  // how many JunctionLabels a slot has
+  labels: List<JunctionLabels>,
   first_rides: List<Stretch>,  // for each slot, the best ride from its origin to each junction
 }
 
@@ -53,7 +53,7 @@ pub fn journeys(
   deadlines: [u32],
 ) -> Journeys {
   width = junctions.stations.size.ceil_div(lanes)
-  var searches = Searches {
+  var searches = SearchSlots {
     graph,
     junctions,
     width,
@@ -105,7 +105,7 @@ pub fn journeys(
 
 // Rides the next trip of each line from the origin. Returns the first and the last time at which
 // those are the next trips.
-fn Searches.leave_origin(edit self, slot: Size, query: Query) -> (u32, u32) {
+fn SearchSlots.leave_origin(edit self, slot: Size, query: Query) -> (u32, u32) {
   edit labels = @labels.chunk(slot, @width)
   edit first_rides = @first_rides.chunk(slot, @width * lanes)
   if @junctions.junction_at[query.origin] is some(junction) {
@@ -141,7 +141,7 @@ simd fn set_deadlines(
   junctions: JunctionGraph,
   queries: [Query],
   deadlines: [u32],
-  edit labels: [Labels],
+  edit labels: [JunctionLabels],
 ) {
   simd.enable_gathers()
   events_by_span = junctions.events_by_span[..span_count]
@@ -178,7 +178,7 @@ simd fn set_deadlines(
     }
 
     for k in 0..lanes { earliest[k] = min(earliest[k], too_late[k]) }
-    part = Labels { earliest, via }
+    part = JunctionLabels { earliest, via }
   }
 }
 
@@ -186,7 +186,12 @@ simd fn set_deadlines(
 data Running { first_labels: u32, event: EventId = query_start, row: u32 = 0 }
 
 // Runs the first `count` searches until they have no junction left to settle.
-simd fn settle_all(junctions: JunctionGraph, edit labels: [Labels], width: Size, count: Size) {
+simd fn settle_all(
+  junctions: JunctionGraph,
+  edit labels: [JunctionLabels],
+  width: Size,
+  count: Size,
+) {
   (rows, event_rows) = (junctions.rows[..], junctions.event_rows[..])
   var running = [Running { first_labels: 0 }; slot_count], left = count
   for slot in 0..count { running[slot].first_labels = u32(slot * width) }
@@ -211,7 +216,7 @@ simd fn settle_all(junctions: JunctionGraph, edit labels: [Labels], width: Size,
 
 // Takes each of an event's offers that's better than a junction's label. Returns the next event to
 // settle, or a number above every event's. Reading all the labels is quicker than keeping a heap.
-inline fn settle(event: EventId, row: [EventId], edit labels: [Labels]) -> Size {
+inline fn settle(event: EventId, row: [EventId], edit labels: [JunctionLabels]) -> Size {
   // Subtracting this makes the events that are settled wrap round, and become the largest.
   floor = event + 1
   var gaps = [no_event; lanes]
@@ -223,7 +228,7 @@ inline fn settle(event: EventId, row: [EventId], edit labels: [Labels]) -> Size 
     }
 
     for k in 0..lanes { earliest[k] = min(earliest[k], offers[k]) }
-    part = Labels { earliest, via }
+    part = JunctionLabels { earliest, via }
     for k in 0..lanes {
       gaps[k] = min(gaps[k], if via[k] == no_event { no_event } else { earliest[k] -% floor })
     }
@@ -254,7 +259,7 @@ inline fn Best.consider(edit self, graph: StationGraph, event: EventId, stretch:
 }
 
 // Finds the last ride, and follows the others back from it.
-fn Searches.add_journey(self, slot: Size, query: Query, edit stretches: List<Stretch>) {
+fn SearchSlots.add_journey(self, slot: Size, query: Query, edit stretches: List<Stretch>) {
   if query.origin == query.destination { return }
   labels = @labels.chunk(slot, @width)
   var last = @best_direct(query)
@@ -284,7 +289,7 @@ fn Searches.add_journey(self, slot: Size, query: Query, edit stretches: List<Str
 }
 
 // The ride that an event's row offered for a junction.
-inline fn Searches.best_after(self, event: EventId, to: JunctionId) -> Stretch {
+inline fn SearchSlots.best_after(self, event: EventId, to: JunctionId) -> Stretch {
   var best = Best {}
   for ride in @junctions.rides_between(@junctions.event_junctions[event], to) {
     best.consider(@graph, event, @junctions.next_stretch(ride, event) else continue)
@@ -294,7 +299,7 @@ inline fn Searches.best_after(self, event: EventId, to: JunctionId) -> Stretch {
 }
 
 // Tries each line that goes from the origin to the destination. Both lists of edges are in order.
-inline fn Searches.best_direct(self, query: Query) -> Best {
+inline fn SearchSlots.best_direct(self, query: Query) -> Best {
   inward = @graph.edges_into[query.destination][..]
   var at = 0, best = Best {}
   for edge in @graph.edges_from[query.origin] {

@@ -16,9 +16,9 @@ fn write_sample(path: Path, columns: [Str], row_count: Size) {
   io.save(path, bytes)
 }
 
-type Outcome<T> = loaded(T) | refused(Text)
+type LoadResult<T> = loaded(T) | refused(Text)
 
-fn timetable_by(block_bytes: Size) -> Outcome<(List<Text>, List<Connection>)> {
+fn timetable_by(block_bytes: Size) -> LoadResult<(List<Text>, List<Connection>)> {
   index = QuickIndex(sample_stations())
   loaded = timetable("day", sample_stations(), index, block_bytes) catch e {
     return :refused(e.message)
@@ -27,7 +27,7 @@ fn timetable_by(block_bytes: Size) -> Outcome<(List<Text>, List<Connection>)> {
   :loaded((loaded.trip_names, loaded.connections))
 }
 
-fn queries_by(block_bytes: Size) -> Outcome<List<Query>> {
+fn queries_by(block_bytes: Size) -> LoadResult<List<Query>> {
   index = QuickIndex(sample_stations())
   :loaded(queries("day/q.csv", index, block_bytes) catch e { return :refused(e.message) })
 }

@@ -31,17 +31,17 @@ claim never uses Stdout except [
 // Dijkstra. A TIMETABLE is a folder with stations.csv (station, transfer_minutes) and
 // connections.csv (from, departs, to, arrives, trip). Times are HH:MM or HH:MM:SS.
 type Command =
-  | route(timetable: cli.File, from: Text, time: Text, to: Text, Rider)  // answer one query
+  | route(timetable: cli.File, from: Text, time: Text, to: Text, QueryOptions)  // answer one query
   // answer each row of a CSV file (from, time, to)
-  | batch(timetable: cli.File, queries: cli.File, Rider)
+  | batch(timetable: cli.File, queries: cli.File, QueryOptions)
   // list the worthwhile journeys that leave from START to END
-  | period(timetable: cli.File, from: Text, start: Text, end: Text, to: Text, Rider)
+  | period(timetable: cli.File, from: Text, start: Text, end: Text, to: Text, QueryOptions)
   // sum up each row of a CSV file (from, start, end, to), as CSV
-  | periods(timetable: cli.File, queries: cli.File, Rider)
+  | periods(timetable: cli.File, queries: cli.File, QueryOptions)
   | bench(timetables: List<cli.File>, BenchOptions)  // time both methods as the network grows
 
 // The option is a list so that each use of it is checked. The last one counts.
-data Rider {
+data QueryOptions {
   // allow MINUTES for each change, or the station's time if it's longer
   change_times: List<ChangeTime>,
 }
@@ -55,7 +55,7 @@ data BenchOptions {
 type QueryCount = u32 where 1 <= it
 
 Command is cli.Cli
-Rider is cli.Cli { change_times as "--change-time MINUTES" }
+QueryOptions is cli.Cli { change_times as "--change-time MINUTES" }
 BenchOptions is cli.Cli
 
 // What `bench` times if it's given no timetables and no sizes.
@@ -135,10 +135,10 @@ fn print_timings(folders: [cli.File], options: BenchOptions) {
 // How many seconds the command line asks to have for each change.
 spec fn Command.seconds_to_change(self) -> Int {
   match self {
-    :route(_, _, _, _, rider)
-      | :batch(_, _, rider)
-      | :period(_, _, _, _, _, rider)
-      | :periods(_, _, rider) => rider.change_times.last()?.seconds else 0
+    :route(_, _, _, _, options)
+      | :batch(_, _, options)
+      | :period(_, _, _, _, _, options)
+      | :periods(_, _, options) => options.change_times.last()?.seconds else 0
     :bench(_, _) => 0
   }
 }
@@ -164,22 +164,22 @@ fn run(command: Command) {
   }
 
   match command {
-    :route(folder, from, time, to, rider) => {
-      (timetable, index) = load(folder.path(), rider.change_times.last())
+    :route(folder, from, time, to, options) => {
+      (timetable, index) = load(folder.path(), options.change_times.last())
       query = inputs.read_query(index.plain, from, time, to)
       print_answers(Batch(timetable, [query]))
     }
-    :batch(folder, file, rider) => {
-      (timetable, index) = load(folder.path(), rider.change_times.last())
+    :batch(folder, file, options) => {
+      (timetable, index) = load(folder.path(), options.change_times.last())
       queries = loading.queries(file.path(), index)
       print_answers(Batch(timetable, queries))
     }
-    :period(folder, from, start, end, to, rider) => {
-      (timetable, index) = load(folder.path(), rider.change_times.last())
+    :period(folder, from, start, end, to, options) => {
+      (timetable, index) = load(folder.path(), options.change_times.last())
       print_period(timetable, inputs.read_period(index.plain, from, start, end, to))
     }
-    :periods(folder, file, rider) => {
-      (timetable, index) = load(folder.path(), rider.change_times.last())
+    :periods(folder, file, options) => {
+      (timetable, index) = load(folder.path(), options.change_times.last())
       print_periods(timetable, loading.periods(file.path(), index))
     }
     :bench(folders, options) => print_timings(folders, options)

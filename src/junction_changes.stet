@@ -12,7 +12,10 @@ const most_edges_to_try = 64
 // For each change that's tried, how many stops back to look for a place that's as good. Most need
 // one or none, and the rest are saved up in `stops_left`. So the few looks that have to go back to
 // the start of a long shared track can, and still no timetable makes the work quadratic.
-const stops_per_change = 8
+const stops_earned_per_change = 8
+
+// How many stops to follow a line that goes back the way that a rider came. This isn't saved up.
+const most_stops_turning_back = 8
 
 // Returns a flag for each of the graph's arrivals. The timetable mustn't have instant changes, or a
 // station needn't be ready before those that are reached from it.
@@ -43,7 +46,7 @@ data Rider {
 }
 
 inline fn Rider.may_gain(self, outward: Edge, edit stops_left: Int) -> Bool {
-  stops_left += stops_per_change
+  stops_left += stops_earned_per_change
   if outward.id == @edge.id + 1 and not outward.is_first() {
     // Staying aboard is as good, unless they can catch up with the trip ahead.
     return @trip > 0 and @graph.departure_times(outward)[@trip - 1] >= @ready
@@ -57,7 +60,7 @@ inline fn Rider.may_gain(self, outward: Edge, edit stops_left: Int) -> Bool {
 // Whether this line goes back the way that the rider came, until it ends, or gets to where they
 // boarded, or to a stop where they'd have been ready sooner.
 inline fn Rider.only_turns_back(self, outward: Edge) -> Bool {
-  for back in 0..stops_per_change {
+  for back in 0..most_stops_turning_back {
     (came, goes) = (@graph.edges[@edge.id - back], @graph.edges[outward.id + back])
     if goes.to != came.from { return false }
     if came.is_first() or goes.hops_left == 1 or @ready_before(came) < @ready { return true }
