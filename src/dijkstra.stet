@@ -4,23 +4,19 @@
 // A station's earliest arrival isn't all that matters there: a train that comes in later may go on
 // before anyone could change to it. So a search doesn't step to the next station and stop. It rides
 // the trip on, and offers every later stop its arrival.
-import ./departures { Departures }
+//
+// The search's steps are public, since period_dijkstra.stet takes them too.
 import ./journey { Journey, Leg, Query }
-import ./labels { Labels, unreached }
-import ./period { Period, Timing }
+import ./labels { Labels }
 import ./station_graph { Edge, StationGraph }
-import ./times { Seconds }
 import ./timetable { StationId, Timetable }
 
 const not_ridden: u32 = 0xffff_ffff
 
-// It's quicker to try this many edges than to look up which of them have a train.
-const few_edges = 8
-
 // The graph and the working memory, which are made once for a timetable and used for every query.
 pub type Dijkstra {
-  graph: Frozen<StationGraph>,
-  labels: Labels,
+  pub readonly graph: Frozen<StationGraph>,
+  pub readonly labels: Labels,
   // For each edge, the earliest of its line's trips that the search has ridden along it.
   ridden: List<u32>,
   // Each entry has a ready time in its high half and a station in its low half.
@@ -34,105 +30,41 @@ pub fn Dijkstra.new(timetable: Timetable, take graph: StationGraph) -> Dijkstra 
 
 pub fn Dijkstra.journey(edit self, timetable: Timetable, query: Query) -> Journey? {
   @start(query.origin, query.start)
-  while @next_station(timetable, query.destination) is some(station) {
-    @ride_every_line(timetable, station, @deadline(timetable, query.destination))
+  loop {
+    deadline = @deadline(timetable, query.destination)
+    station = @next_station(deadline) else break
+    @ride_every_line(timetable, station, deadline)
   }
 
   @labels.journey(timetable, query, try @labels.arrival(timetable, query))
 }
 
-// When a period's worthwhile journeys leave and arrive, by departure.
-//
-// It searches from just after the period, and then from each train that leaves in it, latest first.
-// A rider can always wait for a later train, so each search keeps the labels of those before it,
-// and only goes where it does better. `to_beat` is the arrival of some journey that leaves after
-// the period. Without it, the first search would ride trains that run days later.
-pub fn Dijkstra.timings(
-  edit self,
-  timetable: Timetable,
-  departures: Departures,
-  period: Period,
-  to_beat: Seconds?,
-) -> List<Timing> {
-  var settled = List.filled(timetable.stations.size, unreached)
-  @start(period.origin, period.end + 1)
-  if to_beat is some(arrives) {
-    @labels.ready[period.destination] = arrives + timetable.stations[period.destination].transfer
-  }
-
-  @settle_again(timetable, departures, period.destination, edit settled)
-
-  var timings = List<Timing>()
-  for departure in reverse departures.between(period.origin, period.start, period.end + 1) {
-    (departs, edge) = (departure.time, departure.edge)
-    query = period.query_at(departs)
-    soonest = @labels.arrival(timetable, query)
-    @labels.ready[period.origin] = departs
-    @queue.clear()
-    @ride_next_trip(timetable, @graph.edges[edge], departs, @deadline(timetable, query.destination))
-    @settle_again(timetable, departures, period.destination, edit settled)
-
-    arrives = @labels.arrival(timetable, query) else continue
-    if arrives == soonest { continue }
-    if timings.last()?.departs == departs { _ = timings.pop() }
-    timings.push(Timing { departs, arrives })
-  }
-
-  timings.reverse()
-  timings
-}
-
-inline fn Dijkstra.start(edit self, origin: StationId, time: u32) {
+pub inline fn Dijkstra.start(edit self, origin: StationId, time: u32) {
   @labels.start(origin, time)
   @ridden.fill(not_ridden)
   @queue.clear()
   @queue.push(queue_entry(time, origin), (a, b) => a < b)
 }
 
-// The next station to settle, or none if those that are left can't help.
-inline fn Dijkstra.next_station(
-  edit self,
-  timetable: Timetable,
-  destination: StationId,
-) -> StationId? {
+// Moves the start to an earlier time, and leaves nothing to settle. A rider can always wait, so
+// every label still holds.
+pub inline fn Dijkstra.start_earlier(edit self, origin: StationId, time: u32) {
+  @labels.ready[origin] = time
+  @queue.clear()
+}
+
+// The next station to settle, or none if those that are left aren't ready before the deadline.
+pub inline fn Dijkstra.next_station(edit self, deadline: Int) -> StationId? {
   while @queue.pop((a, b) => a < b) is some(entry) {
     (ready, station) = (u32(entry >> 32), StationId.wrap(entry))
     if ready > @labels.ready[station] { continue }  // It was queued again with a better time.
-    return if ready < @deadline(timetable, destination) { station } else { none }
+    return if ready < deadline { station } else { none }
   }
 
   none
 }
 
-// Settles the stations in the queue, and those that they lead to. `settled` has each one's ready
-// time when it was last settled. The trains that leave from then on have been tried already.
-inline fn Dijkstra.settle_again(
-  edit self,
-  timetable: Timetable,
-  departures: Departures,
-  destination: StationId,
-  edit settled: [u32],
-) {
-  while @next_station(timetable, destination) is some(station) {
-    (ready, deadline) = (@labels.ready[station], @deadline(timetable, destination))
-    until = min(Int(replace(edit settled[station], ready)), deadline)
-    edge_count = @graph.edges_from[station].size
-    if edge_count > few_edges {
-      untried = departures.between(station, ready, until)
-      if untried.size < edge_count {
-        for departure in untried {
-          @ride_next_trip(timetable, @graph.edges[departure.edge], ready, deadline)
-        }
-
-        continue
-      }
-    }
-
-    @ride_every_line(timetable, station, deadline)
-  }
-}
-
-inline fn Dijkstra.ride_every_line(
+pub inline fn Dijkstra.ride_every_line(
   edit self,
   timetable: Timetable,
   station: StationId,
@@ -145,11 +77,11 @@ inline fn Dijkstra.ride_every_line(
 }
 
 // Nothing that happens from this time on can improve the arrival.
-inline fn Dijkstra.deadline(self, timetable: Timetable, destination: StationId) -> Int {
+pub inline fn Dijkstra.deadline(self, timetable: Timetable, destination: StationId) -> Int {
   Int(@labels.ready[destination]) - timetable.stations[destination].transfer
 }
 
-inline fn Dijkstra.ride_next_trip(
+pub inline fn Dijkstra.ride_next_trip(
   edit self,
   timetable: Timetable,
   edge: Edge,

@@ -1,6 +1,5 @@
 import sim
-import ./model { World, random_trunk, random_world }
-import ./period_model { random_case, random_periods, worthwhile }
+import ./model { random_world }
 import ./samples { Call, query, timetable_of }
 import ./times { Seconds }
 
@@ -36,31 +35,4 @@ test "it doesn't set off the wrong way to meet a train that calls at the origin"
   right_way: List<Call> = [(0, 20, 20), (1, 25, 25), (2, 30, 30)]
   expect search([0, 0, 0], [wrong_way, right_way], query(1, 0, 2))
     == Journey { legs: [Leg { first: 2, last: 2 }], arrives: 30 }
-}
-
-fn expect_timings(world: World, periods: [Period]) {
-  timetable = world.timetable()
-  graph = StationGraph(timetable)
-  departures = Departures(timetable, graph)
-  var dijkstra = Dijkstra(timetable, graph)
-  for period in periods {
-    // The arrival to beat may be the best after the period, or a worse one, or none.
-    expected = worthwhile(world, period).map(outcome => outcome.timing())
-    after = Seconds.of(period.end + 1).map(start => world.earliest_arrivals(period.origin, start))
-    best = if after is some(arrivals) { arrivals[period.destination] } else { none }
-    for to_beat in [best, best.map(time => Seconds(time + 3)), none] {
-      expect dijkstra.timings(timetable, departures, period, to_beat) == expected
-    }
-  }
-}
-
-test "over a period, it finds the model's departures and arrivals" (size: u8) {
-  (world, periods) = random_case(size)
-  expect_timings(world, periods)
-}
-
-test "it finds them where trains vary their stops, so that stations have many edges" (size: u8) {
-  spread = 1 + Int(size) % 6
-  world = random_trunk(spread)
-  expect_timings(world, random_periods(world, spread))
 }

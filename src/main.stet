@@ -88,14 +88,14 @@ fn print_piece(answers: Answers) {
 fn print_period(take timetable: Timetable, period: Period) {
   var planner = PeriodPlanner(timetable)
   journeys = planner.answer(period)
-  io.with_stdout(add => add(period_report.listing(planner.planner.timetable, period, journeys)))
+  io.with_stdout(add => add(period_report.listing(planner.timetable, period, journeys)))
 }
 
 fn print_periods(take timetable: Timetable, periods: [Period]) {
   shared = PeriodPlanner(timetable)
   rows = parallel.map(periods, period => {
     var planner = copy shared
-    period_report.csv_row(shared.planner.timetable, period, planner.answer(period))
+    period_report.csv_row(shared.timetable, period, planner.answer(period))
   })
 
   io.with_stdout(add => {

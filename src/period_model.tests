@@ -1,6 +1,7 @@
 // A slow model of the service over a period, written from the rules for planners.
 import sim
 import ./journey { Journey }
+import ./labels { unreached }
 import ./model { World, random_railway, random_world }
 import ./period { Period, Timing }
 import ./times { Seconds, max_seconds }
@@ -23,6 +24,12 @@ pub fn worthwhile(world: World, period: Period) -> List<Outcome> {
     .filter(outcome => period.start <= outcome.departs <= period.end)
     .filter(outcome => not all.any(other => beats(other, outcome)))
     .sorted_by(outcome => outcome.departs)
+}
+
+// The earliest arrival for a rider who sets off after the period, or `unreached`.
+pub fn deadline_after(world: World, period: Period) -> u32 {
+  start = Seconds.of(period.end + 1) else return unreached
+  u32(world.earliest_arrivals(period.origin, start)[period.destination] else unreached)
 }
 
 fn beats(other: Outcome, outcome: Outcome) -> Bool {

@@ -1,84 +1,89 @@
 // Answers a period by both methods. No list gets out unless they agree and it follows the rules.
-import ./departures { Departures }
-import ./journey { Journey, follows_rules, is_answer, is_journey }
+import ./journey { Journey, follows_rules, is_journey }
 import ./labels { unreached }
 import ./links { Link, are_links, links_of }
 import ./period { Period, Timing, is_option, is_service, leaves, timing_of }
+import ./period_dijkstra { PeriodDijkstra }
 import ./period_scan { is_cover }
-import ./planner { Planner }
-import ./station_graph { StationGraph }
+import ./scan { Scan }
 import ./times { Seconds }
 import ./timetable { Timetable }
 
 // A copy has its own working memory, and shares the rest.
 pub type PeriodPlanner {
-  pub readonly planner: Planner,
+  pub readonly timetable: Frozen<Timetable>,
   links: Frozen<List<Link>>,
-  departures: Frozen<Departures>,
+  scan: Scan,
+  dijkstra: PeriodDijkstra,
 }
-  claim are_links(@planner.timetable, @links)
+  claim are_links(@timetable, @links)
 
 pub fn PeriodPlanner.new(take timetable: Timetable) -> PeriodPlanner {
-  claim identical(result.planner.timetable.value, timetable)
+  claim identical(result.timetable.value, timetable)
 
-  graph = StationGraph(timetable)
   PeriodPlanner {
+    dijkstra: PeriodDijkstra(timetable),
     links: Frozen.of(links_of(timetable)),
-    departures: Frozen.of(Departures(timetable, graph)),
-    planner: Planner.sharing(Frozen.of(timetable), graph),
+    scan: Scan(timetable),
+    timetable: Frozen.of(timetable),
   }
 }
 
 // Returns the scan's legs, since Dijkstra doesn't count changes.
 pub fn PeriodPlanner.answer(edit self, period: Period) -> List<Journey> {
-  claim identical(@planner.timetable, old @planner.timetable)
-  claim is_service(@planner.timetable, period, result)
+  claim identical(@timetable, old @timetable)
+  claim is_service(@timetable, period, result)
 
-  later = if Seconds.of(period.end + 1) is some(start) {
-    @planner.answer_by_scan(period.query_at(start))
-  } else {
-    none
-  }
-
-  deadline = if later is some(journey) { u32(journey.arrives) } else { unreached }
-  scanned = period_scan.journeys(@planner.timetable, @links, period, deadline)
-  searched = @planner.timings_by_dijkstra(@departures, period, later?.arrives)
-  if not are_consistent(@planner.timetable, period, scanned, searched) {
+  deadline = find_deadline(@timetable, period, edit @scan)
+  scanned = period_scan.journeys(@timetable, @links, period, deadline)
+  searched = @dijkstra.timings(@timetable, period, deadline)
+  if not are_consistent(@timetable, period, scanned, searched) {
     panic("the two methods disagree, or one of them broke a rule")
   }
 
-  proof covers_are_services(@planner.timetable, period, later, deadline, scanned)
+  proof covers_are_services(@timetable, period, deadline, scanned)
   scanned
 }
 
-// Whatever arrives from the deadline on is matched by `later`, and the scan stands for the rest.
+spec fn is_option_after(timetable: Timetable, period: Period, journey: Journey) -> Bool {
+  is_option(timetable, period, journey) and leaves(timetable, journey) > period.end
+}
+
+// It's the earliest arrival of any journey that leaves after the period, or `unreached` if there's
+// none. A journey in the period is only worthwhile if it arrives sooner.
+spec fn is_deadline(timetable: Timetable, period: Period, deadline: u32) -> Bool {
+  (every later: Journey {
+    if is_option_after(timetable, period, later) { deadline <= later.arrives }
+  })
+    and (deadline == unreached or any later: Journey {
+      is_option_after(timetable, period, later) and later.arrives == deadline
+    })
+}
+
+// Only the scan looks for this. Dijkstra checks it by trying to arrive sooner.
+fn find_deadline(timetable: Timetable, period: Period, edit scan: Scan) -> u32 {
+  claim is_deadline(timetable, period, result)
+
+  query = period.query_at(Seconds.of(period.end + 1) else return unreached)
+  journey = scan.journey(timetable, query) else return unreached
+  if not follows_rules(timetable, query, journey) { panic("the scan broke a rule") }
+  journey.arrives
+}
+
+// Whatever arrives from the deadline on is matched by a later journey, and the scan stands for the
+// rest.
 proof fn covers_are_services(
   timetable: Timetable,
   period: Period,
-  later: Journey?,
   deadline: u32,
   listed: [Journey],
 ) {
-  require if Seconds.of(period.end + 1) is some(start) {
-    is_answer(timetable, period.query_at(start), later)
-  } else {
-    later is none
-  }
-
-  require deadline == if later is some(journey) { u32(journey.arrives) } else { unreached }
-  require is_cover(timetable, period, deadline, listed)
+  require is_deadline(timetable, period, deadline), is_cover(timetable, period, deadline, listed)
   require every journey in listed {
     is_journey(timetable, period.query_at(period.start), journey)
   }
 
   claim is_service(timetable, period, listed)
-
-  // Nothing that leaves after the period arrives before the deadline, so it beats nothing listed.
-  prove every other: Journey {
-    if is_option(timetable, period, other) and leaves(timetable, other) > period.end {
-      other.arrives >= deadline
-    }
-  }
 }
 
 fn are_consistent(

@@ -1,6 +1,6 @@
 import ./journey { follows_rules }
 import ./links { links_of }
-import ./period_model { outcome_of, random_case, worthwhile }
+import ./period_model { deadline_after, outcome_of, random_case, worthwhile }
 import ./samples { Call, timetable_of }
 import ./times { max_seconds }
 
@@ -9,9 +9,7 @@ test "the scan lists the model's journeys, with legs that follow the rules" (siz
   timetable = world.timetable()
   links = links_of(timetable)
   for period in periods {
-    later = Seconds.of(period.end + 1).map(start => world.earliest_arrivals(period.origin, start))
-    deadline = if later is some(arrivals) { arrivals[period.destination] } else { none }
-    found = journeys(timetable, links, period, deadline.map(time => u32(time)) else unreached)
+    found = journeys(timetable, links, period, deadline_after(world, period))
     for journey in found {
       expect follows_rules(timetable, period.query_at(period.start), journey)
     }

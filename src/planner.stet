@@ -1,11 +1,8 @@
 // Answers a query by both methods, and lets no answer out unless they agree and follow the rules.
-import ./departures { Departures }
 import ./dijkstra { Dijkstra }
-import ./journey { Journey, Query, follows_rules, is_answer, is_journey, is_unbeaten }
-import ./period { Period, Timing }
+import ./journey { Journey, Query, follows_rules, is_answer }
 import ./scan { Scan }
 import ./station_graph { StationGraph }
-import ./times { Seconds }
 import ./timetable { Timetable }
 
 // A copy has its own working memory, and shares the timetable and the graph.
@@ -24,8 +21,7 @@ pub fn Planner.sharing(timetable: Frozen<Timetable>, take graph: StationGraph) -
 // stop that it can, even if that means setting off the wrong way to meet it.
 pub fn Planner.answer(edit self, query: Query) -> Journey? {
   claim identical(@timetable, old @timetable)
-  claim if result is some(journey) { is_journey(@timetable, query, journey) }
-  claim is_unbeaten(@timetable, query, result?.arrives)
+  claim is_answer(@timetable, query, result)
 
   scanned = @by_scan(query)
   searched = @by_dijkstra(query)
@@ -36,29 +32,10 @@ pub fn Planner.answer(edit self, query: Query) -> Journey? {
   searched
 }
 
-// For a caller that has Dijkstra check the arrival in its own way.
-pub fn Planner.answer_by_scan(edit self, query: Query) -> Journey? {
-  claim identical(@timetable, old @timetable)
-  claim is_answer(@timetable, query, result)
-
-  journey = try @by_scan(query)
-  if not follows_rules(@timetable, query, journey) { panic("the scan broke a rule") }
-  journey
-}
-
 pub fn Planner.by_scan(edit self, query: Query) -> Journey? { @scan.journey(@timetable, query) }
 
 pub fn Planner.by_dijkstra(edit self, query: Query) -> Journey? {
   @dijkstra.journey(@timetable, query)
-}
-
-pub fn Planner.timings_by_dijkstra(
-  edit self,
-  departures: Departures,
-  period: Period,
-  to_beat: Seconds?,
-) -> List<Timing> {
-  @dijkstra.timings(@timetable, departures, period, to_beat)
 }
 
 fn are_consistent(timetable: Timetable, query: Query, one: Journey?, other: Journey?) -> Bool {
