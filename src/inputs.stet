@@ -1,10 +1,11 @@
-// Reads a planner's CSV files. Columns are found by name, and other columns are ignored.
+// Reads stations, connections, queries and periods from the text of a planner's files.
 part inputs_meaning
 
 import csv
+import ./csv_table { Layout, for_each_row, layout_of, rows_of }
+import ./input_error { InputError }
 import ./journey { Query }
 import ./period { Period }
-import ./spaces
 import ./times { Seconds, time_text }
 import ./timetable { BrokenTrip, Connection, Station, StationId, Timetable, TripId }
 
@@ -17,9 +18,6 @@ const midnight_hint = "(after midnight, write 24:10)"
 
 // A trip that breaks with a longer wait than this has probably started again from 00:00.
 const half_a_day = 12 * 3600
-
-// A mistake in what a planner wrote.
-pub data InputError { message: Text }
 
 pub type StationIndex { ids: Map<Text, StationId>, pub readonly stations: ProofOnly<List<Station>> }
   claim every name, id in @ids { @stations.get(id) is some(station) and station.name == name }
@@ -44,16 +42,6 @@ pub fn StationIndex.get(self, name: Str) -> StationId? {
 
 fn StationIndex.find(self, name: Str) -> StationId {
   @get(name) else fail InputError { message: "unknown station \"{name}\"" }
-}
-
-// A file's text, which has to be UTF-8 throughout.
-pub fn text_of(bytes: [u8]) -> Str {
-  claim if succeeds { result.bytes == bytes }
-
-  if bytes.utf8() is some(text) { return text }
-  at = bytes.find_invalid_utf8() else panic("some byte is invalid")
-  line = 1 + bytes[..at].count(byte => byte == '\n')
-  fail InputError { message: "line {line}: it isn't UTF-8 text (save it as UTF-8)" }
 }
 
 pub fn read_stations(text: Str) -> List<Station> {
@@ -297,93 +285,4 @@ fn row_lines(text: Str) -> List<Size> {
   }
 
   lines
-}
-
-// How many cells a row has, and the positions of those that are wanted.
-pub data Layout { width: Size, columns: List<Size> }
-
-pub fn Layout.fits(self, wanted_count: Size) -> Bool {
-  @columns.size == wanted_count <= @width and @columns.all(column => column < @width)
-}
-
-// Only reads the text's header.
-pub fn layout_of(text: Str, columns: [Str]) -> Layout {
-  claim if succeeds { result.columns.size == columns.size }
-  claim if succeeds {
-    every column in result.columns { column < result.width }
-  }
-
-  // Each column is under its own heading, and no other has that heading.
-  claim if succeeds {
-    result.width == headings_of(text).size and every i, column in columns {
-      every at, heading in headings_of(text) {
-        (heading == column.bytes) == (at == result.columns[i])
-      }
-    }
-  }
-
-  // A named reader would refuse two columns with one name, even if neither is wanted.
-  var reader = csv.reader(text, ',')
-  _ = reader.next()
-  headings = reader.row.map(cell => spaces.trim(cell).lower_ascii())
-  Layout { columns: columns.map(column => position_of(column, headings)), width: headings.size }
-}
-
-fn position_of(column: Str, headings: [Text]) -> Size {
-  claim if succeeds {
-    result < headings.size and every i, heading in headings { (heading == column) == (i == result) }
-  }
-
-  at = headings.find_where(heading => heading == column)
-    else fail InputError { message: "the header has no column \"{column}\"" }
-  if headings[at + 1..].any(heading => heading == column) {
-    fail InputError { message: "the header has more than one column \"{column}\"" }
-  }
-
-  at
-}
-
-// Passes on each row's position, and its cells for these columns, without the spaces around them.
-// None is empty.
-fn for_each_row<n>(text: Str, columns: [Str; n], handle: fn(Int, [Str; n]) fails InputError) {
-  {
-    layout = layout_of(text, columns)
-    var reader = csv.reader(text, ','), at = 0
-    _ = reader.next()  // the header
-    while reader.next() {
-      invariant 0 <= at <= rows_of(text).size
-        and not reader.is_exact()
-        and reader.separator_byte() == ','
-      invariant csv.table_of(reader.remaining(), ',') == rows_of(text)[at..]
-
-      handle(at, wanted_cells(reader.row, layout, columns)) catch e {
-        fail InputError { message: "line {reader.line}: {e.message}" }
-      }
-
-      at += 1
-    }
-  } catch csv.ParseError(e) {
-    fail InputError { message: "line {e.line}: {e.kind.message()}" }
-  }
-}
-
-fn wanted_cells<n>(row: [Text], layout: Layout, columns: [Str; n]) -> [Str; n] {
-  proved require layout.columns.size == n
-  claim if succeeds {
-    every i in 0..n {
-      result[i].bytes == layout.cell(row.map(cell => cell.bytes), i)
-    }
-  }
-
-  if row.size != layout.width {
-    fail InputError { message: "a row has a different number of cells than the header" }
-  }
-
-  var cells = columns
-  for i, position in layout.columns {
-    cells[i] = spaces.trim(row[position])
-    if cells[i].is_empty() { fail InputError { message: "{columns[i]} is empty" } }
-  }
-
-  cells
 }

@@ -1,23 +1,6 @@
 // What a file's rows say. The readers here and in quick_rows.stet are both proved to read this.
 part of inputs
 
-// A file's first row, apart from case and the spaces around its cells.
-spec fn headings_of(text: [u8]) -> [List<u8>] {
-  header = csv.table_of(csv.without_bom(text, true), ',').first() else return []
-  header.map(cell => spaces.trimmed(cell).lower_ascii())
-}
-
-// The rows after the header, as the csv library defines them.
-spec fn rows_of(text: [u8]) -> [List<List<u8>>] {
-  csv.table_of(csv.after_records(csv.without_bom(text, true), ',', false, 1), ',')
-}
-
-pub spec fn Layout.cell(self, row: [List<u8>], column: Int) -> [u8] {
-  position = @columns.get(column) else return []
-  cell = row.get(position) else return []
-  spaces.trimmed(cell)
-}
-
 // There's a station for each row, in order.
 spec fn are_station_rows(layout: Layout, rows: [List<List<u8>>], stations: [Station]) -> Bool {
   rows.size == stations.size and every at, station in stations {

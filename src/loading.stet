@@ -2,7 +2,9 @@
 // amiss there, it's read again whole, by the code that can say what's wrong and where.
 import cores
 import io
-import ./inputs { ConnectionRows, InputError, Layout }
+import ./csv_table { Layout, layout_of }
+import ./input_error { InputError }
+import ./inputs { ConnectionRows }
 import ./journey { Query }
 import ./period { Period }
 import ./quick_rows { Block, QuickIndex, most_block_bytes, spare_bytes }
@@ -68,7 +70,17 @@ pub fn periods(path: Path, index: QuickIndex) -> List<Period> {
 
 fn parse_file<T: Owned>(path: Path, parse: fn(Str) -> T fails InputError) -> T {
   bytes = io.read(path) catch e { fail InputError { message: "{e.unquoted()}" } }
-  parse(inputs.text_of(bytes)) catch e { fail InputError { message: "{path.text()}: {e.message}" } }
+  parse(text_of(bytes)) catch e { fail InputError { message: "{path.text()}: {e.message}" } }
+}
+
+// A file's text, which has to be UTF-8 throughout.
+fn text_of(bytes: [u8]) -> Str {
+  claim if succeeds { result.bytes == bytes }
+
+  if bytes.utf8() is some(text) { return text }
+  at = bytes.find_invalid_utf8() else panic("some byte is invalid")
+  line = 1 + bytes[..at].count(byte => byte == '\n')
+  fail InputError { message: "line {line}: it isn't UTF-8 text (save it as UTF-8)" }
 }
 
 fn with_header(header: Str, block: Block) -> Text {
@@ -96,7 +108,7 @@ inline fn fold_blocks<T: Owned + Copy>(
     file.fail_if_changed(() => {
       start = file.read_exact(0, block_bytes) else fail Unsuited {}
       header = start[..(start.find('\n') else fail Unsuited {}) + 1].utf8() else fail Unsuited {}
-      layout = inputs.layout_of(header, columns)
+      layout = layout_of(header, columns)
       block_count = (file.size() - header.size).ceil_div(block_bytes)
       cores.fold(
         List.filled_by(block_count, i => header.size + i * block_bytes),

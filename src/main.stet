@@ -7,7 +7,8 @@ import system
 import ./batch { Answers, Batch }
 import ./bench
 import ./change_time { ChangeTime, are_for_rider }
-import ./inputs { InputError }
+import ./input_error { InputError }
+import ./inputs
 import ./loading
 import ./period { Period }
 import ./period_planner { PeriodPlanner }

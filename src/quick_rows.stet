@@ -4,8 +4,9 @@ part quick_cells, quick_cells_proof, quick_rows_proof, quick_table_proof
 
 import csv
 import masks
+import ./csv_table { Layout }
 import ./inputs {
-  ConnectionRows, Layout, StationIndex, are_connection_rows, are_query_rows, is_connection_row,
+  ConnectionRows, StationIndex, are_connection_rows, are_query_rows, is_connection_row,
   is_query_row,
 }
 import ./journey { Query }

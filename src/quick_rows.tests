@@ -5,7 +5,7 @@ import ./csv_samples { damage, random_csv, sample_stations }
 fn with_block(text: Str, columns: [Str], read: fn(Layout, Block)) {
   header = text[..text.find_or_end('\n') + 1]
   bytes = concat([text[header.size..], "\",\r\n".repeat(spare_bytes / 4)])
-  read(inputs.layout_of(header, columns), Block { bytes, size: text.size - header.size })
+  read(csv_table.layout_of(header, columns), Block { bytes, size: text.size - header.size })
 }
 
 fn sample(columns: [Str], row_count: Size, is_damaged: Bool) -> Text {
