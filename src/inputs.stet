@@ -2,12 +2,14 @@
 part inputs_meaning
 
 import csv
+import ./connection_rows { ConnectionRows, timetable_of }
 import ./csv_table { Layout, for_each_row, layout_of, rows_of }
 import ./input_error { InputError }
 import ./journey { Query }
+import ./names { StationIndex, TripIndex }
 import ./period { Period }
 import ./times { Seconds, time_text }
-import ./timetable { BrokenTrip, Connection, Station, StationId, Timetable, TripId }
+import ./timetable { BrokenTrip, Connection, Station, StationId, Timetable }
 
 const station_columns: [Str; 2] = ["station", "transfer_minutes"]
 pub const connection_columns: [Str; 5] = ["from", "departs", "to", "arrives", "trip"]
@@ -19,31 +21,6 @@ const midnight_hint = "(after midnight, write 24:10)"
 // A trip that breaks with a longer wait than this has probably started again from 00:00.
 const half_a_day = 12 * 3600
 
-pub type StationIndex { ids: Map<Text, StationId>, pub readonly stations: ProofOnly<List<Station>> }
-  claim every name, id in @ids { @stations.get(id) is some(station) and station.name == name }
-
-pub spec fn StationIndex.is_named(self, id: Int, name: [u8]) -> Bool {
-  @stations.get(id) is some(station) and station.name.bytes == name
-}
-
-pub fn StationIndex.new(stations: [Station]) -> StationIndex {
-  claim result.stations == stations
-
-  var ids = Map<Text, StationId>()
-  for id, station in stations { ids[station.name] = StationId(id) }
-  StationIndex { ids, stations: proof_only(stations) }
-}
-
-pub fn StationIndex.get(self, name: Str) -> StationId? {
-  claim if result is some(id) { @is_named(id, name) }
-
-  @ids.get(name)
-}
-
-fn StationIndex.find(self, name: Str) -> StationId {
-  @get(name) else fail InputError { message: "unknown station \"{name}\"" }
-}
-
 pub fn read_stations(text: Str) -> List<Station> {
   claim if succeeds {
     are_station_rows(layout_of(text, station_columns), rows_of(text), result)
@@ -52,76 +29,25 @@ pub fn read_stations(text: Str) -> List<Station> {
   // So a name in another file can only mean one of them.
   claim if succeeds { result.all_distinct(station => station.name) }
 
-  var stations = List<Station>(), names = Set<Text>()
+  var stations = List<Station>(), seen = Set<Text>()
   for_each_row(text, station_columns, (at, cells) => {
     invariant 0 <= at <= rows_of(text).size
     invariant are_station_rows(layout_of(text, station_columns), rows_of(text)[..at], stations)
     invariant stations.all_distinct(station => station.name)
-    invariant every station in stations { names.has(station.name) }
+    invariant every station in stations { seen.has(station.name) }
 
     name = cells[0]
-    if names.has(name) {
+    if seen.has(name) {
       fail InputError { message: "station \"{name}\" is listed twice" }
     }
 
-    names.add(name)
+    seen.add(name)
     transfer = times.parse_minutes(cells[1])
       else fail InputError { message: "transfer_minutes {times.minutes_hint}" }
     stations.push(Station { name, transfer })
   })
 
   stations
-}
-
-// Trips are numbered in the order in which they first come up, so no two have the same name.
-pub type TripIndex { ids: Map<Text, TripId> = Map() }
-  claim every id, entry in @ids.entry_list() { entry.value == id }
-
-pub spec fn TripIndex.is_named(self, id: Int, name: [u8]) -> Bool {
-  @ids.entry_list().get(id) is some(entry) and entry.key.bytes == name
-}
-
-pub spec fn TripIndex.extends(self, earlier: TripIndex) -> Bool {
-  every id, entry in earlier.ids.entry_list() { @is_named(id, entry.key) }
-}
-
-pub fn TripIndex.id_of(edit self, name: Str) -> TripId {
-  claim @is_named(result, name) and @extends(old self)
-
-  unused_id = TripId(@ids.size)
-  @ids.get_or_insert(name, unused_id)
-}
-
-// Connections as they're listed.
-pub data ConnectionRows { connections: List<Connection> = [], trips: TripIndex = TripIndex {} }
-
-// Adds the rows of a file's next block.
-pub fn ConnectionRows.append(edit self, more: ConnectionRows, block_count: Size) {
-  spec count = (old @connections).size
-  claim @connections.size == count + more.connections.size
-  claim @connections[..count] == old @connections and @trips.extends(old @trips)
-  claim every at, connection in more.connections {
-    added = @connections[count + at]
-    added == Connection { ..connection, trip: added.trip }
-      and more.trips.ids.entry_list().get(connection.trip) is some(entry)
-      and @trips.is_named(added.trip, entry.key)
-  }
-
-  if @connections.is_empty() {
-    @connections.reserve(more.connections.size * (block_count + 2))
-  }
-
-  var ids = List<TripId>()
-  for at, name in more.trips.ids.keys() {
-    invariant ids.size == at and @trips.extends(old @trips)
-    invariant every i, id in ids { @trips.is_named(id, more.trips.ids.entry_list()[i].key) }
-
-    ids.push(@trips.id_of(name))
-  }
-
-  for connection in more.connections {
-    @connections.push(Connection { ..connection, trip: ids[connection.trip] })
-  }
 }
 
 pub fn read_connections(index: StationIndex, text: Str) -> ConnectionRows {
@@ -139,8 +65,8 @@ pub fn read_connections(index: StationIndex, text: Str) -> ConnectionRows {
       rows,
     )
 
-    (from, departs) = (index.find(cells[0]), read_time("departs", cells[1]))
-    (to, arrives) = (index.find(cells[2]), read_time("arrives", cells[3]))
+    (from, departs) = (read_station(index, cells[0]), read_time("departs", cells[1]))
+    (to, arrives) = (read_station(index, cells[2]), read_time("arrives", cells[3]))
     if arrives < departs {
       fail InputError { message: "it arrives before it departs {midnight_hint}" }
     }
@@ -150,18 +76,6 @@ pub fn read_connections(index: StationIndex, text: Str) -> ConnectionRows {
   })
 
   rows
-}
-
-pub fn timetable_of(stations: [Station], take rows: ConnectionRows) -> Timetable {
-  claim if succeeds {
-    result.stations == stations and is_permutation(result.connections, rows.connections)
-  }
-
-  claim if succeeds {
-    every id, name in result.trip_names { rows.trips.is_named(id, name) }
-  }
-
-  Timetable(copy stations, rows.trips.ids.keys(), take rows.connections)
 }
 
 // Reads the whole of connections.csv, and so can say on which lines a trip breaks.
@@ -197,7 +111,11 @@ pub fn read_query(index: StationIndex, from: Str, time: Str, to: Str) -> Query {
 
   claim if succeeds { times.time_in(time) == result.start }
 
-  Query { origin: index.find(from), start: read_time("time", time), destination: index.find(to) }
+  Query {
+    origin: read_station(index, from),
+    start: read_time("time", time),
+    destination: read_station(index, to),
+  }
 }
 
 pub fn read_periods(index: StationIndex, text: Str) -> List<Period> {
@@ -231,8 +149,8 @@ pub fn read_period(
     times.time_in(start_text) == result.start and times.time_in(end_text) == result.end
   }
 
-  (origin, start) = (index.find(from), read_time("start", start_text))
-  (end, destination) = (read_time("end", end_text), index.find(to))
+  (origin, start) = (read_station(index, from), read_time("start", start_text))
+  (end, destination) = (read_time("end", end_text), read_station(index, to))
   if end < start {
     fail InputError { message: "end is before start {midnight_hint}" }
   }
@@ -242,6 +160,10 @@ pub fn read_period(
   }
 
   Period { origin, start, end, destination }
+}
+
+fn read_station(index: StationIndex, name: Str) -> StationId {
+  index.get(name) else fail InputError { message: "unknown station \"{name}\"" }
 }
 
 fn read_time(what: Str, text: Str) -> Seconds {

@@ -2,9 +2,10 @@
 // amiss there, it's read again whole, by the code that can say what's wrong and where.
 import cores
 import io
+import ./connection_rows { ConnectionRows, timetable_of }
 import ./csv_table { Layout, layout_of }
 import ./input_error { InputError }
-import ./inputs { ConnectionRows }
+import ./inputs
 import ./journey { Query }
 import ./period { Period }
 import ./quick_rows { Block, QuickIndex, most_block_bytes, spare_bytes }
@@ -38,7 +39,7 @@ pub fn timetable(
 
   // The blocks don't know their lines, so a broken trip is left to be found again.
   if take by_blocks is some(rows) {
-    { return inputs.timetable_of(stations, rows) } catch BrokenTrip(_) {}
+    { return timetable_of(stations, rows) } catch BrokenTrip(_) {}
   }
 
   parse_file(path, text => inputs.read_timetable(stations, index.plain, text))

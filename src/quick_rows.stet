@@ -4,12 +4,11 @@ part quick_cells, quick_cells_proof, quick_rows_proof, quick_table_proof
 
 import csv
 import masks
+import ./connection_rows { ConnectionRows }
 import ./csv_table { Layout }
-import ./inputs {
-  ConnectionRows, StationIndex, are_connection_rows, are_query_rows, is_connection_row,
-  is_query_row,
-}
+import ./inputs { are_connection_rows, are_query_rows, is_connection_row, is_query_row }
 import ./journey { Query }
+import ./names { StationIndex }
 import ./spaces
 import ./times { Seconds }
 import ./timetable { Connection, Station, StationId, TripId }
