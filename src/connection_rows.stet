@@ -6,6 +6,9 @@ import ./timetable { Connection, Station, Timetable, TripId }
 // Connections as they're listed.
 pub data ConnectionRows { connections: List<Connection> = [], trips: TripIndex = TripIndex() }
 
+// A text's rows, and the line on which each begins.
+pub data NumberedRows { rows: ConnectionRows, lines: List<Size> }
+
 // Adds the rows of a file's next block.
 pub fn ConnectionRows.append(edit self, more: ConnectionRows, block_count: Size) {
   spec count = (old @connections).size

@@ -64,9 +64,13 @@ fn position_of(column: Str, headings: [Text]) -> Size {
   at
 }
 
-// Passes on each row's position, and its cells for these columns, without the spaces around them.
-// None is empty.
-pub fn for_each_row<n>(text: Str, columns: [Str; n], handle: fn(Int, [Str; n]) fails InputError) {
+// Passes on each row's position, the line on which it begins, and its cells for these columns,
+// without the spaces around them. None is empty.
+pub fn for_each_row<n>(
+  text: Str,
+  columns: [Str; n],
+  handle: fn(Int, Size, [Str; n]) fails InputError,
+) {
   {
     layout = layout_of(text, columns)
     var reader = csv.reader(text, ','), at = 0
@@ -77,7 +81,7 @@ pub fn for_each_row<n>(text: Str, columns: [Str; n], handle: fn(Int, [Str; n]) f
         and reader.separator_byte() == ','
       invariant csv.table_of(reader.remaining(), ',') == rows_of(text)[at..]
 
-      handle(at, wanted_cells(reader.row, layout, columns)) catch e {
+      handle(at, reader.line, wanted_cells(reader.row, layout, columns)) catch e {
         fail InputError { message: "line {reader.line}: {e.message}" }
       }
 

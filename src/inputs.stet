@@ -1,25 +1,20 @@
 // Reads stations, connections, queries and periods from the text of a planner's files.
 part inputs_meaning
 
-import csv
-import ./connection_rows { ConnectionRows, timetable_of }
+import ./broken_trip
+import ./connection_rows { ConnectionRows, NumberedRows, timetable_of }
 import ./csv_table { Layout, for_each_row, layout_of, rows_of }
 import ./input_error { InputError }
 import ./journey { Query }
 import ./names { StationIndex, TripIndex }
 import ./period { Period }
-import ./times { Seconds, time_text }
-import ./timetable { BrokenTrip, Connection, Station, StationId, Timetable }
+import ./times { Seconds, midnight_hint }
+import ./timetable { Connection, Station, StationId, Timetable }
 
 const station_columns: [Str; 2] = ["station", "transfer_minutes"]
 pub const connection_columns: [Str; 5] = ["from", "departs", "to", "arrives", "trip"]
 pub const query_columns: [Str; 3] = ["from", "time", "to"]
 const period_columns: [Str; 4] = ["from", "start", "end", "to"]
-
-const midnight_hint = "(after midnight, write 24:10)"
-
-// A trip that breaks with a longer wait than this has probably started again from 00:00.
-const half_a_day = 12 * 3600
 
 pub fn read_stations(text: Str) -> List<Station> {
   claim if succeeds {
@@ -30,7 +25,7 @@ pub fn read_stations(text: Str) -> List<Station> {
   claim if succeeds { result.all_distinct(station => station.name) }
 
   var stations = List<Station>(), seen = Set<Text>()
-  for_each_row(text, station_columns, (at, cells) => {
+  for_each_row(text, station_columns, (at, _line, cells) => {
     invariant 0 <= at <= rows_of(text).size
     invariant are_station_rows(layout_of(text, station_columns), rows_of(text)[..at], stations)
     invariant stations.all_distinct(station => station.name)
@@ -50,13 +45,13 @@ pub fn read_stations(text: Str) -> List<Station> {
   stations
 }
 
-pub fn read_connections(index: StationIndex, text: Str) -> ConnectionRows {
+pub fn read_connections(index: StationIndex, text: Str) -> NumberedRows {
   claim if succeeds {
-    are_connection_rows(index, layout_of(text, connection_columns), rows_of(text), result)
+    are_connection_rows(index, layout_of(text, connection_columns), rows_of(text), result.rows)
   }
 
-  var rows = ConnectionRows {}
-  for_each_row(text, connection_columns, (at, cells) => {
+  var rows = ConnectionRows {}, lines = List<Size>()
+  for_each_row(text, connection_columns, (at, line, cells) => {
     invariant 0 <= at <= rows_of(text).size
     invariant are_connection_rows(
       index,
@@ -73,18 +68,19 @@ pub fn read_connections(index: StationIndex, text: Str) -> ConnectionRows {
 
     trip = rows.trips.id_of(cells[4])
     rows.connections.push(Connection { from, departs, to, arrives, trip })
+    lines.push(line)
   })
 
-  rows
+  NumberedRows { rows, lines }
 }
 
 // Reads the whole of connections.csv, and so can say on which lines a trip breaks.
 pub fn read_timetable(stations: [Station], index: StationIndex, text: Str) -> Timetable {
   claim if succeeds { result.stations == stations }
 
-  rows = read_connections(index, text)
-  timetable_of(stations, rows) catch broken {
-    fail InputError { message: describe_break(stations, rows, row_lines(text), broken) }
+  numbered = read_connections(index, text)
+  timetable_of(stations, numbered.rows) catch broken {
+    fail InputError { message: broken_trip.describe(broken, stations, numbered) }
   }
 }
 
@@ -94,7 +90,7 @@ pub fn read_queries(index: StationIndex, text: Str) -> List<Query> {
   }
 
   var queries = List<Query>()
-  for_each_row(text, query_columns, (at, cells) => {
+  for_each_row(text, query_columns, (at, _line, cells) => {
     invariant 0 <= at <= rows_of(text).size
     invariant are_query_rows(index, layout_of(text, query_columns), rows_of(text)[..at], queries)
 
@@ -124,7 +120,7 @@ pub fn read_periods(index: StationIndex, text: Str) -> List<Period> {
   }
 
   var periods = List<Period>()
-  for_each_row(text, period_columns, (at, cells) => {
+  for_each_row(text, period_columns, (at, _line, cells) => {
     invariant 0 <= at <= rows_of(text).size
     invariant are_period_rows(index, layout_of(text, period_columns), rows_of(text)[..at], periods)
 
@@ -168,43 +164,4 @@ fn read_station(index: StationIndex, name: Str) -> StationId {
 
 fn read_time(what: Str, text: Str) -> Seconds {
   times.parse_time(text) else fail InputError { message: "{what} {times.time_hint}" }
-}
-
-// `lines` has the line on which each of the rows begins.
-fn describe_break(
-  stations: [Station],
-  rows: ConnectionRows,
-  lines: [Size],
-  broken: BrokenTrip,
-) -> Text {
-  BrokenTrip { previous, next } = broken
-
-  // Rows can be alike, so these two are found side by side, in the order that the trip was checked.
-  var hops = List<(Connection, Size)>()
-  for at, connection in rows.connections {
-    if connection.trip == next.trip { hops.push((connection, lines[at])) }
-  }
-
-  hops.sort_by(((hop, _)) => (hop.departs, hop.arrives))
-  var at = 1
-  while (hops[at - 1].0, hops[at].0) != (previous, next) { at += 1 }
-
-  hint = if next.departs > previous.arrives + half_a_day { " {midnight_hint}" } else { "" }
-  "line {hops[at].1}: trip \"{rows.trips.ids.keys()[next.trip]}\" "
-    + "leaves {stations[next.from].name} at {time_text(next.departs)}, "
-    + "but its previous connection, on line {hops[at - 1].1}, "
-    + "reaches {stations[previous.to].name} at {time_text(previous.arrives)}{hint}"
-}
-
-// The line on which each row after the header begins.
-fn row_lines(text: Str) -> List<Size> {
-  var reader = csv.reader(text, ','), lines = List<Size>()
-  {
-    _ = reader.next()  // the header
-    while reader.next() { lines.push(reader.line) }
-  } catch _ {
-    panic("the text has been read once already")
-  }
-
-  lines
 }

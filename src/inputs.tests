@@ -60,7 +60,7 @@ test "extra columns make no difference to any file, whatever their names and pla
   expect stations == [Station { name: "Ash", transfer: 120 }, Station { name: "Elm", transfer: 0 }]
 
   index = StationIndex(stations)
-  rows = read_connections(index, with_extra_columns([header.trim(), "Ash,0:01,Elm,0:02,T"]))
+  rows = read_connections(index, with_extra_columns([header.trim(), "Ash,0:01,Elm,0:02,T"])).rows
   expect rows.connections == [Connection { from: 0, departs: 60, to: 1, arrives: 120, trip: 0 }]
   expect rows.trips.ids.keys() == ["T"]
 
@@ -101,6 +101,13 @@ test "a broken trip is reported by its name and its lines" {
   expect row_error("Ash,9:00,Ash,9:10,T\nAsh,8:00,\"Elm, North\",8:10,T")
     == "line 2: trip \"T\" leaves Ash at 09:00, but its previous connection, on line 3, "
       + "reaches Elm, North at 08:10"
+}
+
+test "a broken trip's lines are those of the break, though other rows are just like them" {
+  (out, back) = ("Ash,8:00,\"Elm, North\",8:00,x\n", "\"Elm, North\",8:00,Ash,8:00,x\n")
+  expect row_error(out + "Ash,7:00,Ash,7:30,w\n" + back + out.repeat(3))
+    == "line 6: trip \"x\" leaves Ash at 08:00, but its previous connection, on line 5, "
+      + "reaches Elm, North at 08:00"
 }
 
 test "damaged connections are read or refused, and never panic" (position: u8, new_byte: u8?) {

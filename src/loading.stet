@@ -33,7 +33,7 @@ pub fn timetable(
     block_bytes,
     ConnectionRows {},
     (header, layout, block) => quick_rows.read_connections(index, layout, block)
-      else inputs.read_connections(index.plain, with_header(header, block)),
+      else inputs.read_connections(index.plain, with_header(header, block)).rows,
     (edit all, take more, block_count) => all.append(more, block_count),
   )
 

@@ -20,7 +20,7 @@ test "connections are read as the plain reader does, or left to it" (size: u8, i
   text = sample(inputs.connection_columns, size % 12, is_damaged)
   with_block(text, inputs.connection_columns, (layout, block) => {
     match read_connections(index, layout, block) {
-      some(rows) => expect inputs.read_connections(index.plain, text) == rows
+      some(rows) => expect inputs.read_connections(index.plain, text).rows == rows
       none => expect is_damaged
     }
   })

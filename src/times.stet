@@ -9,6 +9,7 @@ pub type Seconds = u32 where it <= max_seconds
 type Minutes = Decimal(3)
 
 pub const time_hint = "must be a time such as 08:05, 08:05:30 or 25:10"
+pub const midnight_hint = "(after midnight, write 24:10)"
 pub const minutes_hint = "must be a number of minutes such as 0, 4 or 1.5"
 
 // The time that H:MM or H:MM:SS stands for. The hours go on past 23 for trains after midnight.

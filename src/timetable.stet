@@ -59,8 +59,21 @@ pub type Timetable {
   }
   claim are_trips_unbroken(@connections)
 
-// A trip on which nobody could stay aboard from `previous` to `next`.
-pub data BrokenTrip { previous: Connection, next: Connection }
+// Nobody could stay aboard for this trip's connection number `hop`, counting from 0 in the order
+// that `in_order` gives.
+pub data BrokenTrip { trip: TripId, hop: Size }
+
+// Sorts connections, or items that each have one, as a timetable has them.
+pub inline fn in_order<T: Plain>(
+  take items: List<T>,
+  connection_of: readonly fn(T) -> Connection,
+) -> List<T> {
+  order.by_two_times(
+    items,
+    item => connection_of(item).departs,
+    item => connection_of(item).duration(),
+  )
+}
 
 // The connections may be in any order. Those with the same two times keep the order that they have.
 pub fn Timetable.new(
@@ -85,12 +98,7 @@ pub fn Timetable.new(
     )
   }
 
-  sorted = order.by_two_times(
-    connections,
-    connection => connection.departs,
-    connection => connection.duration(),
-  )
-
+  sorted = in_order(connections, connection => connection)
   check_trips(sorted, trip_names.size)
   has_instant_change = sorted.any(connection => {
     connection.arrives == connection.departs and stations[connection.to].transfer == 0
@@ -110,7 +118,10 @@ fn check_trips(connections: [Connection], trip_count: Size) {
 
     if latest[next.trip] is some(previous) {
       if next.from != previous.to or next.departs < previous.arrives {
-        fail BrokenTrip { previous, next }
+        fail BrokenTrip {
+          trip: next.trip,
+          hop: connections[..at].count(each => each.trip == next.trip),
+        }
       }
     }
 

@@ -7,6 +7,17 @@ fn one_trip(connections: [Connection]) -> Timetable {
   Timetable(stations, ["T"], copy connections)
 }
 
+// The two connections between which a trip breaks.
+fn break_in(connections: [Connection]) -> (Connection, Connection)? {
+  stations = ["A", "B", "C", "D"].map(name => Station { name, transfer: 0 })
+  _ = Timetable(stations, ["T", "U"], copy connections) catch broken {
+    hops = in_order(connections.filter(each => each.trip == broken.trip), each => each)
+    return (hops[broken.hop - 1], hops[broken.hop])
+  }
+
+  none
+}
+
 test "connections are put in order of departure, and then of arrival" {
   ordered = [hop(0, 10, 1, 20), hop(1, 20, 2, 20), hop(2, 20, 3, 30)]
   expect one_trip(ordered.reversed()).connections == ordered
@@ -20,17 +31,13 @@ test "connections at the same instant keep their order" {
 test "a trip can't jump to another station, or leave before it has arrived" {
   previous = hop(0, 10, 1, 20)
   next = each(hop(2, 20, 3, 30), hop(1, 19, 2, 30), previous)
-  expect one_trip([next, previous]) fails BrokenTrip { previous, next }
+  expect break_in([next, previous]) == (previous, next)
 }
 
 test "a timetable may be empty" { expect one_trip([]).connections.is_empty() }
 
 test "a break is found even if another trip leaves from there in between" {
-  stations = ["A", "B", "C"].map(name => Station { name, transfer: 0 })
   (previous, next) = (hop(0, 10, 1, 20), hop(2, 40, 0, 50))
   between = Connection { ..hop(1, 25, 2, 30), trip: 1 }
-  expect Timetable(stations, ["T", "U"], [previous, between, next]) fails BrokenTrip {
-    previous,
-    next,
-  }
+  expect break_in([previous, between, next]) == (previous, next)
 }
