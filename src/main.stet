@@ -62,11 +62,14 @@ BenchOptions is cli.Cli
 // What `bench` times if it's given no timetables and no sizes.
 const usual_sizes: List<synthetic.StationCount> = [25, 100, 400, 1600, 6400]
 
-fn load(folder: Path, change_time: ChangeTime? = none) -> (Timetable, QuickIndex) {
+// The index finds the timetable's stations by name, for reading what's asked about it.
+data Loaded { timetable: Timetable, index: QuickIndex }
+
+fn load(folder: Path, change_time: ChangeTime? = none) -> Loaded {
   var stations = loading.stations(folder)
   if change_time is some(asked) { stations = asked.applied_to(stations) }
   index = QuickIndex(stations)
-  (loading.timetable(folder, stations, index), index)
+  Loaded { timetable: loading.timetable(folder, stations, index), index }
 }
 
 // The pieces cover each query once. That the fold adds them all, in order, is up to `cores.fold`.
@@ -116,7 +119,7 @@ fn measure(name: Str, take timetable: Timetable, options: BenchOptions) -> bench
 
 fn print_timings(folders: [cli.File], options: BenchOptions) {
   // Timing is slow, so every timetable is read before the first is timed.
-  timetables = folders.map(folder => (copy folder.text(), load(folder.path()).0))
+  timetables = folders.map(folder => (copy folder.text(), load(folder.path()).timetable))
   var rows = List<bench.Measurement>()
   for (name, timetable) in take timetables { rows.push(measure(name, timetable, options)) }
 
@@ -144,46 +147,40 @@ spec fn Command.seconds_to_change(self) -> Int {
   }
 }
 
+// The timetable has the stations that were read, with the change time that was asked for.
+spec fn is_as_asked(timetable: Timetable, command: Command) -> Bool {
+  any loading.stations(_) returned usual {
+    are_for_rider(timetable.stations, usual, command.seconds_to_change())
+  }
+}
+
 fn run(command: Command) {
-  // Every answer is for the stations that were read, and the change time that was asked for.
-  claim before print_answers(batch) {
-    any loading.stations(_) returned usual {
-      are_for_rider(batch.timetable.stations, usual, command.seconds_to_change())
-    }
-  }
-
-  claim before print_period(timetable, _) {
-    any loading.stations(_) returned usual {
-      are_for_rider(timetable.stations, usual, command.seconds_to_change())
-    }
-  }
-
-  claim before print_periods(timetable, _) {
-    any loading.stations(_) returned usual {
-      are_for_rider(timetable.stations, usual, command.seconds_to_change())
-    }
-  }
+  claim before print_answers(batch) { is_as_asked(batch.timetable, command) }
+  claim before print_period(timetable, _) { is_as_asked(timetable, command) }
+  claim before print_periods(timetable, _) { is_as_asked(timetable, command) }
 
   match command {
-    :route(folder, from, time, to, options) => {
-      (timetable, index) = load(folder.path(), options.change_times.last())
-      query = inputs.read_query(index.plain, from, time, to)
-      print_answers(Batch(timetable, [query]))
+    :route(folder, _, _, _, options)
+      | :batch(folder, _, options)
+      | :period(folder, _, _, _, _, options)
+      | :periods(folder, _, options) =>
+        answer(command, load(folder.path(), options.change_times.last()))
+    :bench(folders, options) => print_timings(folders, options)
+  }
+}
+
+fn answer(command: Command, take loaded: Loaded) {
+  Loaded { timetable, index } = take loaded
+  match command {
+    :route(_, from, time, to, _) => {
+      print_answers(Batch(timetable, [inputs.read_query(index.plain, from, time, to)]))
     }
-    :batch(folder, file, options) => {
-      (timetable, index) = load(folder.path(), options.change_times.last())
-      queries = loading.queries(file.path(), index)
-      print_answers(Batch(timetable, queries))
-    }
-    :period(folder, from, start, end, to, options) => {
-      (timetable, index) = load(folder.path(), options.change_times.last())
+    :batch(_, file, _) => print_answers(Batch(timetable, loading.queries(file.path(), index)))
+    :period(_, from, start, end, to, _) => {
       print_period(timetable, inputs.read_period(index.plain, from, start, end, to))
     }
-    :periods(folder, file, options) => {
-      (timetable, index) = load(folder.path(), options.change_times.last())
-      print_periods(timetable, loading.periods(file.path(), index))
-    }
-    :bench(folders, options) => print_timings(folders, options)
+    :periods(_, file, _) => print_periods(timetable, loading.periods(file.path(), index))
+    :bench(_, _) => panic("bench has no queries to answer")
   }
 }
 
