@@ -1,4 +1,4 @@
-import ./model { random_queries, random_railway, random_world }
+import ./model { random_queries, random_railway, random_world, spread_of }
 import ./samples { Call, query, timetable_of }
 import ./synthetic
 import ./times { Seconds }
@@ -30,7 +30,7 @@ fn expect_plain_answers(batch: Batch) {
 }
 
 test "a long batch gets the answers that its queries get one by one" (size: u8) {
-  spread = 1 + Int(size) % 6
+  spread = spread_of(size)
   world = if size % 4 == 0 { random_world(spread) } else { random_railway(spread) }
   timetable = world.timetable()
   expect_plain_answers(Batch(timetable, random_queries(timetable, least_together, 12 * spread)))

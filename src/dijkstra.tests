@@ -1,5 +1,5 @@
 import sim
-import ./model { random_world }
+import ./model { random_world, spread_of }
 import ./samples { Call, query, timetable_of }
 import ./times { Seconds }
 
@@ -10,7 +10,7 @@ fn search(transfers: [Seconds], trips: [List<Call>], asked: Query) -> Journey? {
 }
 
 test "the search finds the model's arrivals" (size: u8) {
-  spread = 1 + Int(size) % 6
+  spread = spread_of(size)
   world = random_world(spread)
   timetable = world.timetable()
   var dijkstra = Dijkstra(timetable, StationGraph(timetable))

@@ -1,6 +1,6 @@
 import sim
 import ./dijkstra { Dijkstra }
-import ./model { World, random_corridor, random_queries, random_railway }
+import ./model { World, random_corridor, random_queries, random_railway, spread_of }
 import ./samples { Call, timetable_of }
 import ./times { Seconds }
 import ./timetable { ConnectionId, StationId }
@@ -32,12 +32,12 @@ fn expect_only_useful_changes(world: World, spread: Int) {
 }
 
 test "Dijkstra only changes trips where that's found to be useful" (size: u8) {
-  spread = 1 + Int(size) % 6
+  spread = spread_of(size)
   expect_only_useful_changes(random_railway(spread), spread)
 }
 
 test "that holds along a long shared track too" (size: u8) {
-  spread = 1 + Int(size) % 6
+  spread = spread_of(size)
   expect_only_useful_changes(random_corridor(spread), spread)
 }
 

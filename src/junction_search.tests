@@ -1,10 +1,10 @@
 import sim
 import ./dijkstra { Dijkstra }
 import ./journey { Journey }
-import ./model { random_queries, random_railway, random_world }
-import ./samples { Call, query, timetable_of }
+import ./model { random_queries, random_railway, random_world, spread_of }
+import ./samples { extreme_timetable, query }
 import ./synthetic
-import ./times { Seconds }
+import ./times { max_seconds }
 
 fn plain_answers(timetable: Timetable, queries: [Query]) -> List<Journey?> {
   var dijkstra = Dijkstra(timetable, StationGraph(timetable))
@@ -29,7 +29,7 @@ fn expect_plain_legs(timetable: Timetable, queries: [Query]) {
 }
 
 test "it finds the plain search's very legs, among loops, ties and overtaking" (size: u8) {
-  spread = 1 + Int(size) % 6
+  spread = spread_of(size)
   timetable = random_world(spread).without_instant_changes().timetable()
   expect_plain_legs(timetable, random_queries(timetable, 40, 6 * spread))
 }
@@ -49,7 +49,7 @@ test "it finds them when there are more junctions than a vector holds" {
 }
 
 test "a deadline that's too early is never met" (size: u8) {
-  spread = 1 + Int(size) % 6
+  spread = spread_of(size)
   timetable = random_railway(spread).timetable()
   queries = random_queries(timetable, 40, 12 * spread)
   answers = plain_answers(timetable, queries)
@@ -60,13 +60,6 @@ test "a deadline that's too early is never met" (size: u8) {
   }
 }
 
-test "the latest time and the longest transfer don't overflow" {
-  last: Seconds = 359_999_999
-  trips: List<List<Call>> = [
-    [(0, 0, 0), (1, 0, 0)],
-    [(1, last, last), (2, last, last)],
-    [(2, last, last), (3, last, last)],
-  ]
-  timetable = timetable_of([last, last, last, last], trips)
-  expect_plain_legs(timetable, [query(0, 0, 2), query(0, 0, 3), query(3, last, 3)])
+test "the latest time and the longest transfer don't overflow the junction search" {
+  expect_plain_legs(extreme_timetable(), [query(0, 0, 2), query(0, 0, 3), query(3, max_seconds, 3)])
 }

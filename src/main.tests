@@ -2,7 +2,7 @@
 import sim
 import server/scenarios { CommandResult, run_command, start_command, write_file }
 import ./journey { Query }
-import ./model { World, random_queries, random_railway, random_world }
+import ./model { World, random_queries, random_railway, random_world, spread_of }
 import ./period { Period }
 import ./period_model { Outcome, random_case, worthwhile }
 import ./times { Seconds, duration_text, time_text }
@@ -122,11 +122,11 @@ fn expect_short_batch(world: World) {
 }
 
 test "a batch prints the model's arrivals" (size: u8) with scenarios {
-  expect_short_batch(random_world(1 + Int(size) % 12))
+  expect_short_batch(random_world(spread_of(size, most: 12)))
 }
 
 test "so does a batch with a change time" (size: u8) with scenarios {
-  spread = 1 + Int(size) % 12
+  spread = spread_of(size, most: 12)
   expect_short_batch(random_world(spread).with_random_change_time(spread))
 }
 
@@ -186,13 +186,13 @@ fn expect_long_batch(world: World, spread: Int) {
 
 test "a long batch prints the model's arrivals, with legs that its trains run" (size: u8)
     with scenarios {
-  spread = 1 + Int(size) % 12
+  spread = spread_of(size, most: 12)
   world = if size % 3 == 0 { random_world(spread) } else { random_railway(spread) }
   expect_long_batch(world, spread)
 }
 
 test "so does a long batch with a change time" (size: u8) with scenarios {
-  spread = 1 + Int(size) % 12
+  spread = spread_of(size, most: 12)
   world = if Sim.below(3) == 0 { random_world(spread) } else { random_railway(spread) }
   expect_long_batch(world.with_random_change_time(spread), spread)
 }
@@ -480,7 +480,7 @@ test "period lists the model's journeys, and periods has their figures" (size: u
 
 test "so do they with a change time" (size: u8) with scenarios {
   (world, periods) = random_case(size)
-  expect_periods(world.with_random_change_time(1 + Int(size) % 6), periods)
+  expect_periods(world.with_random_change_time(spread_of(size)), periods)
 }
 
 test "a change's line gives the time that the rider asked for, or the station's if that's longer"

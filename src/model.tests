@@ -43,6 +43,9 @@ pub fn World.earliest_arrivals(self, origin: StationId, start: Seconds) -> List<
   }
 }
 
+// A spread for the random worlds below, from 1 to `most`, for a test's generated size.
+pub fn spread_of(size: u8, most: Int = 6) -> Int { 1 + Int(size) % most }
+
 // Trips share a few paths, which may loop, so that they meet and overtake. Every wait, run and
 // transfer is below `spread`, so a small one gives many ties, and 1 makes everything instant.
 pub fn random_world(spread: Int) -> World {

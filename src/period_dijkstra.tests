@@ -1,4 +1,4 @@
-import ./model { World, random_trunk }
+import ./model { World, random_trunk, spread_of }
 import ./period_model { deadline_after, random_case, random_periods, worthwhile }
 
 fn expect_timings(world: World, periods: [Period]) {
@@ -20,7 +20,7 @@ test "Dijkstra finds the model's departures and arrivals for a period" (size: u8
 }
 
 test "Dijkstra finds a period's times where varied stops give stations many edges" (size: u8) {
-  spread = 1 + Int(size) % 6
+  spread = spread_of(size)
   world = random_trunk(spread)
   expect_timings(world, random_periods(world, spread))
 }

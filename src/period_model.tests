@@ -2,7 +2,7 @@
 import sim
 import ./journey { Journey }
 import ./labels { unreached }
-import ./model { World, random_railway, random_world }
+import ./model { World, random_railway, random_world, spread_of }
 import ./period { Period, Timing }
 import ./times { Seconds, max_seconds }
 import ./timetable { StationId, Timetable }
@@ -79,7 +79,7 @@ fn rides_from(
 
 // A tangle or a railway, and some periods on it.
 pub fn random_case(size: u8) -> (World, List<Period>) {
-  spread = 1 + Int(size) % 6
+  spread = spread_of(size)
   world = if Sim.below(4) == 0 { random_railway(spread) } else { random_world(spread) }
   (world, random_periods(world, spread))
 }

@@ -1,6 +1,5 @@
-import ./journey { Leg }
 import ./period_model { outcome_of, random_case, worthwhile }
-import ./samples { Call, timetable_of }
+import ./samples { direct, extreme_timetable, timetable_of }
 import ./times { max_seconds }
 
 test "the planner lists the model's journeys, whatever it was asked before" (size: u8) {
@@ -17,10 +16,6 @@ test "the planner lists the model's journeys, whatever it was asked before" (siz
   }
 }
 
-fn direct(connection: u32, arrives: Seconds) -> Journey {
-  Journey { legs: [Leg { first: connection, last: connection }], arrives }
-}
-
 test "lists are inconsistent if they differ, or if a journey breaks a rule" {
   timetable = timetable_of([0, 0], [[(0, 1, 1), (1, 5, 5)], [(0, 2, 2), (1, 6, 6)]])
   period = Period { origin: 0, start: 0, end: 9, destination: 1 }
@@ -34,15 +29,10 @@ test "lists are inconsistent if they differ, or if a journey breaks a rule" {
 }
 
 test "a period may end at the latest time, with the longest transfers" {
-  last: Seconds = max_seconds
-  trips: List<List<Call>> = [
-    [(0, 0, 0), (1, 0, 0)],
-    [(1, last, last), (2, last, last)],
-    [(2, last, last), (3, last, last)],
-  ]
-  var planner = PeriodPlanner(timetable_of([last, last, last, last], trips))
-  all_day = Period { origin: 0, start: 0, end: last, destination: 2 }
-  expect planner.answer(all_day).map(journey => journey.arrives) == [last]
+  var planner = PeriodPlanner(extreme_timetable())
+  all_day = Period { origin: 0, start: 0, end: max_seconds, destination: 2 }
+  expect planner.answer(all_day).map(journey => journey.arrives) == [max_seconds]
   expect planner.answer(Period { ..all_day, destination: 3 }) == []
-  expect planner.answer(Period { ..all_day, origin: 1, start: last }) == [direct(1, last)]
+  expect planner.answer(Period { ..all_day, origin: 1, start: max_seconds })
+    == [direct(1, max_seconds)]
 }

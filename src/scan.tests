@@ -1,5 +1,5 @@
 import sim
-import ./model { random_world }
+import ./model { random_world, spread_of }
 import ./samples { Call, query, timetable_of }
 
 fn arrival(timetable: Timetable, asked: Query) -> Seconds? {
@@ -8,7 +8,7 @@ fn arrival(timetable: Timetable, asked: Query) -> Seconds? {
 }
 
 test "the scan finds the model's arrivals" (size: u8) {
-  spread = 1 + Int(size) % 6
+  spread = spread_of(size)
   world = random_world(spread)
   timetable = world.timetable()
   var scan = Scan(timetable)

@@ -1,9 +1,9 @@
 import sim
-import ./model { random_queries, random_world }
-import ./samples { Call, query, timetable_of }
+import ./model { random_queries, random_world, spread_of }
+import ./samples { Call, extreme_timetable, query, timetable_of }
 import ./scan { Scan }
 import ./synthetic
-import ./times { Seconds }
+import ./times { Seconds, max_seconds }
 
 fn scan_all(timetable: Timetable, queries: [Query]) -> List<u32>? {
   Scanned { arrivals, sequence } = try scan(timetable, queries)
@@ -15,7 +15,7 @@ fn scan_all(timetable: Timetable, queries: [Query]) -> List<u32>? {
 }
 
 test "the wide scan finds the model's arrivals" (size: u8) {
-  spread = 1 + Int(size) % 12
+  spread = spread_of(size, most: 12)
   world = random_world(spread).without_instant_changes()
   timetable = world.timetable()
   queries = random_queries(timetable, Sim.below(40), 8 * spread)
@@ -43,10 +43,8 @@ test "a later stop doesn't put a rider on a train's earlier connection" {
   expect scan_all(timetable, queries) == [4, 2, unreached, unreached, 7]
 }
 
-test "the latest time and the longest transfer don't overflow" {
-  last: Seconds = 359_999_999
-  trips: List<List<Call>> = [[(0, 0, 0), (1, 0, 0)], [(1, last, last), (2, last, last)]]
-  expect scan_all(timetable_of([last, last, last], trips), [query(0, 0, 2)]) == [last]
+test "the latest time and the longest transfer don't overflow the wide scan" {
+  expect scan_all(extreme_timetable(), [query(0, 0, 2), query(0, 0, 3)]) == [max_seconds, unreached]
 }
 
 test "it leaves instant changes to the plain scan" {
