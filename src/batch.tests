@@ -3,7 +3,7 @@ import ./samples { Call, query, timetable_of }
 import ./synthetic
 import ./times { Seconds }
 
-test "the pieces cover every query once, in order" {
+test "a batch's pieces cover every query once, in order" {
   count = each(0, 1, 15, 16, 33, 4096, 4097, 10_000)
   batch = Batch(timetable_of([0], []), List.filled(count, query(0, 0, 0)))
   var next = 0
@@ -36,14 +36,14 @@ test "a long batch gets the answers that its queries get one by one" (size: u8) 
   expect_plain_answers(Batch(timetable, random_queries(timetable, least_together, 12 * spread)))
 }
 
-test "so does one that takes several runs" {
+test "a batch that takes several runs gets the answers that its queries get one by one" {
   timetable = synthetic.network(16, 1)
   batch = Batch(timetable, random_queries(timetable, 2 * queries_per_run + 1, 25 * 3600))
   expect batch.progress is :searched(_, _)
   expect_plain_answers(batch)
 }
 
-test "so does one whose network has too many junctions" {
+test "a batch on too many junctions gets the answers that its queries get one by one" {
   trips = List<List<Call>>.filled_by(1100, i => {
     [(u32(i), Seconds(i), Seconds(i)), (u32(i + 1), Seconds(i + 1), Seconds(i + 1))]
   })

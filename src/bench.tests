@@ -13,7 +13,7 @@ fn measured(network: Str, scan_ns: F64, dijkstra_ns: F64) -> Measurement {
   }
 }
 
-test "the table names the faster method, and by how much" {
+test "bench's table names the faster method, and by how much" {
   rows = [measured("a", 1000.0, 2500.0), measured("b", 9000.0, 3000.0), measured("c", 500.0, 501.0)]
   expect table_text(rows).lines()[..4] == [
     "network  stations  connections  reachable     scan  Dijkstra   setup  faster",

@@ -9,7 +9,7 @@ fn search(transfers: [Seconds], trips: [List<Call>], asked: Query) -> Journey? {
   dijkstra.journey(timetable, asked)
 }
 
-test "the search finds the model's arrivals" (size: u8) {
+test "Dijkstra finds the model's arrivals" (size: u8) {
   spread = spread_of(size)
   world = random_world(spread)
   timetable = world.timetable()
@@ -24,13 +24,13 @@ test "a through train wins, though another reaches the junction first" {
     == Journey { legs: [Leg { first: 1, last: 2 }], arrives: 30 }
 }
 
-test "it waits for a later train that overtakes" {
+test "Dijkstra waits for a later train that overtakes" {
   slow: List<Call> = [(0, 10, 10), (1, 50, 50)]
   fast: List<Call> = [(0, 20, 20), (1, 30, 30)]
   expect search([0, 0], [slow, fast], query(0, 0, 1))?.arrives == 30
 }
 
-test "it doesn't set off the wrong way to meet a train that calls at the origin" {
+test "Dijkstra doesn't set off the wrong way to meet a train that calls at the origin" {
   wrong_way: List<Call> = [(1, 10, 10), (0, 15, 15)]
   right_way: List<Call> = [(0, 20, 20), (1, 25, 25), (2, 30, 30)]
   expect search([0, 0, 0], [wrong_way, right_way], query(1, 0, 2))

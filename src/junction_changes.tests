@@ -36,7 +36,7 @@ test "Dijkstra only changes trips where that's found to be useful" (size: u8) {
   expect_only_useful_changes(random_railway(spread), spread)
 }
 
-test "that holds along a long shared track too" (size: u8) {
+test "along a long shared track, Dijkstra only changes where that's found to be useful" (size: u8) {
   spread = spread_of(size)
   expect_only_useful_changes(random_corridor(spread), spread)
 }
@@ -56,7 +56,7 @@ test "a station is a junction if a rider can catch up with the train ahead there
   expect junctions_of([0, 6, 0], [ahead, behind]) == []
 }
 
-test "it's a junction if the way back leads somewhere new" {
+test "a station is a junction if the way back leads somewhere new" {
   out: List<Call> = [(0, 10, 10), (1, 20, 20), (2, 30, 30)]
   back: List<Call> = [(2, 31, 31), (1, 32, 32), (3, 40, 40)]
   expect junctions_of([0, 20, 0, 0], [out, back]) == [2]

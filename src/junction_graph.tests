@@ -23,16 +23,16 @@ test "a junction's events share a row until a train leaves" {
   expect rows.size == 4 and rows[0] == rows[1] and rows[1] != rows[2] and rows[2] == rows[3]
 }
 
-test "a bound is the least time to be ready at a station" {
+test "a junction's bound is the least time to be ready at a station" {
   reduced = try reduce(feeder(1))
   expect reduced.bounds_to(2)[0] == 8 + 3 and reduced.bounds_to(0)[0] == longest_bound
 }
 
-test "it isn't built if that would cost more than it saves" {
+test "the junction graph isn't built if that would cost more than it saves" {
   expect reduce(feeder(50), budget: 10) is none
 }
 
-test "it isn't built if there are more events than ids" {
+test "the junction graph isn't built if there are more events than ids" {
   set_time_limit(120s)
   (train_count, fits) = each((65_534, true), (65_535, false))
   expect (reduce(feeder(train_count)) is not none) == fits

@@ -28,27 +28,27 @@ fn expect_plain_legs(timetable: Timetable, queries: [Query]) {
   }
 }
 
-test "it finds the plain search's very legs, among loops, ties and overtaking" (size: u8) {
+test "the junction search finds Dijkstra's very legs, among loops, ties and overtaking" (size: u8) {
   spread = spread_of(size)
   timetable = random_world(spread).without_instant_changes().timetable()
   expect_plain_legs(timetable, random_queries(timetable, 40, 6 * spread))
 }
 
-test "it finds them where most stations aren't junctions" (size: u8) {
+test "the junction search finds Dijkstra's legs where most stations aren't junctions" (size: u8) {
   // The largest spread makes journeys too long for the bounds.
   spread = [1, 2, 3, 5, 600, 40_000][Int(size) % 6]
   timetable = random_railway(spread).timetable()
   expect_plain_legs(timetable, random_queries(timetable, 40, 12 * spread))
 }
 
-test "it finds them when there are more junctions than a vector holds" {
+test "the junction search finds Dijkstra's legs among more junctions than a vector holds" {
   timetable = synthetic.network(144, 1)
   junctions = try JunctionGraph.of(timetable, StationGraph(timetable), Int.max_value())
   expect junctions.stations.size > lanes
   expect_plain_legs(timetable, random_queries(timetable, 60, 25 * 3600))
 }
 
-test "a deadline that's too early is never met" (size: u8) {
+test "the junction search never meets a deadline that's too early" (size: u8) {
   spread = spread_of(size)
   timetable = random_railway(spread).timetable()
   queries = random_queries(timetable, 40, 12 * spread)

@@ -125,7 +125,7 @@ test "a batch prints the model's arrivals" (size: u8) with scenarios {
   expect_short_batch(random_world(spread_of(size, most: 12)))
 }
 
-test "so does a batch with a change time" (size: u8) with scenarios {
+test "a batch with a change time prints the model's arrivals" (size: u8) with scenarios {
   spread = spread_of(size, most: 12)
   expect_short_batch(random_world(spread).with_random_change_time(spread))
 }
@@ -191,7 +191,9 @@ test "a long batch prints the model's arrivals, with legs that its trains run" (
   expect_long_batch(world, spread)
 }
 
-test "so does a long batch with a change time" (size: u8) with scenarios {
+test "a long batch with a change time prints the model's arrivals and legs that it allows" (
+  size: u8,
+) with scenarios {
   spread = spread_of(size, most: 12)
   world = if Sim.below(3) == 0 { random_world(spread) } else { random_railway(spread) }
   expect_long_batch(world.with_random_change_time(spread), spread)
@@ -478,7 +480,8 @@ test "period lists the model's journeys, and periods has their figures" (size: u
   expect_periods(world, periods)
 }
 
-test "so do they with a change time" (size: u8) with scenarios {
+test "period and periods give the model's journeys and figures with a change time" (size: u8)
+    with scenarios {
   (world, periods) = random_case(size)
   expect_periods(world.with_random_change_time(spread_of(size)), periods)
 }

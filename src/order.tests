@@ -4,12 +4,18 @@ fn scaled(items: [(u8, u8, u8)], is_large: Bool) -> List<(u32, u32, u8)> {
   items.map(((a, b, tag)) => (a % 4 * unit, b % 4 * unit, tag))
 }
 
-test "positions come out as a stable sort has them" (raw: List<(u8, u8, u8)>, is_large: Bool) {
+test "positions by time come out as a stable sort has them" (
+  raw: List<(u8, u8, u8)>,
+  is_large: Bool,
+) {
   items = scaled(raw, is_large)
   expect by_time(items.map(item => item.0)).map(at => items[at]) == items.sorted_by(item => item.0)
 }
 
-test "so do items that are sorted by two times" (raw: List<(u8, u8, u8)>, is_large: Bool) {
+test "items by two times come out as a stable sort has them" (
+  raw: List<(u8, u8, u8)>,
+  is_large: Bool,
+) {
   items = scaled(raw, is_large)
   expect by_two_times(items, item => item.0, item => item.1)
     == items.sorted_by(item => (item.0, item.1))

@@ -2,7 +2,7 @@ import ./period_model { outcome_of, random_case, worthwhile }
 import ./samples { direct, extreme_timetable, timetable_of }
 import ./times { max_seconds }
 
-test "the planner lists the model's journeys, whatever it was asked before" (size: u8) {
+test "the period planner lists the model's journeys, whatever it was asked before" (size: u8) {
   (world, periods) = random_case(size)
   timetable = world.timetable()
   unused = PeriodPlanner(timetable)
@@ -16,7 +16,7 @@ test "the planner lists the model's journeys, whatever it was asked before" (siz
   }
 }
 
-test "lists are inconsistent if they differ, or if a journey breaks a rule" {
+test "a period's lists are inconsistent if they differ, or if a journey breaks a rule" {
   timetable = timetable_of([0, 0], [[(0, 1, 1), (1, 5, 5)], [(0, 2, 2), (1, 6, 6)]])
   period = Period { origin: 0, start: 0, end: 9, destination: 1 }
   (first, second) = (Timing { departs: 1, arrives: 5 }, Timing { departs: 2, arrives: 6 })

@@ -4,7 +4,7 @@ import ./period_model { deadline_after, outcome_of, random_case, worthwhile }
 import ./samples { Call, timetable_of }
 import ./times { max_seconds }
 
-test "the scan lists the model's journeys, with legs that follow the rules" (size: u8) {
+test "the period scan lists the model's journeys, with legs that follow the rules" (size: u8) {
   (world, periods) = random_case(size)
   timetable = world.timetable()
   links = links_of(timetable)

@@ -6,7 +6,7 @@ test "times are read to the second, and may pass midnight" {
   expect parse_time("99999:59:59") == 359_999_999
 }
 
-test "anything else isn't a time" {
+test "text that's malformed or past the latest time isn't read as a time" {
   expect parse_time(each("", "8", "8:", ":05", "8:5", "8:005", "8:60", "8:05:", "8:05:60")) is none
   expect parse_time(each("-1:00", "8:05:00:00", "8:05pm", "100000:00")) is none
   expect parse_time("9223372036854775807:00") is none

@@ -26,7 +26,7 @@ test "the wide scan finds the model's arrivals" (size: u8) {
   expect scan_all(timetable, queries) == expected
 }
 
-test "it finds the plain scan's arrivals when the searches take several passes" {
+test "the wide scan finds the plain scan's arrivals when the searches take several passes" {
   timetable = synthetic.network(25, 1)
   queries = random_queries(timetable, 2500, 25 * 3600)
   expect Searches(timetable, queries).pass_starts().size > 2
@@ -47,11 +47,11 @@ test "the latest time and the longest transfer don't overflow the wide scan" {
   expect scan_all(extreme_timetable(), [query(0, 0, 2), query(0, 0, 3)]) == [max_seconds, unreached]
 }
 
-test "it leaves instant changes to the plain scan" {
+test "the wide scan leaves instant changes to the plain scan" {
   expect scan_all(timetable_of([0, 0], [[(0, 5, 5), (1, 5, 5)]]), [query(0, 0, 1)]) is none
 }
 
-test "it takes a timetable that needs more rows than 16 bits can number" {
+test "the wide scan takes a timetable that needs more rows than 16 bits can number" {
   station_count = each(65_534, 65_535, 65_536)
   timetable = timetable_of(List.filled(station_count, 0), [[(0, 5, 5), (1, 6, 6)]])
   expect scan_all(timetable, [query(0, 0, 1)]) == [6]
