@@ -11,9 +11,29 @@ const demo_stations: [u8] = embed "../demo/stations.csv"
 const demo_connections: [u8] = embed "../demo/connections.csv"
 const demo_queries: [u8] = embed "../demo/queries.csv"
 
-fn with_demo(scene: fn()) {
-  files = [("demo/stations.csv", demo_stations), ("demo/connections.csv", demo_connections)]
+fn with_files(files: [(Str, [u8])], scene: fn()) {
   scenarios.run(main, autostart: false, files: files, scene)
+}
+
+fn with_demo(scene: fn()) {
+  with_files(
+    [("demo/stations.csv", demo_stations), ("demo/connections.csv", demo_connections)],
+    scene,
+  )
+}
+
+// The folder `day` has these two files.
+fn with_day(stations: [u8], connections: [u8], scene: fn()) {
+  with_files([("day/stations.csv", stations), ("day/connections.csv", connections)], scene)
+}
+
+// The folder `day` has these rows, under the usual headers.
+fn with_timetable(stations: [Str], connections: [Str], scene: fn()) {
+  with_day(
+    "station,transfer_minutes\n" + stations.join("\n"),
+    "from,departs,to,arrives,trip\n" + connections.join("\n"),
+    scene,
+  )
 }
 
 fn printed(lines: [Str]) -> CommandResult { CommandResult { stdout: lines.join("\n") + "\n" } }
@@ -86,7 +106,7 @@ fn run_in(world: World, command: Str) -> CommandResult {
 }
 
 // The trips' rows are interleaved: every trip's first connection, then every second, and so on.
-fn write_world(world: World) {
+fn with_world(world: World, scene: fn()) {
   var stations = "station,transfer_minutes\n", connections = "from,departs,to,arrives,trip\n"
   for id, seconds in world.transfers { stations.add("S{id},{minutes_text(seconds)}\n") }
 
@@ -99,35 +119,28 @@ fn write_world(world: World) {
     }
   }
 
-  write_file("demo/stations.csv", stations)
-  write_file("demo/connections.csv", connections)
+  with_day(stations, connections, scene)
 }
 
-fn expect_short_batch(world: World) {
+// A short batch, from the first station to each.
+fn queries_to_each(world: World) -> List<Query> {
   start = Seconds(Sim.below(10))
-  var queries = "from,time,to\n", expected = List<Text>()
-  for id, arrival in world.earliest_arrivals(0, start) {
-    queries.add("S0,{time_text(start)},S{id}\n")
-    outcome = if arrival is some(time) { "arrives {time_text(time)}" } else { "unreachable" }
-    expected.push("S0 at {time_text(start)} to S{id}: {outcome} by both methods")
-  }
+  List.filled_by(world.transfers.size, id => Query { origin: 0, start, destination: u32(id) })
+}
 
-  with_demo(() => {
-    write_world(world)
-    write_file("q.csv", queries)
-    result = run_in(world, "batch demo q.csv")
-    headings = result.stdout.lines().filter(line => not line.starts_with(" "))
-    expect result.exit_code == 0 and headings.join("\n") == expected.join("\n")
-  })
+fn long_batch(world: World, spread: Int) -> List<Query> {
+  random_queries(world.timetable(), 256 + Sim.below(20), 10 * spread)
 }
 
 test "a batch prints the model's arrivals" (size: u8) with scenarios {
-  expect_short_batch(random_world(spread_of(size, most: 12)))
+  world = random_world(spread_of(size, most: 12))
+  expect_batch(world, queries_to_each(world))
 }
 
 test "a batch with a change time prints the model's arrivals" (size: u8) with scenarios {
   spread = spread_of(size, most: 12)
-  expect_short_batch(random_world(spread).with_random_change_time(spread))
+  world = random_world(spread).with_random_change_time(spread)
+  expect_batch(world, queries_to_each(world))
 }
 
 // A line such as "  08:00 S1 -> 08:20 S2 on T3", read back.
@@ -163,13 +176,11 @@ fn ride(world: World, asked: Query, legs: [PrintedLeg]) -> Seconds? {
   if station == asked.destination { arrived } else { none }
 }
 
-fn expect_long_batch(world: World, spread: Int) {
-  queries = random_queries(world.timetable(), 256 + Sim.below(20), 10 * spread)
+fn expect_batch(world: World, queries: [Query]) {
   rows = queries.map(asked => "S{asked.origin},{time_text(asked.start)},S{asked.destination}\n")
-  with_demo(() => {
-    write_world(world)
+  with_world(world, () => {
     write_file("q.csv", "from,time,to\n" + rows.join(""))
-    result = run_in(world, "batch demo q.csv")
+    result = run_in(world, "batch day q.csv")
     answers = result.stdout.replace("\n  ", "|").lines().map(line => copy line)
     expect result.exit_code == 0 and answers.size == queries.size
 
@@ -188,7 +199,7 @@ test "a long batch prints the model's arrivals, with legs that its trains run" (
     with scenarios {
   spread = spread_of(size, most: 12)
   world = if size % 3 == 0 { random_world(spread) } else { random_railway(spread) }
-  expect_long_batch(world, spread)
+  expect_batch(world, long_batch(world, spread))
 }
 
 test "a long batch with a change time prints the model's arrivals and legs that it allows" (
@@ -196,7 +207,7 @@ test "a long batch with a change time prints the model's arrivals and legs that 
 ) with scenarios {
   spread = spread_of(size, most: 12)
   world = if Sim.below(3) == 0 { random_world(spread) } else { random_railway(spread) }
-  expect_long_batch(world.with_random_change_time(spread), spread)
+  expect_batch(world.with_random_change_time(spread), long_batch(world, spread))
 }
 
 test "a batch with a mistake prints no answers" with scenarios {
@@ -242,11 +253,6 @@ test "a reader that goes away ends the tool with 141" with scenarios {
   })
 }
 
-fn write_timetable(stations: [Str], connections: [Str]) {
-  write_file("demo/stations.csv", "station,transfer_minutes\n" + stations.join("\n"))
-  write_file("demo/connections.csv", "from,departs,to,arrives,trip\n" + connections.join("\n"))
-}
-
 test "a period leaves out a train that's overtaken, even by one that leaves after it ends"
     with scenarios {
   with_demo(() => {
@@ -264,15 +270,12 @@ test "a period leaves out a train that's overtaken, even by one that leaves afte
 }
 
 test "a period's ends are exact, and a later start wins a tie on arrival" with scenarios {
-  with_demo(() => {
-    write_timetable(
-      ["A,10", "B,5", "C,10"],
-      [
-        "A,07:59,C,08:20,early", "A,08:00,C,08:50,slow", "A,08:00,B,08:10,p", "B,08:15,C,08:30,q",
-        "A,08:55,C,10:00,last", "A,09:00:01,B,09:20,r", "B,09:30,C,10:00,s",
-      ],
-    )
-    expect run_command("period demo A 08:00 09:00 C") == printed([
+  connections = [
+    "A,07:59,C,08:20,early", "A,08:00,C,08:50,slow", "A,08:00,B,08:10,p", "B,08:15,C,08:30,q",
+    "A,08:55,C,10:00,last", "A,09:00:01,B,09:20,r", "B,09:30,C,10:00,s",
+  ]
+  with_timetable(["A,10", "B,5", "C,10"], connections, () => {
+    expect run_command("period day A 08:00 09:00 C") == printed([
       "A to C, leaving 08:00 to 09:00: 1 journey by both methods",
       "08:00 to 08:30, 30 min, 1 change",
       "  08:00 A -> 08:10 B on p",
@@ -284,21 +287,18 @@ test "a period's ends are exact, and a later start wins a tie on arrival" with s
 }
 
 test "a period's journeys have the fewest changes" with scenarios {
-  with_demo(() => {
-    write_timetable(
-      ["A,2", "B,2", "C,5", "D,2"],
-      [
-        "A,07:40,D,09:00,crawler",
-        "A,08:00,B,08:05,feeder",
-        "B,08:07,C,08:15,link",
-        "A,08:00,C,08:35,through",
-        "C,08:40,D,09:00,onward 1",
-        "A,08:20,B,08:28,late",
-        "B,08:28,C,08:36,late",
-        "C,09:10,D,09:30,onward 2",
-      ],
-    )
-    expect run_command("period demo A 07:30 08:30 D") == printed([
+  connections = [
+    "A,07:40,D,09:00,crawler",
+    "A,08:00,B,08:05,feeder",
+    "B,08:07,C,08:15,link",
+    "A,08:00,C,08:35,through",
+    "C,08:40,D,09:00,onward 1",
+    "A,08:20,B,08:28,late",
+    "B,08:28,C,08:36,late",
+    "C,09:10,D,09:30,onward 2",
+  ]
+  with_timetable(["A,2", "B,2", "C,5", "D,2"], connections, () => {
+    expect run_command("period day A 07:30 08:30 D") == printed([
       "A to D, leaving 07:30 to 08:30: 2 journeys by both methods",
       "08:00 to 09:00, 1 h, 1 change",
       "  08:00 A -> 08:35 C on through",
@@ -314,15 +314,12 @@ test "a period's journeys have the fewest changes" with scenarios {
 }
 
 test "the longest period, with a train that comes back through the origin" with scenarios {
-  with_demo(() => {
-    write_timetable(
-      ["A,30", "B,1.5", "C,0"],
-      [
-        "A,23:40,B,23:50,loop", "B,23:51,A,24:01,loop", "A,24:02,C,24:20:30,loop",
-        "A,25:00,B,25:10,x", "B,25:11:30,C,25:11:30,y",
-      ],
-    )
-    expect run_command("period demo A 0:00 99999:59:59 C") == printed([
+  connections = [
+    "A,23:40,B,23:50,loop", "B,23:51,A,24:01,loop", "A,24:02,C,24:20:30,loop",
+    "A,25:00,B,25:10,x", "B,25:11:30,C,25:11:30,y",
+  ]
+  with_timetable(["A,30", "B,1.5", "C,0"], connections, () => {
+    expect run_command("period day A 0:00 99999:59:59 C") == printed([
       "A to C, leaving 00:00 to 99999:59:59: 2 journeys by both methods",
       "24:02 to 24:20:30, 18 min 30 s, 0 changes",
       "  24:02 A -> 24:20:30 C on loop",
@@ -350,16 +347,13 @@ test "a mistake in a period is refused" with scenarios {
 const periods_header = "from,start,end,to,journeys,fastest,slowest,longest_gap,most_changes"
 
 test "periods has a row for each query, and quotes the names that need it" with scenarios {
-  with_demo(() => {
-    write_timetable(
-      ["A,2", `"Bay, East",3`, `"The ""Quay""",2`],
-      [
-        `A,07:10,"Bay, East",07:30,p`,
-        `"Bay, East",07:33,"The ""Quay""",07:50:30,q`,
-        `A,07:40,"Bay, East",08:00,r`,
-        `"Bay, East",08:01,"The ""Quay""",08:15,r`,
-      ],
-    )
+  connections = [
+    `A,07:10,"Bay, East",07:30,p`,
+    `"Bay, East",07:33,"The ""Quay""",07:50:30,q`,
+    `A,07:40,"Bay, East",08:00,r`,
+    `"Bay, East",08:01,"The ""Quay""",08:15,r`,
+  ]
+  with_timetable(["A,2", `"Bay, East",3`, `"The ""Quay""",2`], connections, () => {
     rows = [
       "To,note,From,End,Start",
       `"The ""Quay""",peak,A,9:00,7:00`,
@@ -369,7 +363,7 @@ test "periods has a row for each query, and quotes the names that need it" with 
       `"The ""Quay""",,"Bay, East",08:05,07:30`,
     ]
     write_file("q.csv", rows.join("\n") + "\n")
-    expect run_command("periods demo q.csv") == printed([
+    expect run_command("periods day q.csv") == printed([
       periods_header,
       `A,07:00,09:00,"The ""Quay""",2,00:35,00:40:30,01:20,1`,
       `A,07:40,07:40,"Bay, East",1,00:20,00:20,00:00,0`,
@@ -378,15 +372,15 @@ test "periods has a row for each query, and quotes the names that need it" with 
     ])
 
     write_file("q.csv", "from,start,end,to\n")
-    expect run_command("periods demo q.csv") == printed([periods_header])
+    expect run_command("periods day q.csv") == printed([periods_header])
   })
 }
 
 test "a name with a line break stays in its row" with scenarios {
-  with_demo(() => {
-    write_timetable(["A,0", "\"B\nC\",0"], ["A,1:00,\"B\nC\",2:00,t"])
+  connections = ["A,1:00,\"B\nC\",2:00,t"]
+  with_timetable(["A,0", "\"B\nC\",0"], connections, () => {
     write_file("q.csv", "from,start,end,to\nA,1:00,1:00,\"B\nC\"\n")
-    expect run_command("periods demo q.csv")
+    expect run_command("periods day q.csv")
       == printed([periods_header, "A,01:00,01:00,B\u{fffd}C,1,01:00,01:00,00:00,0"])
   })
 }
@@ -428,7 +422,7 @@ fn model_lengths(period: Period, outcomes: [Outcome]) -> [Seconds; 3] {
 
 fn expect_listing(world: World, period: Period, outcomes: [Outcome]) {
   (start, end) = (time_text(period.start), time_text(period.end))
-  result = run_in(world, "period demo S{period.origin} {start} {end} S{period.destination}")
+  result = run_in(world, "period day S{period.origin} {start} {end} S{period.destination}")
   blocks = result.stdout.replace("\n  ", "|").lines().map(line => copy line)
   expect result.exit_code == 0 and blocks.size == outcomes.size + 1 + min(outcomes.size, 1)
   expect blocks[0]
@@ -451,8 +445,7 @@ fn expect_listing(world: World, period: Period, outcomes: [Outcome]) {
 }
 
 fn expect_periods(world: World, periods: [Period]) {
-  with_demo(() => {
-    write_world(world)
+  with_world(world, () => {
     var queries = "from,start,end,to\n", expected = "{periods_header}\n"
     for period in periods {
       outcomes = worthwhile(world, period)
@@ -471,7 +464,7 @@ fn expect_periods(world: World, periods: [Period]) {
     }
 
     write_file("q.csv", queries)
-    expect run_in(world, "periods demo q.csv") == CommandResult { stdout: expected }
+    expect run_in(world, "periods day q.csv") == CommandResult { stdout: expected }
   })
 }
 
@@ -502,28 +495,23 @@ test "a change's line gives the time that the rider asked for, or the station's 
 
 // From B, trains leave for D 4, 7.5 and 10 minutes after the first one from A comes in.
 fn with_tight_changes(scene: fn()) {
-  with_demo(() => {
-    write_timetable(
-      ["A,2", "B,3", "C,5", "D,1.5", "E,0"],
-      [
-        "A,08:00,B,08:10,x", "B,08:11,C,08:30,x", "B,08:14,D,08:30,y", "B,08:17:30,D,08:35,v",
-        "B,08:20,D,08:50,z", "A,07:55,D,08:45,slow", "C,08:36,E,08:50,last",
-        "A,09:00,B,09:10,x2", "B,09:14,D,09:30,y2", "B,09:25,D,09:55,z2",
-      ],
-    )
-    scene()
-  })
+  connections = [
+    "A,08:00,B,08:10,x", "B,08:11,C,08:30,x", "B,08:14,D,08:30,y", "B,08:17:30,D,08:35,v",
+    "B,08:20,D,08:50,z", "A,07:55,D,08:45,slow", "C,08:36,E,08:50,last",
+    "A,09:00,B,09:10,x2", "B,09:14,D,09:30,y2", "B,09:25,D,09:55,z2",
+  ]
+  with_timetable(["A,2", "B,3", "C,5", "D,1.5", "E,0"], connections, scene)
 }
 
 test "exactly the change time is enough, and part of a second is rounded up" with scenarios {
   with_tight_changes(() => {
-    expect run_command("route demo A 08:00 D --change-time 7.5") == printed([
+    expect run_command("route day A 08:00 D --change-time 7.5") == printed([
       "A at 08:00 to D: arrives 08:35 by both methods",
       "  08:00 A -> 08:10 B on x",
       "        7 min 30 s to change (minimum 7 min 30 s)",
       "  08:17:30 B -> 08:35 D on v",
     ])
-    expect run_command("route demo A 08:00 D --change-time 7.501") == printed([
+    expect run_command("route day A 08:00 D --change-time 7.501") == printed([
       "A at 08:00 to D: arrives 08:50 by both methods",
       "  08:00 A -> 08:10 B on x",
       "        10 min to change (minimum 7 min 31 s)",
@@ -538,7 +526,7 @@ test "a batch needs the change time in every row, but not aboard or at either en
       "q.csv",
       "from,time,to\nA,08:00,D\nA,07:50,D\nA,08:00,C\nA,08:00,E\nB,08:14,D\nB,08:00,B\n",
     )
-    expect run_command("batch demo q.csv --change-time 10") == printed([
+    expect run_command("batch day q.csv --change-time 10") == printed([
       "A at 08:00 to D: arrives 08:50 by both methods",
       "  08:00 A -> 08:10 B on x",
       "        10 min to change (minimum 10 min)",
@@ -557,7 +545,7 @@ test "a batch needs the change time in every row, but not aboard or at either en
 
 test "in a period, a journey with too short a change beats nothing" with scenarios {
   with_tight_changes(() => {
-    expect run_command("period demo A 07:30 09:00 D --change-time 10") == printed([
+    expect run_command("period day A 07:30 09:00 D --change-time 10") == printed([
       "A to D, leaving 07:30 to 09:00: 3 journeys by both methods",
       "07:55 to 08:45, 50 min, 0 changes",
       "  07:55 A -> 08:45 D on slow",
@@ -577,13 +565,13 @@ test "in a period, a journey with too short a change beats nothing" with scenari
 test "periods has the figures of the rider who asks" with scenarios {
   with_tight_changes(() => {
     write_file("q.csv", "from,start,end,to\nA,07:30,09:00,D\nA,07:30,09:00,E\nA,08:00,08:00,C\n")
-    expect run_command("periods demo q.csv --change-time 12") == printed([
+    expect run_command("periods day q.csv --change-time 12") == printed([
       periods_header,
       "A,07:30,09:00,D,3,00:50,01:30,01:00,1",
       "A,07:30,09:00,E,0,,,,",
       "A,08:00,08:00,C,1,00:30,00:30,00:00,0",
     ])
-    expect run_command("periods demo q.csv") == printed([
+    expect run_command("periods day q.csv") == printed([
       periods_header,
       "A,07:30,09:00,D,2,00:30,00:30,01:00,1",
       "A,07:30,09:00,E,1,00:50,00:50,01:00,1",
@@ -593,9 +581,9 @@ test "periods has the figures of the rider who asks" with scenarios {
 }
 
 test "the longest change time is enough for a change that takes all of time" with scenarios {
-  with_demo(() => {
-    write_timetable(["A,0", "B,0", "C,0"], ["A,0:00,B,0:00,p", "B,99999:59:59,C,99999:59:59,q"])
-    expect run_command("route demo A 0:00 C --change-time 5999999.983") == printed([
+  connections = ["A,0:00,B,0:00,p", "B,99999:59:59,C,99999:59:59,q"]
+  with_timetable(["A,0", "B,0", "C,0"], connections, () => {
+    expect run_command("route day A 0:00 C --change-time 5999999.983") == printed([
       "A at 00:00 to C: arrives 99999:59:59 by both methods",
       "  00:00 A -> 00:00 B on p",
       "        99999 h 59 min 59 s to change (minimum 99999 h 59 min 59 s)",
@@ -642,9 +630,9 @@ test "bench doesn't take a change time" with scenarios {
 const four_stations: [Str; 4] = ["A,2", "B,5", "C,2", "D,2"]
 
 test "a change time never shortens a change" with scenarios {
-  with_demo(() => {
-    write_timetable(four_stations, ["A,08:00,B,08:20,x", "B,08:24,C,08:40,y", "B,08:54,C,09:10,z"])
-    expect run_command("route demo A 07:00 C --change-time 3") == printed([
+  connections = ["A,08:00,B,08:20,x", "B,08:24,C,08:40,y", "B,08:54,C,09:10,z"]
+  with_timetable(four_stations, connections, () => {
+    expect run_command("route day A 07:00 C --change-time 3") == printed([
       "A at 07:00 to C: arrives 09:10 by both methods",
       "  08:00 A -> 08:20 B on x",
       "        34 min to change (minimum 5 min)",
@@ -654,9 +642,9 @@ test "a change time never shortens a change" with scenarios {
 }
 
 test "a no-break space after a trip's name doesn't split the trip" with scenarios {
-  with_demo(() => {
-    write_timetable(four_stations, ["A,08:00,B,08:20,Local 1", "B,08:21,C,08:40,Local 1\u{a0}"])
-    expect run_command("route demo A 07:00 C") == printed([
+  connections = ["A,08:00,B,08:20,Local 1", "B,08:21,C,08:40,Local 1\u{a0}"]
+  with_timetable(four_stations, connections, () => {
+    expect run_command("route day A 07:00 C") == printed([
       "A at 07:00 to C: arrives 08:40 by both methods",
       "  08:00 A -> 08:40 C on Local 1",
     ])
@@ -665,21 +653,18 @@ test "a no-break space after a trip's name doesn't split the trip" with scenario
 
 test "Unicode's spaces are dropped around the cells and headings of a batch's files"
     with scenarios {
-  with_demo(() => {
-    write_file(
-      "demo/stations.csv",
-      "station\u{a0},\u{3000}transfer_minutes\nA,2\n\u{a0}B \u{a0},5\u{202f}\nC,2\nVoilà\u{a0},2\n",
-    )
-    rows = [
-      "from,departs,to,arrives,trip\u{a0}",
-      "A,\u{a0}08:00,B\u{202f},08:20,x",
-      "B,08:21\u{a0},C,08:40,\"\u{3000}x\u{a0} \"",
-      "B,08:24,Voilà,08:44,y",
-      "B,08:25,Voilà\u{3000},08:50,z\u{a0}\u{a0}",
-    ]
-    write_file("demo/connections.csv", rows.join("\n") + "\n")
+  stations =
+    "station\u{a0},\u{3000}transfer_minutes\nA,2\n\u{a0}B \u{a0},5\u{202f}\nC,2\nVoilà\u{a0},2\n"
+  rows = [
+    "from,departs,to,arrives,trip\u{a0}",
+    "A,\u{a0}08:00,B\u{202f},08:20,x",
+    "B,08:21\u{a0},C,08:40,\"\u{3000}x\u{a0} \"",
+    "B,08:24,Voilà,08:44,y",
+    "B,08:25,Voilà\u{3000},08:50,z\u{a0}\u{a0}",
+  ]
+  with_day(stations, rows.join("\n") + "\n", () => {
     write_file("q.csv", "from,time\u{a0},to\nA\u{a0},07:00,C\nA,\u{202f}07:00,\u{a0}Voilà\n")
-    expect run_command("batch demo q.csv") == printed([
+    expect run_command("batch day q.csv") == printed([
       "A at 07:00 to C: arrives 08:40 by both methods",
       "  08:00 A -> 08:40 C on x",
       "A at 07:00 to Voilà: arrives 08:50 by both methods",
@@ -691,59 +676,55 @@ test "Unicode's spaces are dropped around the cells and headings of a batch's fi
 }
 
 test "a no-break space counts inside a name, and on the command line" with scenarios {
-  with_demo(() => {
-    write_timetable(four_stations, [
-      "A,08:00,B,08:20,Local 1",
-      "B,08:21,C,08:40,\u{202f}Local 1",
-      "A,08:30,B,08:50,Local 3",
-      "B,08:56,C,09:15,Local\u{a0}3",
-    ])
+  connections = [
+    "A,08:00,B,08:20,Local 1",
+    "B,08:21,C,08:40,\u{202f}Local 1",
+    "A,08:30,B,08:50,Local 3",
+    "B,08:56,C,09:15,Local\u{a0}3",
+  ]
+  with_timetable(four_stations, connections, () => {
     write_file("q.csv", "from,start,end,to\nA\u{a0},07:30,09:00\u{a0},\u{3000}C\n")
-    expect run_command("periods demo q.csv --change-time 10")
+    expect run_command("periods day q.csv --change-time 10")
       == printed([periods_header, "A,07:30,09:00,C,1,00:40,00:40,01:00,0"])
-    expect run_command("route demo A\u{a0} 07:00 C") == refused("unknown station \"A\u{a0}\"")
+    expect run_command("route day A\u{a0} 07:00 C") == refused("unknown station \"A\u{a0}\"")
   })
 }
 
 test "a cell with only a no-break space is empty" with scenarios {
-  with_demo(() => {
-    write_timetable(four_stations, ["A,08:00,B,08:20,\u{a0}"])
-    expect run_command("route demo A 07:00 B")
-      == refused("demo/connections.csv: line 2: trip is empty")
+  connections = ["A,08:00,B,08:20,\u{a0}"]
+  with_timetable(four_stations, connections, () => {
+    expect run_command("route day A 07:00 B")
+      == refused("day/connections.csv: line 2: trip is empty")
   })
 }
 
 test "a trip that's broken at midnight is refused with both lines, and how to write it"
     with scenarios {
-  with_demo(() => {
-    write_timetable(four_stations, ["A,23:40,B,23:59,x", "B,00:01,C,00:20,x"])
-    expect run_command("route demo A 23:00 C") == refused(
-      "demo/connections.csv: line 2: trip \"x\" leaves A at 23:40, but its previous connection, "
+  connections = ["A,23:40,B,23:59,x", "B,00:01,C,00:20,x"]
+  with_timetable(four_stations, connections, () => {
+    expect run_command("route day A 23:00 C") == refused(
+      "day/connections.csv: line 2: trip \"x\" leaves A at 23:40, but its previous connection, "
         + "on line 3, reaches C at 00:20 (after midnight, write 24:10)"
     )
   })
 }
 
 test "a broken trip's lines count empty lines, and line breaks inside quotes" with scenarios {
-  with_demo(() => {
-    write_timetable(four_stations, [])
-    write_file(
-      "demo/connections.csv",
-      "from,departs,to,arrives,trip,note\nA,07:00,D,07:30,w,\"two\nlines\"\n"
-        + "C,08:20,D,08:30,x,\n\nA,08:00,B,08:10,x,\n",
-    )
-    expect run_command("period demo A 07:00 09:00 D") == refused(
-      "demo/connections.csv: line 4: trip \"x\" leaves C at 08:20, but its previous connection, "
+  connections = "from,departs,to,arrives,trip,note\nA,07:00,D,07:30,w,\"two\nlines\"\n"
+    + "C,08:20,D,08:30,x,\n\nA,08:00,B,08:10,x,\n"
+  with_day("station,transfer_minutes\n" + four_stations.join("\n"), connections, () => {
+    expect run_command("period day A 07:00 09:00 D") == refused(
+      "day/connections.csv: line 4: trip \"x\" leaves C at 08:20, but its previous connection, "
         + "on line 6, reaches B at 08:10"
     )
   })
 }
 
 test "on a trip that still joins up, 00:05 is the start of the day" with scenarios {
-  with_demo(() => {
-    write_timetable(four_stations, ["A,23:40,B,23:50,x", "B,00:05,A,00:20,x"])
+  connections = ["A,23:40,B,23:50,x", "B,00:05,A,00:20,x"]
+  with_timetable(four_stations, connections, () => {
     write_file("q.csv", "from,time,to\nB,23:55,A\nB,00:00,A\n")
-    expect run_command("batch demo q.csv") == printed([
+    expect run_command("batch day q.csv") == printed([
       "B at 23:55 to A: unreachable by both methods",
       "B at 00:00 to A: arrives 00:20 by both methods",
       "  00:05 B -> 00:20 A on x",
@@ -752,13 +733,9 @@ test "on a trip that still joins up, 00:05 is the start of the day" with scenari
 }
 
 test "a file that isn't UTF-8 is refused with the line" with scenarios {
-  with_demo(() => {
-    write_file("demo/stations.csv", concat([
-      "station,transfer_minutes\nA,2\nZ",
-      [0xfc],
-      "rich,2\n",
-    ]))
-    expect run_command("route demo A 07:00 A")
-      == refused("demo/stations.csv: line 3: it isn't UTF-8 text (save it as UTF-8)")
+  stations = concat(["station,transfer_minutes\nA,2\nZ", [0xfc], "rich,2\n"])
+  with_day(stations, "from,departs,to,arrives,trip\n", () => {
+    expect run_command("route day A 07:00 A")
+      == refused("day/stations.csv: line 3: it isn't UTF-8 text (save it as UTF-8)")
   })
 }
