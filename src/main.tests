@@ -1,11 +1,5 @@
 // These tests run the real main on a simulated machine.
-import sim
 import server/scenarios { CommandResult, run_command, start_command, write_file }
-import ./journey { Query }
-import ./model { World, random_queries, random_railway, random_world, spread_of }
-import ./period { Period }
-import ./period_model { Outcome, random_case, worthwhile }
-import ./times { Seconds, duration_text, time_text }
 
 const demo_stations: [u8] = embed "../demo/stations.csv"
 const demo_connections: [u8] = embed "../demo/connections.csv"
@@ -23,7 +17,7 @@ fn with_demo(scene: fn()) {
 }
 
 // The folder `day` has these two files.
-fn with_day(stations: [u8], connections: [u8], scene: fn()) {
+pub fn with_day(stations: [u8], connections: [u8], scene: fn()) {
   with_files([("day/stations.csv", stations), ("day/connections.csv", connections)], scene)
 }
 
@@ -94,120 +88,6 @@ test "a batch answers its queries in order" with scenarios {
     write_file("q.csv", "from,time,to\n")
     expect run_command("batch demo q.csv") == CommandResult {}
   })
-}
-
-// A time below a minute, in minutes.
-fn minutes_text(seconds: Seconds) -> Text { "0.{Int(seconds * 1000 / 60).zero_pad(3)}" }
-
-// Runs a command for the world's rider.
-fn run_in(world: World, command: Str) -> CommandResult {
-  seconds = world.change_time else return run_command(command)
-  run_command("{command} --change-time {minutes_text(seconds)}")
-}
-
-// The trips' rows are interleaved: every trip's first connection, then every second, and so on.
-fn with_world(world: World, scene: fn()) {
-  var stations = "station,transfer_minutes\n", connections = "from,departs,to,arrives,trip\n"
-  for id, seconds in world.transfers { stations.add("S{id},{minutes_text(seconds)}\n") }
-
-  most_calls = world.trips.map(calls => calls.size).max() else 0
-  for hop in 0..most_calls {
-    for trip, calls in world.trips {
-      (to, arrives, _) = calls.get(hop + 1) else continue
-      (from, _, departs) = calls[hop]
-      connections.add("S{from},{time_text(departs)},S{to},{time_text(arrives)},T{trip}\n")
-    }
-  }
-
-  with_day(stations, connections, scene)
-}
-
-// A short batch, from the first station to each.
-fn queries_to_each(world: World) -> List<Query> {
-  start = Seconds(Sim.below(10))
-  List.filled_by(world.transfers.size, id => Query { origin: 0, start, destination: u32(id) })
-}
-
-fn long_batch(world: World, spread: Int) -> List<Query> {
-  random_queries(world.timetable(), 256 + Sim.below(20), 10 * spread)
-}
-
-test "a batch prints the model's arrivals" (size: u8) with scenarios {
-  world = random_world(spread_of(size, most: 12))
-  expect_batch(world, queries_to_each(world))
-}
-
-test "a batch with a change time prints the model's arrivals" (size: u8) with scenarios {
-  spread = spread_of(size, most: 12)
-  world = random_world(spread).with_random_change_time(spread)
-  expect_batch(world, queries_to_each(world))
-}
-
-// A line such as "  08:00 S1 -> 08:20 S2 on T3", read back.
-data PrintedLeg { departs: Seconds, from: Int, arrives: Seconds, to: Int, trip: Int }
-
-fn read_leg(line: Str) -> PrintedLeg? {
-  [departs, from, "->", arrives, to, "on", trip] = line.words().list() else return none
-  PrintedLeg {
-    departs: try times.parse_time(departs),
-    from: try from[1..].to_int(),
-    arrives: try times.parse_time(arrives),
-    to: try to[1..].to_int(),
-    trip: try trip[1..].to_int(),
-  }
-}
-
-// Follows the printed legs on the model's trains. Returns when they reach the destination, if a
-// rider can take them all.
-fn ride(world: World, asked: Query, legs: [PrintedLeg]) -> Seconds? {
-  var station = Int(asked.origin), arrived = asked.start
-  for i, leg in legs {
-    if leg.from != station or leg.departs < arrived { return none }
-    if i > 0 and not world.can_change(station, arrived, leg.departs) { return none }
-    calls = world.trips[leg.trip]
-    boarded = try calls.find_where(call => call.0 == leg.from and call.2 == leg.departs)
-    if not calls[boarded + 1..].any(call => call.0 == leg.to and call.1 == leg.arrives) {
-      return none
-    }
-
-    (station, arrived) = (leg.to, leg.arrives)
-  }
-
-  if station == asked.destination { arrived } else { none }
-}
-
-fn expect_batch(world: World, queries: [Query]) {
-  rows = queries.map(asked => "S{asked.origin},{time_text(asked.start)},S{asked.destination}\n")
-  with_world(world, () => {
-    write_file("q.csv", "from,time,to\n" + rows.join(""))
-    result = run_in(world, "batch day q.csv")
-    answers = result.stdout.replace("\n  ", "|").lines().map(line => copy line)
-    expect result.exit_code == 0 and answers.size == queries.size
-
-    for at, asked in queries {
-      arrival = world.earliest_arrivals(asked.origin, asked.start)[asked.destination]
-      outcome = if arrival is some(time) { "arrives {time_text(time)}" } else { "unreachable" }
-      lines = answers[at].split('|').list()
-      expect lines[0]
-        == "S{asked.origin} at {time_text(asked.start)} to S{asked.destination}: {outcome} by both methods"
-      expect ride(world, asked, lines.filter_map(read_leg)) == arrival
-    }
-  })
-}
-
-test "a long batch prints the model's arrivals, with legs that its trains run" (size: u8)
-    with scenarios {
-  spread = spread_of(size, most: 12)
-  world = if size % 3 == 0 { random_world(spread) } else { random_railway(spread) }
-  expect_batch(world, long_batch(world, spread))
-}
-
-test "a long batch with a change time prints the model's arrivals and legs that it allows" (
-  size: u8,
-) with scenarios {
-  spread = spread_of(size, most: 12)
-  world = if Sim.below(3) == 0 { random_world(spread) } else { random_railway(spread) }
-  expect_batch(world.with_random_change_time(spread), long_batch(world, spread))
 }
 
 test "a batch with a mistake prints no answers" with scenarios {
@@ -344,7 +224,7 @@ test "a mistake in a period is refused" with scenarios {
   })
 }
 
-const periods_header = "from,start,end,to,journeys,fastest,slowest,longest_gap,most_changes"
+pub const periods_header = "from,start,end,to,journeys,fastest,slowest,longest_gap,most_changes"
 
 test "periods has a row for each query, and quotes the names that need it" with scenarios {
   connections = [
@@ -404,79 +284,6 @@ test "a batch's file isn't a file of periods" with scenarios {
     write_file("q.csv", demo_queries)
     expect run_command("periods demo q.csv") == refused("q.csv: the header has no column \"start\"")
   })
-}
-
-// The fastest, the slowest and the longest gap of at least one journey.
-fn model_lengths(period: Period, outcomes: [Outcome]) -> [Seconds; 3] {
-  var fastest: Seconds = times.max_seconds, slowest: Seconds = 0, gap: Seconds = 0
-  var previous = period.start
-  for outcome in outcomes {
-    fastest = min(fastest, outcome.arrives - outcome.departs)
-    slowest = max(slowest, outcome.arrives - outcome.departs)
-    gap = max(gap, outcome.departs - previous)
-    previous = outcome.departs
-  }
-
-  [fastest, slowest, max(gap, period.end - previous)]
-}
-
-fn expect_listing(world: World, period: Period, outcomes: [Outcome]) {
-  (start, end) = (time_text(period.start), time_text(period.end))
-  result = run_in(world, "period day S{period.origin} {start} {end} S{period.destination}")
-  blocks = result.stdout.replace("\n  ", "|").lines().map(line => copy line)
-  expect result.exit_code == 0 and blocks.size == outcomes.size + 1 + min(outcomes.size, 1)
-  expect blocks[0]
-    == "S{period.origin} to S{period.destination}, leaving {start} to {end}: "
-      + "{outcomes.size.with_noun("journey")} by both methods"
-
-  for i, outcome in outcomes {
-    lines = blocks[i + 1].split('|').list()
-    expect lines[0]
-      == "{time_text(outcome.departs)} to {time_text(outcome.arrives)}, "
-        + "{duration_text(outcome.arrives - outcome.departs)}, {outcome.changes.with_noun("change")}"
-    legs = lines.filter_map(read_leg)
-    expect legs.size == outcome.changes + 1 and legs[0].departs == outcome.departs
-    expect ride(world, period.query_at(period.start), legs) == outcome.arrives
-  }
-
-  if outcomes.is_empty() { return }
-  lengths = model_lengths(period, outcomes).map(length => duration_text(length))
-  expect blocks.last() == "fastest {lengths[0]}, slowest {lengths[1]}, longest gap {lengths[2]}"
-}
-
-fn expect_periods(world: World, periods: [Period]) {
-  with_world(world, () => {
-    var queries = "from,start,end,to\n", expected = "{periods_header}\n"
-    for period in periods {
-      outcomes = worthwhile(world, period)
-      expect_listing(world, period, outcomes)
-
-      asked =
-        "S{period.origin},{time_text(period.start)},{time_text(period.end)},S{period.destination}"
-      figures = if outcomes.map(outcome => outcome.changes).max() is some(changes) {
-        model_lengths(period, outcomes).map(length => time_text(length)).join(",") + ",{changes}"
-      } else {
-        ",,,"
-      }
-
-      queries.add("{asked}\n")
-      expected.add("{asked},{outcomes.size},{figures}\n")
-    }
-
-    write_file("q.csv", queries)
-    expect run_in(world, "periods day q.csv") == CommandResult { stdout: expected }
-  })
-}
-
-test "period lists the model's journeys, and periods has their figures" (size: u8) with scenarios {
-  (world, periods) = random_case(size)
-  expect_periods(world, periods)
-}
-
-test "period and periods give the model's journeys and figures with a change time" (size: u8)
-    with scenarios {
-  (world, periods) = random_case(size)
-  expect_periods(world.with_random_change_time(spread_of(size)), periods)
 }
 
 test "a change's line gives the time that the rider asked for, or the station's if that's longer"
