@@ -1,15 +1,16 @@
 // These tests run the real main on a simulated machine.
 import server/scenarios { CommandResult, run_command, start_command, write_file }
+import ./commands/periods { periods_header }
 
 const demo_stations: [u8] = embed "../demo/stations.csv"
 const demo_connections: [u8] = embed "../demo/connections.csv"
-const demo_queries: [u8] = embed "../demo/queries.csv"
+pub const demo_queries: [u8] = embed "../demo/queries.csv"
 
 fn with_files(files: [(Str, [u8])], scene: fn()) {
   scenarios.run(main, autostart: false, files: files, scene)
 }
 
-fn with_demo(scene: fn()) {
+pub fn with_demo(scene: fn()) {
   with_files(
     [("demo/stations.csv", demo_stations), ("demo/connections.csv", demo_connections)],
     scene,
@@ -22,7 +23,7 @@ pub fn with_day(stations: [u8], connections: [u8], scene: fn()) {
 }
 
 // The folder `day` has these rows, under the usual headers.
-fn with_timetable(stations: [Str], connections: [Str], scene: fn()) {
+pub fn with_timetable(stations: [Str], connections: [Str], scene: fn()) {
   with_day(
     "station,transfer_minutes\n" + stations.join("\n"),
     "from,departs,to,arrives,trip\n" + connections.join("\n"),
@@ -30,92 +31,10 @@ fn with_timetable(stations: [Str], connections: [Str], scene: fn()) {
   )
 }
 
-fn printed(lines: [Str]) -> CommandResult { CommandResult { stdout: lines.join("\n") + "\n" } }
+pub fn printed(lines: [Str]) -> CommandResult { CommandResult { stdout: lines.join("\n") + "\n" } }
 
-fn refused(message: Str) -> CommandResult {
+pub fn refused(message: Str) -> CommandResult {
   CommandResult { exit_code: 2, stderr: "rail: {message}\n" }
-}
-
-test "a journey misses a train that leaves a minute too soon after its own" with scenarios {
-  with_demo(() => {
-    expect run_command("route demo Ashby 7:50 Fenwick") == printed([
-      "Ashby at 07:50 to Fenwick: arrives 09:22 by both methods",
-      "  08:00 Ashby -> 08:20 Brook Junction on Local 1",
-      "        34 min to change (minimum 5 min)",
-      "  08:54 Brook Junction -> 09:22 Fenwick on Branch 13",
-    ])
-  })
-}
-
-test "a through train after midnight, no train, and no need of one" with scenarios {
-  with_demo(() => {
-    expect run_command("route demo Dunmore 23:30 Ashby") == printed([
-      "Dunmore at 23:30 to Ashby: arrives 24:40 by both methods",
-      "  23:30 Dunmore -> 24:40 Ashby on Night 2",
-    ])
-    expect run_command("route demo Dunmore 23:30:01 Ashby")
-      == printed(["Dunmore at 23:30:01 to Ashby: unreachable by both methods"])
-    expect run_command("route demo Ashby 12:00 Ashby")
-      == printed(["Ashby at 12:00 to Ashby: arrives 12:00 by both methods"])
-  })
-}
-
-test "a mistake in a query or a file is refused" with scenarios {
-  with_demo(() => {
-    expect run_command("route demo Ashby 8:00 Oz") == refused("unknown station \"Oz\"")
-    expect run_command("route demo Ashby noon Carlow")
-      == refused("time must be a time such as 08:05, 08:05:30 or 25:10")
-    expect run_command("route x Ashby 8:00 Carlow")
-      == refused("x/stations.csv: no such file or folder")
-
-    write_file("demo/stations.csv", "station,transfer_minutes\nAshby,2\n")
-    expect run_command("route demo Ashby 8:00 Ashby")
-      == refused("demo/connections.csv: line 2: unknown station \"Brook Junction\"")
-  })
-}
-
-test "a batch answers its queries in order" with scenarios {
-  with_demo(() => {
-    write_file("q.csv", demo_queries)
-    expect run_command("batch demo q.csv") == printed([
-      "Ashby at 07:50 to Dunmore: arrives 08:55 by both methods",
-      "  08:15 Ashby -> 08:55 Dunmore on Express 3",
-      "Brook Junction at 08:00 to Dunmore: arrives 09:10 by both methods",
-      "  08:21 Brook Junction -> 09:10 Dunmore on Local 1",
-      "Fenwick at 08:00 to Ashby: unreachable by both methods",
-    ])
-
-    write_file("q.csv", "from,time,to\n")
-    expect run_command("batch demo q.csv") == CommandResult {}
-  })
-}
-
-test "a batch with a mistake prints no answers" with scenarios {
-  with_demo(() => {
-    write_file("q.csv", "from,time,to\nAshby,8:00,Carlow\nAshby,8:00,Oz\n")
-    expect run_command("batch demo q.csv") == refused("q.csv: line 3: unknown station \"Oz\"")
-  })
-}
-
-test "bench has a row for each timetable and each size" with scenarios {
-  with_demo(() => {
-    result = run_command("bench demo --stations 4 --stations 9 --queries 5")
-    rows = result.stdout.lines()[1..4].map(line => line.words().list()[..2].join(" "))
-    expect result.exit_code == 0 and rows == ["demo 6", "generated 4", "generated 9"]
-  })
-}
-
-test "bench refuses what it can't time" with scenarios {
-  with_demo(() => {
-    expect run_command("bench --queries 0").exit_code == 2
-    expect run_command("bench --queries 9223372036854775807").exit_code == 2
-    expect run_command("bench --stations 1").exit_code == 2
-
-    write_file("demo/connections.csv", "from,departs,to,arrives,trip\n")
-    expect run_command("bench demo")
-      == refused("demo: it takes two stations and a connection to time anything")
-    expect run_command("bench demo x") == refused("x/stations.csv: no such file or folder")
-  })
 }
 
 test "a name can't send control characters to the terminal" with scenarios {
@@ -130,159 +49,6 @@ test "a reader that goes away ends the tool with 141" with scenarios {
     process = start_command("route demo Ashby 7:50 Fenwick")
     process.close_output()
     expect process.wait_for_exit(1m) == 141
-  })
-}
-
-test "a period leaves out a train that's overtaken, even by one that leaves after it ends"
-    with scenarios {
-  with_demo(() => {
-    expect run_command("period demo Ashby 07:00 09:00 Dunmore") == printed([
-      "Ashby to Dunmore, leaving 07:00 to 09:00: 2 journeys by both methods",
-      "08:15 to 08:55, 40 min, 0 changes",
-      "  08:15 Ashby -> 08:55 Dunmore on Express 3",
-      "09:00 to 10:10, 1 h 10 min, 0 changes",
-      "  09:00 Ashby -> 10:10 Dunmore on Local 5",
-      "fastest 40 min, slowest 1 h 10 min, longest gap 1 h 15 min",
-    ])
-    expect run_command("period demo Ashby 08:00 08:14:59 Dunmore")
-      == printed(["Ashby to Dunmore, leaving 08:00 to 08:14:59: 0 journeys by both methods"])
-  })
-}
-
-test "a period's ends are exact, and a later start wins a tie on arrival" with scenarios {
-  connections = [
-    "A,07:59,C,08:20,early", "A,08:00,C,08:50,slow", "A,08:00,B,08:10,p", "B,08:15,C,08:30,q",
-    "A,08:55,C,10:00,last", "A,09:00:01,B,09:20,r", "B,09:30,C,10:00,s",
-  ]
-  with_timetable(["A,10", "B,5", "C,10"], connections, () => {
-    expect run_command("period day A 08:00 09:00 C") == printed([
-      "A to C, leaving 08:00 to 09:00: 1 journey by both methods",
-      "08:00 to 08:30, 30 min, 1 change",
-      "  08:00 A -> 08:10 B on p",
-      "        5 min to change (minimum 5 min)",
-      "  08:15 B -> 08:30 C on q",
-      "fastest 30 min, slowest 30 min, longest gap 1 h",
-    ])
-  })
-}
-
-test "a period's journeys have the fewest changes" with scenarios {
-  connections = [
-    "A,07:40,D,09:00,crawler",
-    "A,08:00,B,08:05,feeder",
-    "B,08:07,C,08:15,link",
-    "A,08:00,C,08:35,through",
-    "C,08:40,D,09:00,onward 1",
-    "A,08:20,B,08:28,late",
-    "B,08:28,C,08:36,late",
-    "C,09:10,D,09:30,onward 2",
-  ]
-  with_timetable(["A,2", "B,2", "C,5", "D,2"], connections, () => {
-    expect run_command("period day A 07:30 08:30 D") == printed([
-      "A to D, leaving 07:30 to 08:30: 2 journeys by both methods",
-      "08:00 to 09:00, 1 h, 1 change",
-      "  08:00 A -> 08:35 C on through",
-      "        5 min to change (minimum 5 min)",
-      "  08:40 C -> 09:00 D on onward 1",
-      "08:20 to 09:30, 1 h 10 min, 1 change",
-      "  08:20 A -> 08:36 C on late",
-      "        34 min to change (minimum 5 min)",
-      "  09:10 C -> 09:30 D on onward 2",
-      "fastest 1 h, slowest 1 h 10 min, longest gap 30 min",
-    ])
-  })
-}
-
-test "the longest period, with a train that comes back through the origin" with scenarios {
-  connections = [
-    "A,23:40,B,23:50,loop", "B,23:51,A,24:01,loop", "A,24:02,C,24:20:30,loop",
-    "A,25:00,B,25:10,x", "B,25:11:30,C,25:11:30,y",
-  ]
-  with_timetable(["A,30", "B,1.5", "C,0"], connections, () => {
-    expect run_command("period day A 0:00 99999:59:59 C") == printed([
-      "A to C, leaving 00:00 to 99999:59:59: 2 journeys by both methods",
-      "24:02 to 24:20:30, 18 min 30 s, 0 changes",
-      "  24:02 A -> 24:20:30 C on loop",
-      "25:00 to 25:11:30, 11 min 30 s, 1 change",
-      "  25:00 A -> 25:10 B on x",
-      "        1 min 30 s to change (minimum 1 min 30 s)",
-      "  25:11:30 B -> 25:11:30 C on y",
-      "fastest 11 min 30 s, slowest 18 min 30 s, longest gap 99974 h 59 min 59 s",
-    ])
-  })
-}
-
-test "a mistake in a period is refused" with scenarios {
-  with_demo(() => {
-    expect run_command("period demo Dunmore 23:00 01:00 Ashby")
-      == refused("end is before start (after midnight, write 24:10)")
-    expect run_command("period demo Ashby 7:00 9:00 Ashby")
-      == refused("from and to are the same station")
-    expect run_command("period demo Ashby 7:00 9:00 Oz") == refused("unknown station \"Oz\"")
-    expect run_command("period demo Ashby 7:00 noon Carlow")
-      == refused("end must be a time such as 08:05, 08:05:30 or 25:10")
-  })
-}
-
-pub const periods_header = "from,start,end,to,journeys,fastest,slowest,longest_gap,most_changes"
-
-test "periods has a row for each query, and quotes the names that need it" with scenarios {
-  connections = [
-    `A,07:10,"Bay, East",07:30,p`,
-    `"Bay, East",07:33,"The ""Quay""",07:50:30,q`,
-    `A,07:40,"Bay, East",08:00,r`,
-    `"Bay, East",08:01,"The ""Quay""",08:15,r`,
-  ]
-  with_timetable(["A,2", `"Bay, East",3`, `"The ""Quay""",2`], connections, () => {
-    rows = [
-      "To,note,From,End,Start",
-      `"The ""Quay""",peak,A,9:00,7:00`,
-      `"Bay, East",,A,07:40,07:40`,
-      "",
-      `A,back,"Bay, East",09:00,07:00`,
-      `"The ""Quay""",,"Bay, East",08:05,07:30`,
-    ]
-    write_file("q.csv", rows.join("\n") + "\n")
-    expect run_command("periods day q.csv") == printed([
-      periods_header,
-      `A,07:00,09:00,"The ""Quay""",2,00:35,00:40:30,01:20,1`,
-      `A,07:40,07:40,"Bay, East",1,00:20,00:20,00:00,0`,
-      `"Bay, East",07:00,09:00,A,0,,,,`,
-      `"Bay, East",07:30,08:05,"The ""Quay""",2,00:14,00:17:30,00:28,0`,
-    ])
-
-    write_file("q.csv", "from,start,end,to\n")
-    expect run_command("periods day q.csv") == printed([periods_header])
-  })
-}
-
-test "a name with a line break stays in its row" with scenarios {
-  connections = ["A,1:00,\"B\nC\",2:00,t"]
-  with_timetable(["A,0", "\"B\nC\",0"], connections, () => {
-    write_file("q.csv", "from,start,end,to\nA,1:00,1:00,\"B\nC\"\n")
-    expect run_command("periods day q.csv")
-      == printed([periods_header, "A,01:00,01:00,B\u{fffd}C,1,01:00,01:00,00:00,0"])
-  })
-}
-
-test "a file of periods with a mistake gives its line, and prints nothing" with scenarios {
-  (row, message) = each(
-    ("Carlow,07:00,09:00,Carlow", "from and to are the same station"),
-    ("Ashby,07:00:01,07:00,Carlow", "end is before start (after midnight, write 24:10)"),
-    ("Oz,07:00,09:00,Carlow", "unknown station \"Oz\""),
-    ("Ashby,7,09:00,Carlow", "start must be a time such as 08:05, 08:05:30 or 25:10"),
-    ("Ashby,07:00,,Carlow", "end is empty"),
-  )
-  with_demo(() => {
-    write_file("q.csv", "from,start,end,to\nAshby,07:00,09:00,Dunmore\n{row}\n")
-    expect run_command("periods demo q.csv") == refused("q.csv: line 3: {message}")
-  })
-}
-
-test "a batch's file isn't a file of periods" with scenarios {
-  with_demo(() => {
-    write_file("q.csv", demo_queries)
-    expect run_command("periods demo q.csv") == refused("q.csv: the header has no column \"start\"")
   })
 }
 
@@ -427,14 +193,7 @@ test "a change time that's wrong or missing is refused" with scenarios {
   })
 }
 
-test "bench doesn't take a change time" with scenarios {
-  with_demo(() => {
-    expect run_command("bench demo --change-time 10")
-      == refused("unknown option --change-time (see --help)")
-  })
-}
-
-const four_stations: [Str; 4] = ["A,2", "B,5", "C,2", "D,2"]
+pub const four_stations: [Str; 4] = ["A,2", "B,5", "C,2", "D,2"]
 
 test "a change time never shortens a change" with scenarios {
   connections = ["A,08:00,B,08:20,x", "B,08:24,C,08:40,y", "B,08:54,C,09:10,z"]

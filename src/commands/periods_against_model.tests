@@ -1,10 +1,10 @@
 // Compares what `period` and `periods` print with the slow model.
 import server/scenarios { CommandResult, write_file }
-import ../main { periods_header }
 import ../model { World, spread_of }
 import ../period { Period }
 import ../period_model { Outcome, random_case, worthwhile }
 import ../times { Seconds, duration_text, time_text }
+import ./periods { periods_header }
 import ./worlds { read_leg, ride, run_in, with_world }
 
 with scenarios
