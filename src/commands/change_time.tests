@@ -136,6 +136,20 @@ test "of two change times, the last counts" {
   })
 }
 
+test "a shorter change time after a longer one decides which train is caught" {
+  connections = [
+    "A,08:00,B,08:20,x", "B,08:25,C,08:45,y", "B,08:26,C,08:50,z\t1", "B,09:20,C,09:40,w",
+  ]
+  with_timetable(four_stations, connections, () => {
+    expect run_command("route --change-time 60 day A 07:00 C --change-time=6") == printed([
+      "A at 07:00 to C: arrives 08:50 by both methods",
+      "  08:00 A -> 08:20 B on x",
+      "        6 min to change (minimum 6 min)",
+      "  08:26 B -> 08:50 C on z\u{fffd}1",
+    ])
+  })
+}
+
 test "a change time that's wrong or missing is refused" {
   (command, operands) = each(
     ("route", "Ashby 7:50 Fenwick"),

@@ -44,3 +44,20 @@ test "a file that isn't UTF-8 is refused with the line" {
       == refused("day/stations.csv: line 3: it isn't UTF-8 text (save it as UTF-8)")
   })
 }
+
+test "a spreadsheet's files are read, with a byte-order mark, CR LF, and columns in any order" {
+  stations = "\u{feff}Transfer_Minutes,Station\r\n2,A\r\n5,B\r\n2,C\r\n"
+  rows = [
+    "\u{feff}Trip,To,platform,Arrives,From,platform,Departs",
+    "through,C,1,8:40,B,2,8:21",
+    "onward,C,1,8:45,B,3,8:22",
+    "first,B,1,8:17,A,1,8:00",
+    "through,B,2,8:20,A,1,8:05",
+  ]
+  with_day(stations, rows.join("\r\n") + "\r\n", () => {
+    expect run_command("route day A 07:55 C") == printed([
+      "A at 07:55 to C: arrives 08:40 by both methods",
+      "  08:05 A -> 08:40 C on through",
+    ])
+  })
+}

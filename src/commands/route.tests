@@ -1,6 +1,6 @@
 // Cases for `route`.
 import server/scenarios { run_command, write_file }
-import ../main { printed, refused, with_demo }
+import ../main { printed, refused, with_demo, with_timetable }
 
 with scenarios
 
@@ -25,6 +25,18 @@ test "a through train after midnight, no train, and no need of one" {
       == printed(["Dunmore at 23:30:01 to Ashby: unreachable by both methods"])
     expect run_command("route demo Ashby 12:00 Ashby")
       == printed(["Ashby at 12:00 to Ashby: arrives 12:00 by both methods"])
+  })
+}
+
+test "on a circle that takes no time, a rider may change to the start of the same trip" {
+  connections = ["A,08:00,B,08:00,loop", "B,08:00,C,08:00,loop", "C,08:00,A,08:00,loop"]
+  with_timetable(["A,0", "B,2", "C,2"], connections, () => {
+    expect run_command("route day C 07:00 B") == printed([
+      "C at 07:00 to B: arrives 08:00 by both methods",
+      "  08:00 C -> 08:00 A on loop",
+      "        0 min to change (minimum 0 min)",
+      "  08:00 A -> 08:00 B on loop",
+    ])
   })
 }
 

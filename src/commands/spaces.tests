@@ -60,3 +60,14 @@ test "a cell with only a no-break space is empty" {
       == refused("day/connections.csv: line 2: trip is empty")
   })
 }
+
+test "a space of any kind outside a cell's quotes is refused, with its line" {
+  space = each(" ", "\t", "\u{a0}", "\u{3000}")
+  (cell, message) = each(
+    ("\"Elm, North\"{space}", "there's text after a cell's closing quote"),
+    ("{space}\"Elm, North\"", "an unquoted cell contains a quote"),
+  )
+  with_timetable(["A,2", "{cell},2"], [], () => {
+    expect run_command("route day A 07:00 A") == refused("day/stations.csv: line 3: {message}")
+  })
+}
