@@ -14,9 +14,8 @@ check() {
   fi
 }
 
-mkdir regular tangled
-awk -v dir=regular -f "$(dirname "$0")/regional.awk"
-awk -v dir=tangled -v tangled=1 -f "$(dirname "$0")/regional.awk"
+write_load regional regular
+write_load regional tangled tangled=1
 check regular 10 '2428981049 40766628'
 check tangled 10 '1082948598 44625822'
 
@@ -25,9 +24,7 @@ check regular 1200 '3041479495 7039416'
 check tangled 600 '865163413 9148024'
 
 # Here the train behind comes within reach at almost any stop, for these change times.
-mkdir grid
-awk -v dir=grid -v seed=1 -v stride=11 -v every=20 -v behind=9 -v vary=60 \
-  -f "$(dirname "$0")/grid.awk"
+write_load grid grid seed=1 stride=11 every=20 behind=9 vary=60
 check grid 10 '839272844 22086184'
 check grid 15 '3233922169 21764855'
 check grid 30 '1779751920 21406744'

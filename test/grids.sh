@@ -4,15 +4,14 @@
 set -eu
 . "$(dirname "$0")/helpers.bash"
 
-mkdir day
 failed=0
 for seed in {1..4}; do
   draw stride 10 16
   draw every 20 40
   draw behind 6 $((every - 6))
   draw vary 30 70
-  awk -v dir=day -v seed="$seed" -v stride="$stride" -v every="$every" -v behind="$behind" \
-    -v vary="$vary" -f "$(dirname "$0")/grid.awk"
+  settings=(seed="$seed" stride="$stride" every="$every" behind="$behind" vary="$vary")
+  write_load grid day "${settings[@]}"
   without=$(cpu_ms batch day day/queries.csv)
 
   # The hardest are those that just miss a train, or just make it. The last may be any.

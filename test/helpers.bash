@@ -1,4 +1,14 @@
-# What the scripts that compare times have in common.
+# What the scripts have in common.
+
+loads=$(dirname "${BASH_SOURCE[0]}")/loads
+
+# Writes the files of loads/$1.awk into the folder $2. The rest are its settings, as NAME=VALUE.
+write_load() {
+  local settings=(-v "dir=$2") setting
+  for setting in "${@:3}"; do settings+=(-v "$setting"); done
+  mkdir -p "$2"
+  awk "${settings[@]}" -f "$loads/common.awk" -f "$loads/$1.awk"
+}
 
 # Runs $PROGRAM with these arguments into `out`, and prints its CPU time, in milliseconds.
 cpu_ms() {

@@ -1,24 +1,9 @@
-#!/bin/sh
+#!/bin/bash
 # Runs each command of the built program, $PROGRAM, on two million connections.
 set -eu
+. "$(dirname "$0")/helpers.bash"
 
-# A chain of 2,000 lines, each with 10 hops of 2 minutes and a train every 10 minutes. Each line
-# starts 30 minutes after the one before it. A change takes 5 minutes, so a rider just misses one
-# train at every junction, and takes 30 minutes for each line.
-mkdir chain
-awk 'BEGIN { print "station,transfer_minutes"; for (s = 0; s <= 20000; s++) print "S" s ",5" }' \
-  > chain/stations.csv
-awk 'function time(m) { return sprintf("%d:%02d", m / 60, m % 60) }
-BEGIN {
-  print "from,departs,to,arrives,trip"
-  for (line = 0; line < 2000; line++) for (train = 0; train < 100; train++) {
-    for (hop = 9; hop >= 0; hop--) {
-      s = line * 10 + hop
-      m = line * 30 + train * 10 + hop * 2
-      print "S" s "," time(m) ",S" s + 1 "," time(m + 2) ",L" line "-" train
-    }
-  }
-}' > chain/connections.csv
+write_load chain chain
 
 # The second train, 1,999 lines of 30 minutes and one of 20 make exactly 1,000 hours.
 "$PROGRAM" route chain S0 0:01 S20000 > out

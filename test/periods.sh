@@ -1,10 +1,10 @@
-#!/bin/sh
+#!/bin/bash
 # Runs 2,000 three-hour periods on two regional timetables through the built program, $PROGRAM.
 set -eu
+. "$(dirname "$0")/helpers.bash"
 
 answer() {
-  mkdir "$1"
-  awk -v dir="$1" -v tangled="$2" -v queries=2100 -f "$(dirname "$0")/regional.awk"
+  write_load regional "$1" tangled="$2" queries=2100
   awk -F, 'NR == 1 { print "from,start,end,to" }
     NR > 1 && $1 != $3 && rows++ < 2000 {
       split($2, start, ":")
@@ -19,12 +19,11 @@ answer tangled 1
 
 # The regular trains run to the minute, so a batch can ask for every minute of each period. A
 # worthwhile journey leaves whenever starting a minute later would arrive later, or not at all.
-functions='
-  function minutes(text,  parts) { split(text, parts, ":"); return parts[1] * 60 + parts[2] }
-  function time(m) { return sprintf("%02d:%02d", m / 60, m % 60) }'
+functions="$(< "$loads/common.awk")"'
+  function seconds(text,  part) { split(text, part, ":"); return part[1] * 3600 + part[2] * 60 }'
 awk -F, "$functions"'
   NR == 1 { print "from,time,to"; next }
-  { for (i = 0; i <= 181; i++) print $1 "," time(minutes($2) + i) "," $4 }
+  { for (i = 0; i <= 181; i++) print $1 "," hh_mm(seconds($2) + i * 60) "," $4 }
 ' regular/periods.csv > minutes.csv
 "$PROGRAM" batch regular minutes.csv | awk '/^[^ ]/ { print $(NF - 3) }' > arrivals
 awk -F, "$functions"'
@@ -33,14 +32,15 @@ awk -F, "$functions"'
     count = slowest = gap = previous = 0
     for (i = 0; i <= 180; i++) {
       if (arrival[i] == arrival[i + 1]) continue
-      took = minutes(arrival[i]) - minutes($2) - i
+      departs = i * 60
+      took = seconds(arrival[i]) - seconds($2) - departs
       if (!count++ || took < fastest) fastest = took
       if (took > slowest) slowest = took
-      if (i - previous > gap) gap = i - previous
-      previous = i
+      if (departs - previous > gap) gap = departs - previous
+      previous = departs
     }
-    if (180 - previous > gap) gap = 180 - previous
-    print $0 "," count "," (count ? time(fastest) "," time(slowest) "," time(gap) : ",,")
+    if (180 * 60 - previous > gap) gap = 180 * 60 - previous
+    print $0 "," count "," (count ? hh_mm(fastest) "," hh_mm(slowest) "," hh_mm(gap) : ",,")
   }' regular/periods.csv > expected
 tail -n +2 regular/out | cut -d, -f1-8 | cmp - expected
 

@@ -1,11 +1,11 @@
-#!/bin/sh
+#!/bin/bash
 # Runs 100,000 queries on each of two regional timetables through the built program, $PROGRAM.
 # The checksums are of what the plain methods print, one query at a time, so they pin every leg.
 set -eu
+. "$(dirname "$0")/helpers.bash"
 
 check() {
-  mkdir "$1"
-  awk -v dir="$1" -v tangled="$2" -f "$(dirname "$0")/regional.awk"
+  write_load regional "$1" tangled="$2"
   "$PROGRAM" batch "$1" "$1/queries.csv" > out
   [ "$(cksum < out)" = "$3" ]
 }

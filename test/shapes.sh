@@ -4,10 +4,9 @@
 set -eu
 . "$(dirname "$0")/helpers.bash"
 
-mkdir day
 failed=0
 for seed in {1..16}; do
-  awk -v dir=day -v seed="$seed" -f "$(dirname "$0")/shapes.awk"
+  write_load shapes day seed="$seed"
   long=$(cpu_ms batch day day/queries.csv)
   mv out long.out
 

@@ -6,12 +6,10 @@ set -eu
 
 # Times periods.csv on the timetable whose trains pass $1 percent of their stops.
 periods_ms() {
-  awk -v dir=day -v lines="$lines" -v arm="$arm" -v every="$every" -v skip="$1" -v days="$days" \
-    -f "$(dirname "$0")/trunk.awk"
+  write_load trunk day lines="$lines" arm="$arm" every="$every" skip="$1" days="$days"
   cpu_ms periods day periods.csv --change-time "$minutes"
 }
 
-mkdir day
 failed=0
 for _ in {1..6}; do
   draw lines 10 50

@@ -1,13 +1,10 @@
 # Writes a grid of 20 lines that cross at 100 junctions, and 100,000 queries, into the folder `dir`:
 #
-#     mkdir day && awk -v dir=day -v seed=1 -v stride=11 -v every=20 -v behind=9 -v vary=60 \
-#       -f test/grid.awk
+#     write_load grid day seed=1 stride=11 every=20 behind=9 vary=60
 #
 # A line has a junction every `stride` stops. A full-length service runs each way every `every`
 # minutes, and one that ends a junction sooner follows it `behind` minutes later. Each hop's running
 # time varies by up to `vary` seconds.
-function below(n) { seed = seed * 48271 % 2147483647; return seed % n }
-function time(t) { return sprintf("%02d:%02d:%02d", t / 3600, t / 60 % 60, t % 60) }
 
 function add_trip(t, is_back, hops,  i, from, to, arrives) {
   trip++
@@ -15,7 +12,7 @@ function add_trip(t, is_back, hops,  i, from, to, arrives) {
     from = is_back ? last - i : i
     to = is_back ? from - 1 : from + 1
     arrives = t + run[is_back ? to : from] + below(vary + 1)
-    print "S" path[from] "," time(t) ",S" path[to] "," time(arrives) ",T" trip \
+    print "S" path[from] "," hh_mm_ss(t) ",S" path[to] "," hh_mm_ss(arrives) ",T" trip \
       > (dir "/connections.csv")
     t = arrives + 60
   }
@@ -43,7 +40,7 @@ BEGIN {
   print "from,time,to" > (dir "/queries.csv")
   for (i = 0; i < 100000; i++) {
     origin = below(stations)
-    start = time((360 + below(840)) * 60)
+    start = hh_mm_ss((360 + below(840)) * 60)
     print "S" origin "," start ",S" below(stations) > (dir "/queries.csv")
   }
 }

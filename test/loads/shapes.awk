@@ -1,15 +1,13 @@
 # Writes a small timetable of an unusual shape, and 50,000 queries, into the folder `dir`:
 #
-#     mkdir day && awk -v dir=day -v seed=1 -f test/shapes.awk
+#     write_load shapes day seed=1
 #
 # One service has most of the hops, and a few feeders meet it. Its trains go back and forth, round a
 # circle, anywhere, or in and out of a hub, and may each keep one trip name all day.
-function below(n) { seed = seed * 48271 % 2147483647; return seed % n }
-function between(low, high) { return low + below(high - low + 1) }
-function time(t) { return sprintf("%02d:%02d:%02d", t / 3600, t / 60 % 60, t % 60) }
 
 function add_hop(from, at, to, trip) {
-  print "S" from "," time(at) ",S" to "," time(at + 40) "," trip > (dir "/connections.csv")
+  print "S" from "," hh_mm_ss(at) ",S" to "," hh_mm_ss(at + 40) "," trip \
+    > (dir "/connections.csv")
 }
 
 # Where the service makes its call number i.
@@ -52,6 +50,7 @@ BEGIN {
 
   print "from,time,to" > (dir "/queries.csv")
   for (i = 0; i < 50000; i++) {
-    print "S" below(depot) "," time(below(hops * 60)) ",S" below(depot + 1) > (dir "/queries.csv")
+    print "S" below(depot) "," hh_mm_ss(below(hops * 60)) ",S" below(depot + 1) \
+      > (dir "/queries.csv")
   }
 }

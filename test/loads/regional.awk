@@ -1,17 +1,10 @@
 # Writes a regional timetable and a batch of queries into the folder `dir`:
 #
-#     mkdir day && awk -v dir=day -f test/regional.awk
+#     write_load regional day
 #
-# It has 70 junctions, about 1,000 stations and about 120,000 connections. With `-v tangled=1`,
+# It has 70 junctions, about 1,000 stations and about 120,000 connections. With `tangled=1`,
 # local lines share tracks, expresses also call between junctions, trains run to the second and not
 # quite regularly, and the rows are shuffled.
-function below(n) { seed = seed * 48271 % 2147483647; return seed % n }
-function between(low, high) { return low + below(high - low + 1) }
-
-function time(t) {
-  if (t % 60) return sprintf("%02d:%02d:%02d", t / 3600, t / 60 % 60, t % 60)
-  return sprintf("%02d:%02d", t / 3600, t / 60 % 60)
-}
 
 function add_station(least, most,  base) {
   do base = heads[between(1, 16)] tails[between(1, 12)] sides[between(1, 10)]; while (base in taken)
@@ -70,7 +63,8 @@ function add_trips(line, n, headway, is_back,  start, t, i, from, to, took, trip
       from = calls[is_back ? n + 1 - i : i - 1]
       to = calls[is_back ? n - i : i]
       took = runs[is_back ? n + 1 - i : i] + (tangled ? below(30) : 0)
-      rows[row_count++] = name[from] "," time(t) "," name[to] "," time(t + took) "," trip
+      rows[row_count++] = name[from] "," hh_mm_or_ss(t) "," \
+        name[to] "," hh_mm_or_ss(t + took) "," trip
       t += took + 60
     }
   }
@@ -105,7 +99,7 @@ BEGIN {
 
   print "from,time,to" > (dir "/queries.csv")
   for (i = 0; i < queries; i++) {
-    start = time(between(6 * 60, 20 * 60) * 60)
+    start = hh_mm_or_ss(between(6 * 60, 20 * 60) * 60)
     print name[below(stations)] "," start "," name[below(stations)] > (dir "/queries.csv")
   }
 }

@@ -1,12 +1,10 @@
 # Writes lines that share a trunk of eight stations into the folder `dir`, with 2,000 three-hour
 # periods that start on the trunk on the first day:
 #
-#     awk -v dir=day -v lines=20 -v arm=24 -v every=20 -v skip=10 -v days=7 -f test/trunk.awk
+#     write_load trunk day lines=20 arm=24 every=20 skip=10 days=7
 #
 # Each line has `arm` stations at either end, and a train each way every `every` minutes. A train
 # passes `skip` percent of the stops that aren't on the trunk.
-function below(n) { seed = seed * 48271 % 2147483647; return seed % n }
-function time(m) { return sprintf("%02d:%02d", m / 60, m % 60) }
 
 function add_trip(t, is_back,  left, from, to, i) {
   trip++
@@ -16,7 +14,8 @@ function add_trip(t, is_back,  left, from, to, i) {
     to = path[is_back ? last - i : i]
     t += run[to]
     if (i < last && to >= 8 && below(100) < skip) continue
-    print "S" from "," time(left) ",S" to "," time(t) ",T" trip > (dir "/connections.csv")
+    print "S" from "," hh_mm(left * 60) ",S" to "," hh_mm(t * 60) ",T" trip \
+      > (dir "/connections.csv")
     from = to
     left = ++t
   }
@@ -45,6 +44,7 @@ BEGIN {
   print "from,start,end,to" > (dir "/periods.csv")
   for (i = 0; i < 2000; i++) {
     t = 360 + below(720)
-    print "S0," time(t) "," time(t + 180) ",S" 8 + below(stations - 8) > (dir "/periods.csv")
+    print "S0," hh_mm(t * 60) "," hh_mm((t + 180) * 60) ",S" 8 + below(stations - 8) \
+      > (dir "/periods.csv")
   }
 }
