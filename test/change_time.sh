@@ -8,10 +8,7 @@ check() {
   without=$(cpu_ms batch "$1" "$1/queries.csv")
   with=$(cpu_ms batch "$1" "$1/queries.csv" --change-time "$2")
   [ "$(cksum < out)" = "$3" ]
-  if ((with > 3 * without + 500)); then
-    echo "$1: $with ms with --change-time $2, and $without ms without"
-    exit 1
-  fi
+  expect_within "$with" 3 "$without" "$1 with --change-time $2"
 }
 
 write_load regional regular

@@ -18,11 +18,7 @@ for seed in {1..4}; do
   draw any 0 59
   for minutes in "$behind" $((every - behind)) "$any.5"; do
     with=$(cpu_ms batch day day/queries.csv --change-time "$minutes")
-    if ((with > 3 * without + 500)); then
-      echo "seed=$seed stride=$stride every=$every behind=$behind vary=$vary:" \
-        "$with ms with --change-time $minutes, and $without ms without"
-      failed=1
-    fi
+    expect_within "$with" 3 "$without" "${settings[*]} with --change-time $minutes" || failed=1
   done
 done
 

@@ -18,6 +18,18 @@ cpu_ms() {
   echo $((10#${user//[.,]/} + 10#${system//[.,]/}))
 }
 
+# A run of a few milliseconds can take many times as long on a busy machine, so every comparison
+# allows this much more. The slowdowns that the scripts look for cost whole seconds.
+noise_ms=500
+
+# Fails, and says so, if $1 ms is more than $2 times the baseline of $3 ms. $4 says what was timed.
+expect_within() {
+  if (($1 > $2 * $3 + noise_ms)); then
+    echo "$4: $1 ms, which is more than $2 times the baseline's $3 ms"
+    return 1
+  fi
+}
+
 # Sets the variable $1 to a number from $2 to $3. Every run draws the same ones.
 drawn=1
 draw() {

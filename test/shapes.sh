@@ -16,10 +16,7 @@ for seed in {1..16}; do
   plain=$(cpu_ms batch day day/queries.csv)
 
   cmp long.out out
-  if ((long > 3 * plain + 500)); then
-    echo "seed $seed: $long ms, where the plain methods take $plain ms"
-    failed=1
-  fi
+  expect_within "$long" 3 "$plain" "seed=$seed as a long batch" || failed=1
 done
 
 exit $failed

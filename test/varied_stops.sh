@@ -6,7 +6,7 @@ set -eu
 
 # Times periods.csv on the timetable whose trains pass $1 percent of their stops.
 periods_ms() {
-  write_load trunk day lines="$lines" arm="$arm" every="$every" skip="$1" days="$days"
+  write_load trunk day "${settings[@]}" skip="$1"
   cpu_ms periods day periods.csv --change-time "$minutes"
 }
 
@@ -18,6 +18,7 @@ for _ in {1..6}; do
   draw skip 2 50
   draw days 1 4
   draw minutes 0 15
+  settings=(lines="$lines" arm="$arm" every="$every" days="$days")
 
   # A row goes from the trunk or a branch to a branch, for up to twelve hours of any day.
   branches=$((2 * lines * arm))
@@ -32,11 +33,7 @@ for _ in {1..6}; do
 
   regular=$(periods_ms 0)
   varied=$(periods_ms "$skip")
-  if ((varied > 5 * regular + 500)); then
-    echo "lines=$lines arm=$arm every=$every skip=$skip days=$days:" \
-      "$varied ms, and $regular ms with regular stops"
-    failed=1
-  fi
+  expect_within "$varied" 5 "$regular" "${settings[*]} skip=$skip" || failed=1
 done
 
 exit $failed
