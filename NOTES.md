@@ -3,8 +3,8 @@
 ## Rules that must always hold
 1. Both methods give me the same earliest arrival, or both say that I can't get there. For a period,
    they agree on when each listed journey leaves and arrives.
-2. I can ride every journey that I'm shown. It starts at my origin, no earlier than I asked, and ends
-   at my destination. Each leg starts where the last one ended, never departs before that one
+2. I can ride every journey that I'm shown. It starts at my origin, no earlier than I asked, and
+   ends at my destination. Each leg starts where the last one ended, never departs before that one
    arrived, and doesn't arrive before it departs.
 3. Wherever I change trips, I have at least that station's minimum transfer time, and at least the
    time that I asked for with `--change-time`. Staying on the same trip needs neither. In all of
