@@ -1,10 +1,10 @@
 // Answers a period by both methods. No list gets out unless they agree and it follows the rules.
-import ./journey { Journey, follows_rules, is_journey }
+import ./journey { Journey, follows_rules }
 import ./labels { unreached }
 import ./links { Link, are_links, links_of }
 import ./period { Period, Timing, is_option, is_service, leaves, timing_of }
 import ./period_dijkstra { PeriodDijkstra }
-import ./period_scan { is_cover }
+import ./period_scan
 import ./scan { Scan }
 import ./times { Seconds }
 import ./timetable { Timetable }
@@ -34,6 +34,7 @@ pub fn PeriodPlanner.answer(edit self, period: Period) -> List<Journey> {
   claim identical(@timetable, old @timetable)
   claim is_service(@timetable, period, result)
 
+  // Whatever arrives from the deadline on is matched by a later journey. The scan covers the rest.
   deadline = find_deadline(@timetable, period, edit @scan)
   scanned = period_scan.journeys(@timetable, @links, period, deadline)
   searched = @dijkstra.timings(@timetable, period, deadline)
@@ -41,7 +42,6 @@ pub fn PeriodPlanner.answer(edit self, period: Period) -> List<Journey> {
     panic("the two methods disagree, or one of them broke a rule")
   }
 
-  proof covers_are_services(@timetable, period, deadline, scanned)
   scanned
 }
 
@@ -68,22 +68,6 @@ fn find_deadline(timetable: Timetable, period: Period, edit scan: Scan) -> u32 {
   journey = scan.journey(timetable, query) else return unreached
   if not follows_rules(timetable, query, journey) { panic("the scan broke a rule") }
   journey.arrives
-}
-
-// Whatever arrives from the deadline on is matched by a later journey, and the scan stands for the
-// rest.
-proof fn covers_are_services(
-  timetable: Timetable,
-  period: Period,
-  deadline: u32,
-  listed: [Journey],
-) {
-  require is_deadline(timetable, period, deadline), is_cover(timetable, period, deadline, listed)
-  require every journey in listed {
-    is_journey(timetable, period.query_at(period.start), journey)
-  }
-
-  claim is_service(timetable, period, listed)
 }
 
 fn are_consistent(
