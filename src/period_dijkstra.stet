@@ -14,8 +14,7 @@ const few_edges = 8
 // A copy has its own working memory, and shares the graph and the departures.
 pub type PeriodDijkstra { search: Dijkstra, departures: Frozen<Departures> }
 
-pub fn PeriodDijkstra.new(timetable: Timetable) -> PeriodDijkstra {
-  graph = StationGraph(timetable)
+pub fn PeriodDijkstra.new(timetable: Timetable, take graph: StationGraph) -> PeriodDijkstra {
   departures = Frozen.of(Departures(timetable, graph))
   PeriodDijkstra { search: Dijkstra(timetable, graph), departures }
 }

@@ -3,7 +3,7 @@ import ./period_model { deadline_after, random_case, random_periods, worthwhile 
 
 fn expect_timings(world: World, periods: [Period]) {
   timetable = world.timetable()
-  var dijkstra = PeriodDijkstra(timetable)
+  var dijkstra = PeriodDijkstra(timetable, StationGraph(timetable))
   for period in periods {
     // The deadline may be the best arrival after the period, or a worse one, or none.
     expected = worthwhile(world, period).map(outcome => outcome.timing())

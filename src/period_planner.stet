@@ -6,6 +6,7 @@ import ./period { Period, Timing, is_option, is_service, leaves, timing_of }
 import ./period_dijkstra { PeriodDijkstra }
 import ./period_scan
 import ./scan { Scan }
+import ./station_graph { StationGraph }
 import ./times { Seconds }
 import ./timetable { Timetable }
 
@@ -21,10 +22,12 @@ pub type PeriodPlanner {
 pub fn PeriodPlanner.new(take timetable: Timetable) -> PeriodPlanner {
   claim identical(result.timetable.value, timetable)
 
+  // On a large timetable, the links are quicker to find once the graph has been built.
+  graph = StationGraph(timetable)
   PeriodPlanner {
-    dijkstra: PeriodDijkstra(timetable),
     links: Frozen.of(links_of(timetable)),
     scan: Scan(timetable),
+    dijkstra: PeriodDijkstra(timetable, graph),
     timetable: Frozen.of(timetable),
   }
 }
